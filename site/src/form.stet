@@ -1,0 +1,99 @@
+// The application form: eight fields, with three answers to choose from in each.
+import json { Json }
+
+pub table Field | label: Str {
+  occupation    | "Occupation"
+  dwelling      | "Dwelling"
+  plumage       | "Plumage"
+  temper        | "Temper"
+  headwear      | "Headwear"
+  bathing       | "Bathing"
+  diet          | "Diet"
+  purpose       | "Purpose"
+}
+
+pub table Answer | field: Field | label: Str {
+  baker          | :occupation  | "Baker"
+  vicar          | :occupation  | "Vicar"
+  admiral        | :occupation  | "Admiral"
+  cottage        | :dwelling    | "Cottage"
+  wagon          | :dwelling    | "Wagon"
+  castle         | :dwelling    | "Castle"
+  white          | :plumage     | "White"
+  brown          | :plumage     | "Brown"
+  slate          | :plumage     | "Slate"
+  placid         | :temper      | "Placid"
+  gloomy         | :temper      | "Gloomy"
+  furious        | :temper      | "Furious"
+  bonnet         | :headwear    | "Bonnet"
+  top_hat        | :headwear    | "Top hat"
+  crown          | :headwear    | "Crown"
+  pond           | :bathing     | "Pond"
+  bathtub        | :bathing     | "Bathtub"
+  bucket         | :bathing     | "Bucket"
+  grass          | :diet        | "Grass"
+  apples         | :diet        | "Apples"
+  cake           | :diet        | "Cake"
+  eggs           | :purpose     | "Eggs"
+  sentry         | :purpose     | "Sentry"
+  music          | :purpose     | "Music"
+}
+
+pub Answer is Json
+
+pub fn Field.answers(self) -> List<Answer> { Answer.all.filter(answer => answer.field == self) }
+
+// A form is always filled in, with exactly one answer for each field.
+pub type Form { pub readonly answers: List<Answer> }
+  claim @answers.size == 8
+  claim every i in 0..8 { Int(@answers[i].field) == i }
+
+pub Form is Json
+
+pub fn Form.new() -> Form {
+  Form { answers: [:baker, :cottage, :white, :placid, :bonnet, :pond, :grass, :eggs] }
+}
+
+pub fn Form.answer(self, field: Field) -> Answer {
+  claim result.field == field
+
+  @answers[Int(field)]
+}
+
+pub fn Form.has(self, answer: Answer) -> Bool { @answer(answer.field) == answer }
+
+pub fn Form.tick(edit self, answer: Answer) {
+  claim @has(answer)
+  claim every field: Field {
+    field == answer.field or @answer(field) == old @answer(field)
+  }
+
+  @answers[Int(answer.field)] = answer
+}
+
+pub fn Form.amended(self, answers: [Answer]) -> Form {
+  var form = self
+  for answer in answers { form.tick(answer) }
+  form
+}
+
+// A pattern is a list of answers. Those in one field are alternatives, and every field that's
+// mentioned has to agree, so [:wagon, :pond, :bucket] means "a wagon, and a pond or a bucket".
+pub fn Form.fits(self, pattern: [Answer]) -> Bool {
+  claim result == every wanted in pattern {
+    any given in pattern { given.field == wanted.field and @has(given) }
+  }
+
+  pattern.all(wanted => pattern.has(@answer(wanted.field)))
+}
+
+// There are only 6,561 forms, so a question about all of them is settled by trying each.
+pub fn every_form() -> List<Form> {
+  var forms: List<Form> = [Form()]
+  for field in Field.all {
+    answers = field.answers()
+    forms = forms.flat_map(form => answers.map(answer => form.amended([answer])))
+  }
+
+  forms
+}
