@@ -72,11 +72,13 @@ pub fn route(desks: [Desk], form: Form) -> List<Step> {
     (result[at] == :returned) == objection_applies(desks, form, at)
   }
 
+  claim every at in 0..result.size { result[at] != :waved or desks[at].notices(form) }
   claim every at in 0..result.size - 1 { not objection_applies(desks, form, at) }
 
   var steps = List<Step>(), next_stop = 0
   for at, desk in desks {
     invariant steps.size == at
+    invariant every i in 0..at { steps[i] != :waved or desks[i].notices(form) }
     invariant every later in at..desks.size {
       (later < next_stop) == is_waved_past(desks, form, later, at)
     }
