@@ -1,0 +1,83 @@
+// Finds clients for an office. Each is made from a form that the office approves, by fixing a few
+// of its answers, so nobody is given a hopeless case.
+import random { Rng }
+import ./form { Answer, Field, Form, every_form }
+import ./procedure { Desk, stamp }
+
+// The particulars are the answers that the client won't change. They begin with an occupation.
+pub data Client { name: Text, particulars: List<Answer> }
+
+pub spec fn can_be_approved(desks: [Desk], particulars: [Answer]) -> Bool {
+  any form: Form { form.fits(particulars) and stamp(desks, form) is :approved }
+}
+
+table names(occupation: Answer) -> List<Text> {
+  :baker => ["Mrs Crumb", "Mr Bunyard", "Miss Leaven", "Mr Cobb", "Mrs Eccles"]
+  :vicar => ["Rev. Pew", "Rev. Tithe", "Canon Bell", "Rev. Vesper", "Dean Lent"]
+  else   => ["Adm. Keel", "Adm. Bilge", "Adm. Fathom", "Adm. Davit", "Adm. Spume"]
+}
+
+// The forms that an office approves, and those of them that it would approve with no waves at all.
+type Approvals { all: List<Form>, unaided: List<Form> }
+
+fn Approvals.of(desks: [Desk]) -> Approvals {
+  objectors = desks.filter(desk => desk.duty is :objects)
+  all = every_form().filter(form => stamp(desks, form) is :approved)
+  Approvals { all, unaided: all.filter(form => stamp(objectors, form) is :approved) }
+}
+
+fn Approvals.count(self, particulars: [Answer]) -> Int {
+  @all.count(form => form.fits(particulars))
+}
+
+fn Approvals.need_wave(self, particulars: [Answer]) -> Bool {
+  not @unaided.any(form => form.fits(particulars))
+}
+
+const cases_drawn = 30
+
+// A case is an occupation and `extras` more answers, all from one approved form.
+fn Approvals.draw_cases(
+  self,
+  edit rng: Rng,
+  occupation: Answer,
+  extras: Size,
+) -> List<List<Answer>> {
+  forms = @all.filter(form => form.has(occupation))
+  rng.sample(forms, cases_drawn).map(form => {
+    ([occupation] + rng.sample(form.answers[1..], extras)).sorted_by(answer => Int(answer))
+  })
+}
+
+// Proposes a baker, a vicar and an admiral, so that no one form can serve two of them. The first
+// can get a permit without being waved past anything, and the other two can't.
+pub fn propose_clients(edit rng: Rng, desks: [Desk], odds: Int) -> List<Client>? {
+  approvals = Approvals.of(desks)
+  var clients = List<Client>()
+  for turn, occupation in rng.sample(Field.occupation.answers(), 3) {
+    extras = if turn == 2 { 3 } else { 2 }
+    var cases = approvals.draw_cases(edit rng, occupation, extras)
+    cases.retain(case => approvals.need_wave(case) == (turn > 0) and not is_giveaway(desks, case))
+
+    // The case that comes closest to the odds is hard enough, and no harder than it has to be.
+    most_approved = 3.pow(Field.all.size - 1 - extras) / (odds * (turn + 1))
+    cases.retain(case => approvals.count(case) <= most_approved)
+    particulars = try cases.max_by(case => approvals.count(case))
+    clients.push(Client { name: try rng.choice(names(occupation)), particulars })
+  }
+
+  clients
+}
+
+// There's nothing to discover if the form is approved before anyone has touched it, or if the
+// particulars earn a wave by themselves.
+fn is_giveaway(desks: [Desk], particulars: [Answer]) -> Bool {
+  stamp(desks, Form().amended(particulars)) is :approved
+    or desks.any(desk => desk.duty is :waves_past(_) and settles(particulars, desk.pattern))
+}
+
+fn settles(particulars: [Answer], pattern: [Answer]) -> Bool {
+  pattern.all(
+    wanted => particulars.any(fixed => fixed.field == wanted.field and pattern.has(fixed))
+  )
+}

@@ -1,0 +1,57 @@
+// An office is one puzzle: a secret list of desks, and three clients. Its address decides all of
+// it.
+import random
+import ./clients { Client, can_be_approved, propose_clients }
+import ./drafting { Level, draft_desks }
+import ./form { Form, every_form }
+import ./procedure { Desk, stamp }
+import ./pruning { are_all_reached, prune }
+
+pub const offices_per_level = 999
+
+pub type OfficeNumber = Int where 1 <= it <= offices_per_level
+pub data Address { level: Level, number: OfficeNumber }
+
+pub fn Address.title(self) -> Text { "{@level.title} No. {@number}" }
+
+// The code names an office in links and in the browser's storage.
+pub fn Address.code(self) -> Text { "{@level.name}-{@number}" }
+
+pub fn Address.parse(code: Str) -> Address? {
+  (level, some(number)) = code.cut('-') else return none
+  Address { level: try Level.from_name(level), number: try OfficeNumber.of(try number.to_int()) }
+}
+
+// No other file can make or change an Office, so its desks stay fixed for the whole game.
+pub type Office { pub readonly desks: List<Desk>, pub readonly clients: List<Client> }
+  claim are_all_reached(@desks)
+  claim @clients.size == 3
+  claim every client in @clients { can_be_approved(@desks, client.particulars) }
+
+pub fn Office.at(address: Address) -> Office {
+  var rng = random.stream(address.number, Int(address.level))
+  loop {
+    drafted = draft_desks(edit rng, address.level)
+
+    // The first form that anyone sends is the untouched one, and it should come back.
+    if stamp(drafted, Form()) is :approved { continue }
+
+    // A draft that pruning has left much smaller would be too easy for its level.
+    desks = prune(drafted)
+    if desks.size < address.level.fewest_desks() { continue }
+
+    clients = propose_clients(edit rng, desks, address.level.odds) else continue
+    if clients.size == 3 and all_have_a_chance(desks, clients) { return Office { desks, clients } }
+  }
+}
+
+fn all_have_a_chance(desks: [Desk], clients: [Client]) -> Bool {
+  claim if result {
+    every client in clients { can_be_approved(desks, client.particulars) }
+  }
+
+  forms = every_form()
+  clients.all(
+    client => forms.any(form => form.fits(client.particulars) and stamp(desks, form) is :approved)
+  )
+}
