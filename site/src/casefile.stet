@@ -1,0 +1,51 @@
+// All that a player has done at one office. Stamps and permits aren't kept here. They're worked out
+// from the forms whenever they're needed, so they can't disagree with the office.
+import json { Json }
+import ./form { Answer, Form }
+import ./office { Office }
+import ./procedure { stamp }
+
+pub type Casefile { pub readonly sent: List<Form> }
+  // No form is counted against the player twice.
+  claim every later in 0..@sent.size {
+    every earlier in 0..later { @sent[earlier] != @sent[later] }
+  }
+
+pub Casefile is Json
+
+pub fn Casefile.new() -> Casefile { Casefile { sent: [] } }
+
+pub fn Casefile.submit(edit self, form: Form) {
+  claim @sent == if old @sent.has(form) { old @sent } else { old @sent + [form] }
+
+  if not @sent.has(form) { @sent.push(form) }
+}
+
+// The office doesn't read names, so any approved form with the right particulars is a permit.
+pub fn Casefile.permit(self, office: Office, particulars: [Answer]) -> Form? {
+  claim if result is some(form) {
+    @sent.has(form) and form.fits(particulars) and stamp(office.desks, form) is :approved
+  }
+
+  claim if result is none {
+    every form in @sent {
+      not form.fits(particulars) or stamp(office.desks, form) is not :approved
+    }
+  }
+
+  @sent.first_where(form => form.fits(particulars) and stamp(office.desks, form) is :approved)
+}
+
+pub fn Casefile.permit_count(self, office: Office) -> Int {
+  office.clients.count(client => @permit(office, client.particulars) is not none)
+}
+
+pub fn Casefile.is_won(self, office: Office) -> Bool {
+  claim result == every client in office.clients {
+    any form in @sent {
+      form.fits(client.particulars) and stamp(office.desks, form) is :approved
+    }
+  }
+
+  office.clients.all(client => @permit(office, client.particulars) is not none)
+}

@@ -1,0 +1,18 @@
+import ./samples { admirals_form, bakers_form, form_with, sample_office, vicars_form }
+
+test "the game is won once each client has an approved form" {
+  office = sample_office()
+  var file = Casefile()
+  file.submit(form_with([:vicar, :wagon, :crown]))
+  file.submit(form_with([:vicar, :castle, :crown, :bucket]))
+  expect file.permit_count(office) == 0
+
+  file.submit(vicars_form())
+  file.submit(vicars_form().amended([:cake]))
+  file.submit(bakers_form())
+  expect file.permit_count(office) == 2 and not file.is_won(office)
+  expect file.permit(office, office.clients[0].particulars) == vicars_form()
+
+  file.submit(admirals_form())
+  expect file.permit_count(office) == 3 and file.is_won(office)
+}
