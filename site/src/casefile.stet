@@ -7,6 +7,7 @@ import ./procedure { stamp }
 
 pub type Casefile { pub readonly sent: List<Form> }
   // No form is counted against the player twice.
+  // allow(slow-guard): a game takes dozens of forms, and only 6,561 exist.
   claim every later in 0..@sent.size {
     every earlier in 0..later { @sent[earlier] != @sent[later] }
   }
