@@ -1,8 +1,24 @@
-import ./form { Form }
+import widgets/tabs
+import ./office { Address }
+import ./views/applicants { Applicants }
 import ./views/application { Application }
+import ./visit { visit }
 
-var draft = Form()
+// Most of this office's regulations read a single field, which makes it a kind one to learn on.
+const first_office = Address { level: :parish, number: 2 }
 
 view Page() {
-  <main><Application form={@draft} on.tick={@draft.tick(value)}/></main>
+  <div class="page light"><Game address={first_office}/></div>
+}
+
+view Game(address: Address) {
+  live game = visit(address)
+
+  <header class="masthead"><h1>"Returned " <em>"With Corrections"</em></h1></header>
+  <main>
+    <Applicants game={@game}/>
+    <div class="papers">
+      <tabs.Panel id="applicants" class="form-panel"><Application game={@game}/></tabs.Panel>
+    </div>
+  </main>
 }

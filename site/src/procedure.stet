@@ -38,6 +38,10 @@ pub type Step = passed | waved | skipped | returned
 
 pub type Stamp = approved | returned(Department)
 
+pub fn Stamp.title(self) -> Text {
+  if self is :returned(department) { department.title } else { "Approved" }
+}
+
 // Whether one of the first `count` desks waves the form past the desk at `at`. A desk that the form
 // was itself waved past never sees it, and so can't wave it anywhere.
 pub spec fn is_waved_past(desks: [Desk], form: Form, at: Int, count: Int) -> Bool {

@@ -5,3 +5,38 @@
   margin-bottom: 0.5rem;
   border: 1.5px solid var(--ink);
 }
+
+/* There's room for two lines, so that the answers stay put from one applicant to the next. */
+.plea {
+  display: grid;
+  place-content: center;
+  min-height: 2.9em;
+  margin: 0;
+  padding-bottom: 0.3rem;
+  border-bottom: 1px solid var(--ruling);
+  color: var(--blue-ink);
+  font-size: 0.92rem;
+  font-style: italic;
+  line-height: 1.2;
+  text-align: center;
+  text-wrap: balance;
+}
+
+.fixed .choice:has(:checked) { border-color: var(--faded-ink); color: var(--ink); background: var(--manila); opacity: 1; }
+.fixed .choice:not(:has(:checked)) { opacity: 0.35; filter: grayscale(1); text-decoration: line-through; }
+
+.padlock {
+  position: absolute;
+  top: -0.25rem;
+  right: -0.35rem;
+  display: grid;
+  padding: 0.18rem;
+  border-radius: 50%;
+  color: var(--paper);
+  background: var(--faded-ink);
+  font-size: 0.62rem;
+}
+
+.counter { display: flex; align-items: center; justify-content: space-between; gap: 0.75rem; height: 2.8rem; margin-top: 0.6rem; }
+.counter button { flex: none; height: 2.6rem; padding-inline: 1.2rem; font-size: 1.05rem; }
+.verdict { margin: 0; font: 0.82rem/1.25 var(--typewriter); }

@@ -1,20 +1,57 @@
-// The form on the counter.
+// The form on the counter. It shows a stamp whenever these very answers have been sent.
+import icons { Icon }
 import ../art/likeness { Likeness }
 import ../art/props { Pictogram }
-import ../form { Answer, Field, Form }
+import ../art/stamps { LargeStamp }
+import ../form { Answer, Field }
+import ../procedure { stamp }
+import ../visit { visit }
+import ../wording
 
-pub view Application(form: Form, on.tick: Answer) {
-  <form class="paper application" aria-label="Application">
+pub view Application(game: visit) {
+  // The stamp is keyed by this, so that it comes down again on a form that's sent twice.
+  var presses = 0
+
+  live number = game.file.sent.find(game.form).map(index => index + 1)
+  live verdict = stamp(game.office.desks, game.form)
+
+  fn submit() {
+    game.submit()
+    @presses += 1
+  }
+
+  <form class="paper application" aria-label="Application" on.submit={submit()}>
     <header><h2>"Application to Keep a Goose"</h2><span class="caption">"Form G-8"</span></header>
-    <div class="attachment"><Likeness form={form}/></div>
+    <div class="attachment">
+      <Likeness form={game.form}/>
+      if @number is not none { <LargeStamp key={@presses} stamp={@verdict}/> }
+    </div>
+    <p class="plea">"“{wording.plea(game.applicant.particulars)}”"</p>
     for field in Field.all {
-      <Question field={field} chosen={form.answer(field)} on.tick={on.tick(value)}/>
+      chosen = game.form.answer(field)
+      <Question
+        chosen={chosen}
+        is_fixed={game.applicant.particulars.has(chosen)}
+        on.tick={game.tick(value)}
+      />
     }
+    <div class="counter">
+      <p class="verdict" role="status">
+        if @number is some(number) {
+          {wording.verdict(number, @verdict)}
+        } else {
+          "Not yet submitted."
+        }
+      </p>
+      <button class="primary">"Submit form"</button>
+    </div>
   </form>
 }
 
-view Question(field: Field, chosen: Answer, on.tick: Answer) {
-  <div class="question" role="radiogroup" aria-label={field.label}>
+view Question(chosen: Answer, is_fixed: Bool, on.tick: Answer) {
+  field = chosen.field
+
+  <div class="question" class.fixed={is_fixed} role="radiogroup" aria-label={field.label}>
     <span class="caption">{field.label}</span>
     for answer in field.answers() {
       <label class="choice">
@@ -22,10 +59,12 @@ view Question(field: Field, chosen: Answer, on.tick: Answer) {
           type="radio"
           name="field-{field.name}"
           checked={answer == chosen}
+          disabled={is_fixed}
           on.change={on.tick(answer)}
         />
         <Pictogram answer={answer}/>
         {answer.label}
+        if is_fixed and answer == chosen { <span class="padlock"><Icon name={icons.lock}/></span> }
       </label>
     }
   </div>

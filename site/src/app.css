@@ -1,0 +1,32 @@
+.page { max-width: 90rem; margin-inline: auto; padding: 0 clamp(0.5rem, 1.5vw, 1.5rem) 1.5rem; overflow-x: clip; }
+main { display: grid; grid-template-columns: minmax(0, 1fr); gap: 0.8rem; }
+
+.masthead {
+  display: flex;
+  flex-wrap: wrap;
+  align-items: center;
+  justify-content: space-between;
+  gap: 0.2rem 1rem;
+  padding: 0.6rem 0;
+  color: var(--paper);
+}
+
+h1 { margin: 0; font-size: 1.7rem; }
+h1 em { color: var(--brass); font-weight: 400; }
+
+.papers {
+  display: grid;
+  grid-template-columns: minmax(26.5rem, 27fr) minmax(28rem, 31fr) minmax(19rem, 24fr);
+  gap: 1rem;
+}
+
+.form-panel { margin: 0; padding: 0; }
+
+@media (max-width: 1259px) {
+  .papers { grid-template-columns: repeat(2, minmax(0, 1fr)); }
+}
+
+@media (max-width: 920px) {
+  .papers { grid-template-columns: minmax(0, 1fr); }
+  .page { max-width: 38rem; }
+}

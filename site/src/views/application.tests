@@ -1,0 +1,84 @@
+import test_tabs { css, open_tab }
+import ../form { Answer }
+import ../playing { call, send, verdict }
+import ../samples { form_with, vicars_form }
+
+with test_tabs
+
+test "the likeness draws whichever answer is ticked, and not its rivals" {
+  tab = open_tab("/")
+  for answer in Answer.all {
+    tab.click(answer.label)
+    for rival in answer.field.answers() {
+      expect tab.is_checked(rival.label) == (rival == answer)
+      expect (tab.count(css(".likeness .prop-{rival.name}")) == 1) == (rival == answer)
+    }
+  }
+}
+
+test "a form comes back with the first objection alone, and only once it's sent" {
+  tab = open_tab("/")
+  expect tab.count(css(".large-stamp")) == 0
+  tab.click("Submit form")
+  expect verdict(tab) == "No. 1: returned by Trades."
+  expect tab.texts(css(".large-stamp text")) == ["RETURNED BY", "TRADES", "NO REASON GIVEN"]
+
+  tab.click("Vicar")
+  expect verdict(tab) == "Not yet submitted." and tab.count(css(".large-stamp")) == 0
+  tab.click("Submit form")
+  expect verdict(tab) == "No. 2: returned by Waterworks."
+  send(tab, form_with([:vicar, :bucket]))
+  expect verdict(tab) == "No. 3: approved!"
+  expect tab.texts(css("[role=tab]:has(.granted) strong")) == ["Yourself"]
+}
+
+test "a form that's sent again keeps its number and its stamp" {
+  tab = open_tab("/")
+  tab.double_click("Submit form")
+  send(tab, form_with([:vicar]))
+  expect verdict(tab) == "No. 2: returned by Waterworks."
+  send(tab, form_with([]))
+  expect verdict(tab) == "No. 1: returned by Trades."
+}
+
+test "a client's particulars are fixed, and each applicant keeps their own form" {
+  tab = open_tab("/")
+  tab.click("Cake")
+  call(tab, "Canon Bell")
+  expect tab.texts(css(".choice:has(.padlock)")) == ["Vicar", "Wagon", "Crown"]
+  expect tab.texts(css(".plea"))
+    == ["“I have a calling. The wagon is paid for. Her crown is hereditary.”"]
+  expect tab.is_disabled("Castle") and tab.is_checked("Grass")
+
+  tab.click("Bucket")
+  tab.click("Submit form")
+  expect tab.texts(css("[role=tab]:has(.granted) strong")) == ["Yourself", "Canon Bell"]
+  call(tab, "Yourself")
+  expect tab.is_checked("Cake") and tab.is_checked("Pond") and not tab.is_disabled("Castle")
+}
+
+test "forms and permits outlast a reload" {
+  tab = open_tab("/")
+  tab.click("Submit form")
+  send(tab, vicars_form())
+  tab.reload()
+  expect verdict(tab) == "No. 2: approved!" and tab.count(css(".granted")) == 2
+}
+
+test "two tabs add to one file, and neither loses the other's forms" {
+  (first, second) = (open_tab("/"), open_tab("/"))
+  second.click("Vicar")
+  first.click("Submit form")
+  second.click("Submit form")
+  send(first, vicars_form())
+  expect verdict(second) == "No. 2: returned by Waterworks."
+  expect verdict(first) == "No. 3: approved!"
+}
+
+test "a saved game that can't be read is started afresh" {
+  tab = open_tab("/")
+  tab.store(:local, "casefile-parish-2", `{"sent":[{"answers":["cake"]}]}`)
+  tab.reload()
+  tab.click("Submit form")
+  expect verdict(tab) == "No. 1: returned by Trades."
+}
