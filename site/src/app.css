@@ -1,4 +1,12 @@
-.page { max-width: 90rem; margin-inline: auto; padding: 0 clamp(0.5rem, 1.5vw, 1.5rem) 1.5rem; overflow-x: clip; }
+.page {
+  max-width: 90rem;
+  margin-inline: auto;
+  padding: 0 clamp(0.5rem, 1.5vw, 1.5rem) 1.5rem;
+  overflow-x: clip;
+  color: var(--ink);
+  background: none;
+}
+
 main { display: grid; grid-template-columns: minmax(0, 1fr); gap: 0.8rem; }
 
 .masthead {

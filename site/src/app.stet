@@ -1,14 +1,21 @@
 import widgets/tabs
+import widgets/toasts
+import widgets/tooltips
 import ./office { Address }
 import ./views/applicants { Applicants }
 import ./views/application { Application }
+import ./views/ledger { Ledger }
 import ./visit { visit }
 
 // Most of this office's regulations read a single field, which makes it a kind one to learn on.
 const first_office = Address { level: :parish, number: 2 }
 
 view Page() {
-  <div class="page light"><Game address={first_office}/></div>
+  <div class="page light">
+    <Game address={first_office}/>
+    <toasts.ToastList/>
+    <tooltips.Tooltips/>
+  </div>
 }
 
 view Game(address: Address) {
@@ -19,6 +26,7 @@ view Game(address: Address) {
     <Applicants game={@game}/>
     <div class="papers">
       <tabs.Panel id="applicants" class="form-panel"><Application game={@game}/></tabs.Panel>
+      <Ledger game={@game}/>
     </div>
   </main>
 }

@@ -1,5 +1,6 @@
 // The state of a game at one office, which all the views share.
 import storage
+import widgets/toasts
 import ./casefile { Casefile }
 import ./clients { Client }
 import ./form { Answer, Form }
@@ -29,6 +30,13 @@ pub helper visit(address: Address) {
   pub fn call_applicant(index: Int) { @turn = index }
 
   pub fn tick(answer: Answer) { @drafts[@turn].tick(answer) }
+
+  pub fn copy_form(original: Form) {
+    @drafts[@turn] = original
+    if not original.fits(@applicant.particulars) {
+      toasts.show("Copied, apart from the answers that {@applicant.name} won't change.")
+    }
+  }
 
   pub fn submit() {
     submitted = @form

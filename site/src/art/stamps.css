@@ -16,8 +16,8 @@
 
 .large-stamp {
   position: absolute;
-  top: -5%;
-  right: -3%;
+  top: -29%;
+  right: -4%;
   width: 43%;
   rotate: 8deg;
   pointer-events: none;

@@ -50,7 +50,7 @@ pub view LargeStamp(stamp: Stamp) {
       />
       <path d="M16 34h208M16 77h208" stroke="currentColor" stroke-width="2"/>
       <text x="120" y="27" font-size="14" letter-spacing="3">{above}</text>
-      <text x="120" y="66" font-size="28">{stamp.title().upper_ascii()}</text>
+      <text x="120" y="66" font-size="27">{stamp.title().upper_ascii()}</text>
       <text x="120" y="95" font-size="14" letter-spacing="3">{below}</text>
     </g>
   </svg>

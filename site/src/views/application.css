@@ -37,6 +37,18 @@
   font-size: 0.62rem;
 }
 
-.counter { display: flex; align-items: center; justify-content: space-between; gap: 0.75rem; height: 2.8rem; margin-top: 0.6rem; }
+/* The button and the verdict stay in sight in a window that's shorter than the form. */
+.counter {
+  position: sticky;
+  bottom: 0;
+  display: flex;
+  align-items: center;
+  justify-content: space-between;
+  gap: 0.75rem;
+  margin-bottom: -0.5rem;
+  padding-block: 0.5rem;
+  background: var(--paper);
+}
+
 .counter button { flex: none; height: 2.6rem; padding-inline: 1.2rem; font-size: 1.05rem; }
 .verdict { margin: 0; font: 0.82rem/1.25 var(--typewriter); }

@@ -1,0 +1,29 @@
+// How to play.
+import ../art/clerk { Hatch }
+
+pub view Guidance() {
+  <div class="guidance">
+    <figure><Hatch/></figure>
+    <p class="aim">
+      "Get a goose permit for each of your three clients, in as few forms as you can."
+    </p>
+    <ol>
+      <li>
+        <strong>"Submit a form. "</strong>
+        "It visits the desks in a fixed, secret order, and comes back with the stamp of the first that objects. You will not be told why."
+      </li>
+      <li>
+        <strong>"Change something, and try again. "</strong>
+        "An objecting desk reads its own field and at most one other. Hats might dislike a crown, but only with cake or apples."
+      </li>
+      <li>
+        <strong>"Find the exceptions. "</strong>
+        "Some desks never stamp. They read one or two fields, and quietly wave certain forms past the next one, two or three desks."
+      </li>
+      <li>
+        <strong>"Serve your clients. "</strong>
+        "Each has answers that they won't change. All can be approved, but the last two will have to be waved past something."
+      </li>
+    </ol>
+  </div>
+}

@@ -1,0 +1,82 @@
+// Every form that has been sent, one to a row, so that they can be compared.
+import fields
+import extra/data_table
+import ../art/props { Pictogram }
+import ../art/stamps { SmallStamp }
+import ../form { Field, Form }
+import ../procedure { stamp }
+import ../visit { visit }
+import ./guidance { Guidance }
+
+// These are what the table sorts and filters by. The cells look up the rest by the form's number.
+data Entry { number: Int, stamp: Text }
+Entry is fields.Fields
+
+fn ledger_columns() -> List<data_table.Column> {
+  [data_table.column("number", "No.")]
+    + Field.all.map(field => data_table.column(field.name, field.label, has_data: false))
+    + [data_table.column("stamp", "Stamp", filter: true)]
+}
+
+pub view Ledger(game: visit) {
+  live entries = List.filled_by(game.file.sent.size, index => Entry {
+    number: index + 1,
+    stamp: stamp(game.office.desks, game.file.sent[index]).title(),
+  })
+
+  live table = data_table.table(
+    @entries,
+    entry => "{entry.number}",
+    ledger_columns(),
+    default_sort: "-number",
+    is_paged: false,
+  )
+
+  <section class="paper ledger" aria-label="Ledger">
+    if @entries.is_empty() {
+      <header><h2>"Notes for Applicants"</h2><span class="caption">"Leaflet 1"</span></header>
+      <Guidance/>
+    } else {
+      <header>
+        <h2>"Ledger"</h2>
+        <span class="caption total">"{@entries.size.with_noun("form", "forms")} sent"</span>
+        <data_table.Filter table={@table} field="stamp"/>
+      </header>
+      <data_table.Table table={@table} label="Forms sent" cards={false} class="entries">
+        view cell(entry, column) {
+          form = game.file.sent.get(entry.number - 1) else return
+          <Cell game={game} number={entry.number} form={form} column={column}/>
+        }
+      </data_table.Table>
+      <p class="footnote">
+        "Shaded answers differ from your form. Press a number to copy its row."
+      </p>
+    }
+  </section>
+}
+
+view Cell(game: visit, number: Int, form: Form, column: Str) {
+  if Field.from_name(column) is some(field) {
+    answer = form.answer(field)
+    <span
+      class="answer"
+      class.differs={not game.form.has(answer)}
+      role="img"
+      aria-label={answer.label}
+      data-tip={answer.label}
+    >
+      <Pictogram answer={answer}/>
+    </span>
+  } else if column == "number" {
+    <button
+      class="copy"
+      class.current={form == game.form}
+      aria-label="Copy form {number}"
+      on.click={game.copy_form(form)}
+    >
+      "{number}"
+    </button>
+  } else {
+    <SmallStamp stamp={stamp(game.office.desks, form)}/>
+  }
+}
