@@ -32,9 +32,11 @@ h1 em { color: var(--brass); font-weight: 400; }
 
 @media (max-width: 1259px) {
   .papers { grid-template-columns: repeat(2, minmax(0, 1fr)); }
+  .form-panel { position: sticky; top: 0.5rem; grid-row: span 2; align-self: start; }
 }
 
 @media (max-width: 920px) {
   .papers { grid-template-columns: minmax(0, 1fr); }
+  .form-panel { position: static; }
   .page { max-width: 38rem; }
 }

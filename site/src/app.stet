@@ -5,6 +5,7 @@ import ./office { Address }
 import ./views/applicants { Applicants }
 import ./views/application { Application }
 import ./views/ledger { Ledger }
+import ./views/map { DeskMap }
 import ./visit { visit }
 
 // Most of this office's regulations read a single field, which makes it a kind one to learn on.
@@ -27,6 +28,7 @@ view Game(address: Address) {
     <div class="papers">
       <tabs.Panel id="applicants" class="form-panel"><Application game={@game}/></tabs.Panel>
       <Ledger game={@game}/>
+      <DeskMap game={@game}/>
     </div>
   </main>
 }

@@ -3,9 +3,10 @@
 import json { Json }
 import ./form { Answer, Form }
 import ./office { Office }
-import ./procedure { stamp }
+import ./mapping { blank_map }
+import ./procedure { Desk, stamp }
 
-pub type Casefile { pub readonly sent: List<Form> }
+pub type Casefile { pub readonly sent: List<Form>, pub map: List<Desk> }
   // No form is counted against the player twice.
   // allow(slow-guard): a game takes dozens of forms, and only 6,561 exist.
   claim every later in 0..@sent.size {
@@ -14,7 +15,9 @@ pub type Casefile { pub readonly sent: List<Form> }
 
 pub Casefile is Json
 
-pub fn Casefile.new() -> Casefile { Casefile { sent: [] } }
+pub fn Casefile.new(office: Office) -> Casefile {
+  Casefile { sent: [], map: blank_map(office.desks) }
+}
 
 pub fn Casefile.submit(edit self, form: Form) {
   claim @sent == if old @sent.has(form) { old @sent } else { old @sent + [form] }

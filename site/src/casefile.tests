@@ -2,7 +2,7 @@ import ./samples { admirals_form, bakers_form, form_with, sample_office, vicars_
 
 test "the game is won once each client has an approved form" {
   office = sample_office()
-  var file = Casefile()
+  var file = Casefile(office)
   file.submit(form_with([:vicar, :wagon, :crown]))
   file.submit(form_with([:vicar, :castle, :crown, :bucket]))
   expect file.permit_count(office) == 0

@@ -1,5 +1,5 @@
 // Steps that the page tests share.
-import test_tabs { BrowserTab, css }
+import test_tabs { BrowserTab, css, role }
 import ./form { Form }
 
 pub fn fill_in(tab: BrowserTab, form: Form) {
@@ -16,3 +16,16 @@ pub fn send(tab: BrowserTab, form: Form) {
 pub fn call(tab: BrowserTab, name: Str) { tab.click(css(".applicants strong", text: name)) }
 
 pub fn verdict(tab: BrowserTab) -> Text { tab.texts(css(".verdict")).join("") }
+
+// Circles these answers on a desk's card, or rubs out any that are circled already.
+pub fn pencil_in(tab: BrowserTab, department: Str, labels: [Str]) {
+  tab.click("Notes on {department}")
+  for label in labels { tab.click(role(:checkbox, label)) }
+  tab.click("Done")
+}
+
+pub fn move_up(tab: BrowserTab, department: Str, places: Int) {
+  tab.press_in(css(".cards > li:has(.desk-{department}) > button"), "space")
+  for _ in 0..places { tab.press("up") }
+  tab.press("space")
+}

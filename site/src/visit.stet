@@ -1,16 +1,20 @@
 // The state of a game at one office, which all the views share.
 import storage
+import extra/sortable
 import widgets/toasts
 import ./casefile { Casefile }
 import ./clients { Client }
 import ./form { Answer, Form }
+import ./mapping
 import ./office { Address, Office }
+import ./procedure { Department }
 
 pub helper visit(address: Address) {
-  live saved = storage.slot("casefile-{address.code()}", Casefile())
-
   pub live office = Office.at(address)
+
+  live saved = storage.slot("casefile-{address.code()}", Casefile(@office))
   pub live file = @saved.value
+  pub live has_notes = @file.map.any(desk => not desk.pattern.is_empty())
 
   // The player comes first, as an applicant who is free to say anything.
   pub live applicants: List<Client> =
@@ -41,5 +45,17 @@ pub helper visit(address: Address) {
   pub fn submit() {
     submitted = @form
     @saved.change(it => it.submit(submitted))
+  }
+
+  pub fn mark_answer(department: Department, answer: Answer, is_marked: Bool) {
+    @saved.change(it => mapping.mark_answer(edit it.map, department, answer, is_marked))
+  }
+
+  pub fn set_wave(department: Department, count: u8) {
+    @saved.change(it => mapping.set_wave(edit it.map, department, count))
+  }
+
+  pub fn move_desk(move: sortable.Move<Department>) {
+    @saved.change(it => move.apply(edit it.map, desk => desk.department))
   }
 }

@@ -1,12 +1,37 @@
 // The sentences that the page builds from the game's values.
 import ./form { Answer }
-import ./procedure { Stamp }
+import ./procedure { Duty, Stamp, Step }
 
 pub fn verdict(number: Int, stamp: Stamp) -> Text {
   match stamp {
     :approved => "No. {number}: approved!"
     :returned(department) => "No. {number}: returned by {department.title}."
   }
+}
+
+pub fn forecast(stamp: Stamp) -> Text {
+  match stamp {
+    :approved => "It says this form gets through."
+    :returned(department) => "It says {department.title} returns this form."
+  }
+}
+
+pub fn agreement(explained: Int, sent: Int) -> Text {
+  if sent == 0 { return "There are no stamps to check it by yet." }
+  "It explains {explained} of your {sent.with_noun("stamp", "stamps")}."
+}
+
+pub table duty(of: Duty) -> Text {
+  :objects           => "objects to"
+  :waves_past(1)     => "waves past the next desk for"
+  :waves_past(count) => "waves past the next {count} desks for"
+}
+
+pub table step(taken: Step) -> Str {
+  :passed   => "passes"
+  :waved    => "waves"
+  :skipped  => "skipped"
+  :returned => "objects"
 }
 
 // What an applicant says about the answers that they won't change.

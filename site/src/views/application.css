@@ -47,6 +47,7 @@
   gap: 0.75rem;
   margin-bottom: -0.5rem;
   padding-block: 0.5rem;
+  border-top: 1.5px solid var(--ink);
   background: var(--paper);
 }
 

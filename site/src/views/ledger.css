@@ -25,6 +25,9 @@
 .answer { display: inline-grid; padding: 0.12rem; border-radius: 5px; vertical-align: middle; }
 .answer.differs { background: #eedcab; }
 
+.check { display: inline-grid; padding: 0.1rem; border-radius: 50%; color: var(--green-ink); vertical-align: middle; }
+.check.disagrees { color: var(--bright-paper); background: var(--red-ink); }
+
 .copy {
   min-width: 1.7rem;
   height: 1.7rem;
@@ -40,8 +43,8 @@
 .copy.current { color: var(--paper); background: var(--blue-ink); }
 .footnote { margin: auto 0 0; padding-top: 0.5rem; color: var(--faded-ink); font-size: 0.85rem; font-style: italic; }
 
-/* Beside the form, the ledger is as tall as the form is. */
-@media (min-width: 921px) {
+/* Between the form and the map, the ledger is as tall as they are. */
+@media (min-width: 1260px) {
   .entries { flex: 1 1 0; max-height: none; }
 }
 

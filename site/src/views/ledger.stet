@@ -1,9 +1,11 @@
 // Every form that has been sent, one to a row, so that they can be compared.
 import fields
+import icons { Icon }
 import extra/data_table
 import ../art/props { Pictogram }
 import ../art/stamps { SmallStamp }
 import ../form { Field, Form }
+import ../mapping { explains }
 import ../procedure { stamp }
 import ../visit { visit }
 import ./guidance { Guidance }
@@ -15,7 +17,10 @@ Entry is fields.Fields
 fn ledger_columns() -> List<data_table.Column> {
   [data_table.column("number", "No.")]
     + Field.all.map(field => data_table.column(field.name, field.label, has_data: false))
-    + [data_table.column("stamp", "Stamp", filter: true)]
+    + [
+      data_table.column("stamp", "Stamp", filter: true),
+      data_table.column("map", "Your map", has_data: false),
+    ]
 }
 
 pub view Ledger(game: visit) {
@@ -76,7 +81,22 @@ view Cell(game: visit, number: Int, form: Form, column: Str) {
     >
       "{number}"
     </button>
-  } else {
+  } else if column == "stamp" {
     <SmallStamp stamp={stamp(game.office.desks, form)}/>
+  } else if game.has_notes {
+    <MapCheck game={game} form={form}/>
   }
+}
+
+view MapCheck(game: visit, form: Form) {
+  agrees = explains(game.file.map, game.office.desks, form)
+  remark = if agrees {
+    "Your map agrees"
+  } else {
+    "Your map says {stamp(game.file.map, form).title()}"
+  }
+
+  <span class="check" class.disagrees={not agrees} role="img" aria-label={remark} data-tip={remark}>
+    <Icon name={if agrees { icons.check } else { icons.x }}/>
+  </span>
 }
