@@ -6,7 +6,8 @@ import ./views/applicants { Applicants }
 import ./views/application { Application }
 import ./views/ledger { Ledger }
 import ./views/map { DeskMap }
-import ./visit { visit }
+import ./views/permits { Celebration }
+import ./visit
 
 // Most of this office's regulations read a single field, which makes it a kind one to learn on.
 const first_office = Address { level: :parish, number: 2 }
@@ -20,7 +21,7 @@ view Page() {
 }
 
 view Game(address: Address) {
-  live game = visit(address)
+  live game = visit.visit(address)
 
   <header class="masthead"><h1>"Returned " <em>"With Corrections"</em></h1></header>
   <main>
@@ -31,4 +32,5 @@ view Game(address: Address) {
       <DeskMap game={@game}/>
     </div>
   </main>
+  if @game.is_celebrating { <Celebration game={@game}/> }
 }

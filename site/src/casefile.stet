@@ -25,6 +25,8 @@ pub fn Casefile.submit(edit self, form: Form) {
   if not @sent.has(form) { @sent.push(form) }
 }
 
+pub fn Casefile.number_of(self, form: Form) -> Int? { @sent.find(form).map(index => index + 1) }
+
 // The office doesn't read names, so any approved form with the right particulars is a permit.
 pub fn Casefile.permit(self, office: Office, particulars: [Answer]) -> Form? {
   claim if result is some(form) {
@@ -44,12 +46,19 @@ pub fn Casefile.permit_count(self, office: Office) -> Int {
   office.clients.count(client => @permit(office, client.particulars) is not none)
 }
 
-pub fn Casefile.is_won(self, office: Office) -> Bool {
-  claim result == every client in office.clients {
+// Forms that are sent after the last permit, to finish the map, don't count against the player.
+pub fn Casefile.forms_to_win(self, office: Office) -> Int? {
+  claim (result is not none) == every client in office.clients {
     any form in @sent {
       form.fits(client.particulars) and stamp(office.desks, form) is :approved
     }
   }
 
-  office.clients.all(client => @permit(office, client.particulars) is not none)
+  var needed = 0
+  for client in office.clients {
+    permit = try @permit(office, client.particulars)
+    needed = max(needed, try @number_of(permit))
+  }
+
+  needed
 }

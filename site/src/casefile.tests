@@ -10,9 +10,11 @@ test "the game is won once each client has an approved form" {
   file.submit(vicars_form())
   file.submit(vicars_form().amended([:cake]))
   file.submit(bakers_form())
-  expect file.permit_count(office) == 2 and not file.is_won(office)
+  expect file.permit_count(office) == 2 and file.forms_to_win(office) is none
   expect file.permit(office, office.clients[0].particulars) == vicars_form()
 
   file.submit(admirals_form())
-  expect file.permit_count(office) == 3 and file.is_won(office)
+  expect file.permit_count(office) == 3 and file.forms_to_win(office) == 6
+  file.submit(admirals_form().amended([:music]))
+  expect file.forms_to_win(office) == 6
 }

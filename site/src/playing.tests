@@ -1,6 +1,7 @@
 // Steps that the page tests share.
 import test_tabs { BrowserTab, css, role }
 import ./form { Form }
+import ./samples { admirals_form, bakers_form, vicars_form }
 
 pub fn fill_in(tab: BrowserTab, form: Form) {
   for answer in form.answers {
@@ -28,4 +29,8 @@ pub fn move_up(tab: BrowserTab, department: Str, places: Int) {
   tab.press_in(css(".cards > li:has(.desk-{department}) > button"), "space")
   for _ in 0..places { tab.press("up") }
   tab.press("space")
+}
+
+pub fn win_in_four(tab: BrowserTab) {
+  for form in [Form(), vicars_form(), bakers_form(), admirals_form()] { send(tab, form) }
 }

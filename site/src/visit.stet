@@ -14,6 +14,7 @@ pub helper visit(address: Address) {
 
   live saved = storage.slot("casefile-{address.code()}", Casefile(@office))
   pub live file = @saved.value
+  pub live forms_to_win = @file.forms_to_win(@office)
   pub live has_notes = @file.map.any(desk => not desk.pattern.is_empty())
 
   // The player comes first, as an applicant who is free to say anything.
@@ -31,6 +32,10 @@ pub helper visit(address: Address) {
 
   pub live form = @drafts[@turn].amended(@applicant.particulars)
 
+  pub var is_celebrating = false
+
+  pub fn stop_celebrating() { @is_celebrating = false }
+
   pub fn call_applicant(index: Int) { @turn = index }
 
   pub fn tick(answer: Answer) { @drafts[@turn].tick(answer) }
@@ -42,9 +47,21 @@ pub helper visit(address: Address) {
     }
   }
 
+  pub fn has_permit(client: Client) -> Bool {
+    @file.permit(@office, client.particulars) is not none
+  }
+
   pub fn submit() {
     submitted = @form
+    waiting = @office.clients.filter(client => not has_permit(client))
     @saved.change(it => it.submit(submitted))
+
+    served = waiting.first_where(client => has_permit(client)) else return
+    if @forms_to_win is none {
+      toasts.show("{served.name} may keep a goose. Who's next?", kind: :success)
+    } else {
+      @is_celebrating = true
+    }
   }
 
   pub fn mark_answer(department: Department, answer: Answer, is_marked: Bool) {

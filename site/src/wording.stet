@@ -21,6 +21,8 @@ pub fn agreement(explained: Int, sent: Int) -> Text {
   "It explains {explained} of your {sent.with_noun("stamp", "stamps")}."
 }
 
+pub fn victory(forms: Int) -> Text { "Three permits in {forms} forms" }
+
 pub table duty(of: Duty) -> Text {
   :objects           => "objects to"
   :waves_past(1)     => "waves past the next desk for"

@@ -17,10 +17,7 @@ pub view Applicants(game: visit) {
   >
     view label(turn) {
       client = game.applicants[turn]
-      <Applicant
-        client={client}
-        has_permit={game.file.permit(game.office, client.particulars) is not none}
-      />
+      <Applicant client={client} has_permit={game.has_permit(client)}/>
     }
   </tabs.Tabs>
 }

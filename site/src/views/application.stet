@@ -12,7 +12,7 @@ pub view Application(game: visit) {
   // The stamp is keyed by this, so that it comes down again on a form that's sent twice.
   var presses = 0
 
-  live number = game.file.sent.find(game.form).map(index => index + 1)
+  live number = game.file.number_of(game.form)
   live verdict = stamp(game.office.desks, game.form)
 
   fn submit() {

@@ -1,0 +1,28 @@
+import test_tabs { css, open_tab }
+import ../playing { send, win_in_four }
+import ../samples { vicars_form }
+
+with test_tabs
+
+test "a client's permit is announced once" {
+  tab = open_tab("/")
+  send(tab, vicars_form())
+  tab.click("Submit form")
+  send(tab, vicars_form().amended([:cake]))
+  expect tab.is_visible("Canon Bell may keep a goose. Who's next?")
+  expect tab.count(css(".toast")) == 1 and tab.count(css(".celebration")) == 0
+}
+
+test "the third permit wins the game" {
+  set_time_limit(2m)
+  tab = open_tab("/")
+  win_in_four(tab)
+  expect tab.texts(css(".celebration h2")) == ["Three permits in 4 forms"]
+  expect tab.texts(css(".permit strong")) == ["Canon Bell", "Miss Leaven", "Adm. Keel"]
+  expect tab.texts(css(".permit .caption")) == ["Permit No. 2", "Permit No. 3", "Permit No. 4"]
+  expect tab.count(css(".permit:nth-child(2) .prop-bathtub")) == 1
+
+  tab.click("Finish my map first")
+  tab.click("Submit form")
+  expect tab.count(css(".celebration")) == 0
+}
