@@ -22,6 +22,25 @@ main { display: grid; grid-template-columns: minmax(0, 1fr); gap: 0.8rem; }
 h1 { margin: 0; font-size: 1.7rem; }
 h1 em { color: var(--brass); font-weight: 400; }
 
+.masthead nav { display: flex; flex-wrap: wrap; gap: 0.1rem; }
+.masthead button { padding-inline: 0.55rem; color: var(--paper); background: none; font-size: 0.95rem; }
+.masthead button:hover { background: #ffffff1f; }
+.masthead button:focus-visible { outline-color: var(--brass); }
+
+.won {
+  display: flex;
+  flex-wrap: wrap;
+  align-items: center;
+  justify-content: space-between;
+  gap: 0.5rem;
+  max-width: none;
+  margin: 0;
+  padding-block: 0.5rem;
+  background: #cdeccb;
+}
+
+main.debrief { grid-template-columns: 26.5rem minmax(0, 1fr); align-items: start; gap: 1rem; }
+
 .papers {
   display: grid;
   grid-template-columns: minmax(26.5rem, 27fr) minmax(28rem, 31fr) minmax(19rem, 24fr);
@@ -36,7 +55,8 @@ h1 em { color: var(--brass); font-weight: 400; }
 }
 
 @media (max-width: 920px) {
-  .papers { grid-template-columns: minmax(0, 1fr); }
+  .papers, main.debrief { grid-template-columns: minmax(0, 1fr); }
+  .debrief .form-panel { order: 1; }
   .form-panel { position: static; }
   .page { max-width: 38rem; }
 }

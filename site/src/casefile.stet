@@ -6,7 +6,12 @@ import ./office { Office }
 import ./mapping { blank_map }
 import ./procedure { Desk, stamp }
 
-pub type Casefile { pub readonly sent: List<Form>, pub map: List<Desk> }
+// The file is closed when the player reads the real regulations.
+pub type Casefile {
+  pub readonly sent: List<Form>,
+  pub map: List<Desk>,
+  pub readonly is_closed: Bool = false,
+}
   // No form is counted against the player twice.
   // allow(slow-guard): a game takes dozens of forms, and only 6,561 exist.
   claim every later in 0..@sent.size {
@@ -20,10 +25,14 @@ pub fn Casefile.new(office: Office) -> Casefile {
 }
 
 pub fn Casefile.submit(edit self, form: Form) {
-  claim @sent == if old @sent.has(form) { old @sent } else { old @sent + [form] }
+  // Nobody can earn a permit after seeing the answers.
+  claim @sent == if @is_closed or old @sent.has(form) { old @sent } else { old @sent + [form] }
+  claim @is_closed == old @is_closed
 
-  if not @sent.has(form) { @sent.push(form) }
+  if not @is_closed and not @sent.has(form) { @sent.push(form) }
 }
+
+pub fn Casefile.close(edit self) { @is_closed = true }
 
 pub fn Casefile.number_of(self, form: Form) -> Int? { @sent.find(form).map(index => index + 1) }
 

@@ -21,7 +21,8 @@ pub helper visit(address: Address) {
   pub live applicants: List<Client> =
     [Client { name: "Yourself", particulars: [] }] + @office.clients
 
-  pub var turn = 0
+  var called = 0
+  pub live turn = if @file.is_closed { 0 } else { @called }
   pub live applicant = @applicants[@turn]
 
   // Each applicant has a form of their own, which starts as the last one that could have been
@@ -36,7 +37,7 @@ pub helper visit(address: Address) {
 
   pub fn stop_celebrating() { @is_celebrating = false }
 
-  pub fn call_applicant(index: Int) { @turn = index }
+  pub fn call_applicant(index: Int) { @called = index }
 
   pub fn tick(answer: Answer) { @drafts[@turn].tick(answer) }
 
@@ -62,6 +63,12 @@ pub helper visit(address: Address) {
     } else {
       @is_celebrating = true
     }
+  }
+
+  pub fn read_regulations() {
+    @drafts[0] = @form
+    @is_celebrating = false
+    @saved.change(it => it.close())
   }
 
   pub fn mark_answer(department: Department, answer: Answer, is_marked: Bool) {

@@ -2,11 +2,8 @@
 import ./form { Answer }
 import ./procedure { Duty, Stamp, Step }
 
-pub fn verdict(number: Int, stamp: Stamp) -> Text {
-  match stamp {
-    :approved => "No. {number}: approved!"
-    :returned(department) => "No. {number}: returned by {department.title}."
-  }
+pub fn verdict(stamp: Stamp) -> Text {
+  if stamp is :returned(department) { "returned by {department.title}." } else { "approved!" }
 }
 
 pub fn forecast(stamp: Stamp) -> Text {
@@ -22,6 +19,18 @@ pub fn agreement(explained: Int, sent: Int) -> Text {
 }
 
 pub fn victory(forms: Int) -> Text { "Three permits in {forms} forms" }
+
+pub fn defeat(permits: Int, forms: Int) -> Text {
+  "You gave up with {permits.with_noun("permit", "permits")} out of 3, after {forms.with_noun("form", "forms")}"
+}
+
+pub fn accuracy(explained: Int, possible: Int) -> Text {
+  if explained == possible {
+    return "Your map gives the right stamp for all {possible.with_commas()} possible forms. You now understand this office better than anyone who works in it."
+  }
+
+  "Your map gives the right stamp for {explained.with_commas()} of the {possible.with_commas()} possible forms."
+}
 
 pub table duty(of: Duty) -> Text {
   :objects           => "objects to"

@@ -1,4 +1,5 @@
-// The form on the counter. It shows a stamp whenever these very answers have been sent.
+// The form on the counter. It shows a stamp whenever these very answers have been sent, and for
+// any answers at all once the regulations have been read.
 import icons { Icon }
 import ../art/likeness { Likeness }
 import ../art/props { Pictogram }
@@ -24,7 +25,9 @@ pub view Application(game: visit) {
     <header><h2>"Application to Keep a Goose"</h2><span class="caption">"Form G-8"</span></header>
     <div class="attachment">
       <Likeness form={game.form}/>
-      if @number is not none { <LargeStamp key={@presses} stamp={@verdict}/> }
+      if @number is not none or game.file.is_closed {
+        <LargeStamp key={@presses} stamp={@verdict}/>
+      }
     </div>
     <p class="plea">"“{wording.plea(game.applicant.particulars)}”"</p>
     for field in Field.all {
@@ -38,12 +41,14 @@ pub view Application(game: visit) {
     <div class="counter">
       <p class="verdict" role="status">
         if @number is some(number) {
-          {wording.verdict(number, @verdict)}
+          "No. {number}: {wording.verdict(@verdict)}"
+        } else if game.file.is_closed {
+          "This one would be {wording.verdict(@verdict)}"
         } else {
           "Not yet submitted."
         }
       </p>
-      <button class="primary">"Submit form"</button>
+      if not game.file.is_closed { <button class="primary">"Submit form"</button> }
     </div>
   </form>
 }

@@ -18,6 +18,7 @@ pub view Celebration(game: visit) {
     <Permits game={game}/>
     <footer>
       <button on.click={game.stop_celebrating()}>"Finish my map first"</button>
+      <button class="primary" on.click={game.read_regulations()}>"Read the regulations"</button>
     </footer>
   </dialog.Dialog>
 }

@@ -1,0 +1,77 @@
+// The end of a game: the real procedure, beside the player's map of it.
+import fields
+import extra/data_table
+import ../art/stamps { department_ink }
+import ../form { every_form }
+import ../mapping { count_explained }
+import ../procedure { Desk }
+import ../visit { visit }
+import ../wording
+import ./pattern { Pattern }
+import ./permits { Permits }
+
+pub view Regulations(game: visit) {
+  live forms = every_form()
+  live explained = count_explained(game.file.map, game.office.desks, @forms)
+  live outcome = if game.forms_to_win is some(count) {
+    wording.victory(count)
+  } else {
+    wording.defeat(game.file.permit_count(game.office), game.file.sent.size)
+  }
+
+  <section class="paper regulations" aria-label="The regulations">
+    <header>
+      <h2 tabindex="-1" autofocus>"The Regulations"</h2>
+      <span class="caption">"Not for the public"</span>
+    </header>
+    <p class="outcome">"{@outcome}."</p>
+    if game.has_notes {
+      <p class="accuracy">{wording.accuracy(@explained, @forms.size)}</p>
+    }
+    <Comparison desks={game.office.desks} map={game.file.map}/>
+    <Permits game={game}/>
+  </section>
+}
+
+data Position { at: Int }
+Position is fields.Fields
+
+view Comparison(desks: List<Desk>, map: List<Desk>) {
+  live columns = [
+    data_table.column("desk", "Desk", has_data: false),
+    data_table.column("truth", "In fact", cell_class: "wrap", has_data: false),
+    data_table.column("guess", "On your map", cell_class: "wrap", has_data: false),
+  ]
+  live table =
+    data_table.table(List.filled_by(desks.size, at => Position { at }), row => "{row.at}", @columns)
+
+  <data_table.Table table={@table} label="The desks in order" class="comparison">
+    view cell(row, column) {
+      desk = desks[row.at]
+      match column {
+        "desk" => <strong style.color={department_ink(desk.department)}>
+          "{row.at + 1}. {desk.department.title}"
+        </strong>
+        "truth" => <span class="truth"><Regulation desk={desk}/></span>
+        else => <Guess map={map} desk={desk}/>
+      }
+    }
+  </data_table.Table>
+}
+
+view Guess(map: List<Desk>, desk: Desk) {
+  place =
+    map.find_where(guess => guess.department == desk.department and not guess.pattern.is_empty())
+
+  <span class="guessed">
+    if place is some(at) {
+      "Desk {at + 1}, " <Regulation desk={map[at]}/>
+    } else {
+      <em>"no guess"</em>
+    }
+  </span>
+}
+
+view Regulation(desk: Desk) {
+  "{wording.duty(desk.duty)} " <Pattern pattern={desk.pattern}/>
+}

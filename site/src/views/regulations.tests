@@ -1,0 +1,65 @@
+import test_tabs { css, open_tab }
+import ../playing { call, pencil_in, send, verdict, win_in_four }
+import ../samples { form_with, vicars_form }
+
+with test_tabs
+
+test "giving up asks first, and then shows the real desks in order" {
+  tab = open_tab("/")
+  tab.click("Give up")
+  tab.click("Keep trying")
+  expect tab.count(css(".truth")) == 0
+
+  send(tab, vicars_form())
+  tab.click("Give up")
+  tab.click("Show me")
+  expect tab.texts(css(".outcome")) == ["You gave up with 1 permit out of 3, after 1 form."]
+  expect tab.texts(css(".permit strong")) == ["Canon Bell"]
+  expect tab.texts(css(".comparison strong"))
+    == ["1. Trades", "2. Loopholes", "3. Waterworks", "4. Hats", "5. Conduct", "6. Motives"]
+  expect tab.texts(css(".truth")) == [
+    "objects to Baker or Admiral with Placid or Gloomy",
+    "waves past the next 2 desks for Bathtub or Bucket with Grass",
+    "objects to Pond",
+    "objects to Bonnet",
+    "objects to Cottage or Wagon with Gloomy or Furious",
+    "objects to Sentry",
+  ]
+}
+
+test "once the regulations are read, any form can be tried but none can be sent, in any tab" {
+  (tab, other) = (open_tab("/"), open_tab("/"))
+  call(tab, "Canon Bell")
+  tab.click("Give up")
+  tab.click("Show me")
+  expect verdict(tab) == "This one would be returned by Waterworks."
+  tab.click("Baker")
+  expect verdict(tab) == "This one would be returned by Trades."
+  tab.reload()
+  expect not tab.is_visible("Submit form") and not other.is_visible("Submit form")
+}
+
+// Trades returns 4/9 of all forms, which is 2,916. This map approves the rest, and is right about
+// the 588 that really are approved: 7 choices of occupation, dwelling and temper, times 14 of
+// headwear, bathing and diet, times 2 purposes and 3 plumages.
+test "the map is marked against every possible form" {
+  tab = open_tab("/")
+  pencil_in(tab, "Trades", ["Baker", "Admiral", "Placid", "Gloomy"])
+  tab.click("Give up")
+  tab.click("Show me")
+  expect tab.texts(css(".accuracy"))
+    == ["Your map gives the right stamp for 3,504 of the 6,561 possible forms."]
+  expect tab.texts(css(".guessed"))[..2]
+    == ["Desk 1, objects to Baker or Admiral with Placid or Gloomy", "no guess"]
+}
+
+test "a winner can send more forms for free, and then read the regulations" {
+  set_time_limit(2m)
+  tab = open_tab("/")
+  win_in_four(tab)
+  tab.press("escape")
+  send(tab, form_with([:music]))
+  tab.click("Read the regulations")
+  expect tab.texts(css(".outcome")) == ["Three permits in 4 forms."]
+  expect tab.count(css(".permit")) == 3
+}
