@@ -39,7 +39,8 @@ h1 em { color: var(--brass); font-weight: 400; }
   background: #cdeccb;
 }
 
-main.debrief { grid-template-columns: 26.5rem minmax(0, 1fr); align-items: start; gap: 1rem; }
+main.debrief { grid-template-columns: 26.5rem minmax(0, 1fr); grid-template-rows: auto 1fr; align-items: start; gap: 1rem; }
+.debrief .form-panel { grid-area: 1 / 1 / span 2; }
 
 .papers {
   display: grid;
@@ -56,7 +57,7 @@ main.debrief { grid-template-columns: 26.5rem minmax(0, 1fr); align-items: start
 
 @media (max-width: 920px) {
   .papers, main.debrief { grid-template-columns: minmax(0, 1fr); }
-  .debrief .form-panel { order: 1; }
+  .debrief .form-panel { grid-area: auto; }
   .form-panel { position: static; }
   .page { max-width: 38rem; }
 }

@@ -9,7 +9,7 @@ import ./views/application { Application }
 import ./views/ledger { Ledger }
 import ./views/map { DeskMap }
 import ./views/permits { Celebration }
-import ./views/regulations { Regulations }
+import ./views/regulations { Regulations, SmallPrint }
 import ./visit
 import ./wording
 
@@ -74,7 +74,8 @@ view Counter(game: visit.visit) {
 
 view Debrief(game: visit.visit) {
   <main class="debrief">
-    <div class="form-panel"><Application game={game}/></div>
     <Regulations game={game}/>
+    <div class="form-panel"><Application game={game}/></div>
+    <SmallPrint game={game}/>
   </main>
 }

@@ -38,9 +38,9 @@
 }
 
 /* The button and the verdict stay in sight in a window that's shorter than the form. */
+.counter:has(button) { position: sticky; bottom: 0; }
+
 .counter {
-  position: sticky;
-  bottom: 0;
   display: flex;
   align-items: center;
   justify-content: space-between;

@@ -1,6 +1,7 @@
 // The end of a game: the real procedure, beside the player's map of it.
 import fields
 import extra/data_table
+import ../art/corridor { Corridor }
 import ../art/stamps { department_ink }
 import ../form { every_form }
 import ../mapping { count_explained }
@@ -28,6 +29,14 @@ pub view Regulations(game: visit) {
     if game.has_notes {
       <p class="accuracy">{wording.accuracy(@explained, @forms.size)}</p>
     }
+    <figure><Corridor desks={game.office.desks} form={game.form}/></figure>
+    <p class="hint">"Change any answer on the form to see how far she gets."</p>
+  </section>
+}
+
+// This is a sheet of its own so that, on a phone, the form can come straight after the corridor.
+pub view SmallPrint(game: visit) {
+  <section class="paper" aria-label="The small print">
     <Comparison desks={game.office.desks} map={game.file.map}/>
     <Permits game={game}/>
   </section>

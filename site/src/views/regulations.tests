@@ -1,4 +1,4 @@
-import test_tabs { css, open_tab }
+import test_tabs { css, open_tab, wait }
 import ../playing { call, pencil_in, send, verdict, win_in_four }
 import ../samples { form_with, vicars_form }
 
@@ -62,4 +62,27 @@ test "a winner can send more forms for free, and then read the regulations" {
   tab.click("Read the regulations")
   expect tab.texts(css(".outcome")) == ["Three permits in 4 forms."]
   expect tab.count(css(".permit")) == 3
+}
+
+// Seven doors are 137 apart, from 104 to 926, and the goose stands 66 short of one.
+test "the corridor shows the route of the form on the counter" {
+  tab = open_tab("/")
+  tab.click("Give up")
+  tab.click("Show me")
+  expect tab.texts(css(".nameplate"))
+    == ["Trades", "Loopholes", "Waterworks", "Hats", "Conduct", "Motives", "Permits"]
+  expect tab.attribute(css(".arc"), "d") == "M0 60C0 4 411 4 411 56"
+
+  tab.click("Vicar")
+  tab.click("Bucket")
+  wait(3s)
+  expect tab.texts(css(".fate")) == ["passes", "waves", "skipped", "skipped", "passes", "passes"]
+  expect tab.count(css(".flyover.taken")) == 1
+  expect tab.attribute(css(".walker"), "style") == "translate: 860px 106px;"
+
+  tab.click("Cake")
+  wait(3s)
+  expect tab.texts(css(".fate")) == ["passes", "passes", "passes", "objects"]
+  expect tab.count(css(".flyover.taken")) == 0
+  expect tab.attribute(css(".walker"), "style") == "translate: 449px 106px;"
 }
