@@ -9,24 +9,6 @@
 
 main { display: grid; grid-template-columns: minmax(0, 1fr); gap: 0.8rem; }
 
-.masthead {
-  display: flex;
-  flex-wrap: wrap;
-  align-items: center;
-  justify-content: space-between;
-  gap: 0.2rem 1rem;
-  padding: 0.6rem 0;
-  color: var(--paper);
-}
-
-h1 { margin: 0; font-size: 1.7rem; }
-h1 em { color: var(--brass); font-weight: 400; }
-
-.masthead nav { display: flex; flex-wrap: wrap; gap: 0.1rem; }
-.masthead button { padding-inline: 0.55rem; color: var(--paper); background: none; font-size: 0.95rem; }
-.masthead button:hover { background: #ffffff1f; }
-.masthead button:focus-visible { outline-color: var(--brass); }
-
 .won {
   display: flex;
   flex-wrap: wrap;
@@ -41,6 +23,10 @@ h1 em { color: var(--brass); font-weight: 400; }
 
 main.debrief { grid-template-columns: 26.5rem minmax(0, 1fr); grid-template-rows: auto 1fr; align-items: start; gap: 1rem; }
 .debrief .form-panel { grid-area: 1 / 1 / span 2; }
+
+.onward { display: flex; flex-wrap: wrap; align-items: center; gap: 0.4rem; margin-top: 1rem; }
+.onward span { flex-basis: 100%; font-style: italic; }
+.onward button { flex: auto; }
 
 .papers {
   display: grid;

@@ -1,13 +1,16 @@
-import icons { Icon }
+import router
+import storage
 import widgets/dialog
 import widgets/tabs
 import widgets/toasts
 import widgets/tooltips
+import ./drafting { Level }
 import ./office { Address }
 import ./views/applicants { Applicants }
 import ./views/application { Application }
 import ./views/ledger { Ledger }
 import ./views/map { DeskMap }
+import ./views/masthead { Masthead, go_to_another }
 import ./views/permits { Celebration }
 import ./views/regulations { Regulations, SmallPrint }
 import ./visit
@@ -16,9 +19,29 @@ import ./wording
 // Most of this office's regulations read a single field, which makes it a kind one to learn on.
 const first_office = Address { level: :parish, number: 2 }
 
+live last_visited = storage.slot("last-office", first_office.code())
+live requested = Address.parse(router.query("office") else "")
+
+// The address always comes to name the office, so that each tab keeps its own and Back works.
+task keep_address {
+  restart on router.url
+
+  if @requested is some(address) {
+    @last_visited.set(address.code())
+    return
+  }
+
+  fallback = Address.parse(@last_visited.value) else first_office
+  if router.query("office") is not none {
+    toasts.show("There is no such office. You have been referred to {fallback.title()}.")
+  }
+
+  router.replace("?office={fallback.code()}")
+}
+
 view Page() {
   <div class="page light">
-    <Game address={first_office}/>
+    if @requested is some(address) { <Game key={address.code()} address={address}/> }
     <dialog.ConfirmDialog/>
     <toasts.ToastList/>
     <tooltips.Tooltips/>
@@ -28,27 +51,12 @@ view Page() {
 view Game(address: Address) {
   live game = visit.visit(address)
 
-  fn give_up() {
-    detail = "You'll see the secret regulations, and this office will take no more forms."
-    if await dialog.confirm(
-      "Give up here?",
-      detail: detail,
-      accept: "Show me",
-      decline: "Keep trying",
-    ) {
-      @game.read_regulations()
-    }
+  <Masthead game={@game} address={address}/>
+  if @game.file.is_closed {
+    <Debrief game={@game} address={address}/>
+  } else {
+    <Counter game={@game}/>
   }
-
-  <header class="masthead">
-    <h1>"Returned " <em>"With Corrections"</em></h1>
-    <nav aria-label="Game">
-      if not @game.file.is_closed and @game.forms_to_win is none {
-        <button on.click={await give_up()}><Icon name={icons.flag}/>"Give up"</button>
-      }
-    </nav>
-  </header>
-  if @game.file.is_closed { <Debrief game={@game}/> } else { <Counter game={@game}/> }
   if @game.is_celebrating { <Celebration game={@game}/> }
 }
 
@@ -72,10 +80,18 @@ view Counter(game: visit.visit) {
   </main>
 }
 
-view Debrief(game: visit.visit) {
+view Debrief(game: visit.visit, address: Address) {
   <main class="debrief">
     <Regulations game={game}/>
-    <div class="form-panel"><Application game={game}/></div>
+    <div class="form-panel">
+      <Application game={game}/>
+      <div class="paper onward">
+        <span>"Other geese are waiting. Apply to a new…"</span>
+        for level in Level.all {
+          <button class="primary" on.click={go_to_another(level, address)}>{level.title}</button>
+        }
+      </div>
+    </div>
     <SmallPrint game={game}/>
   </main>
 }

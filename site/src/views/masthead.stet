@@ -1,0 +1,71 @@
+// The title, and the buttons that aren't part of the puzzle.
+import browser
+import icons { Icon }
+import router
+import widgets/dialog
+import widgets/menus
+import widgets/toasts
+import ../drafting { Level }
+import ../office { Address, offices_per_level }
+import ../visit { visit }
+import ./guidance { Guidance }
+
+table difficulty(level: Level) -> Str {
+  :parish => "tiresome"
+  :town => "obstructive"
+  :ministry => "Kafkaesque"
+}
+
+pub view Masthead(game: visit, address: Address) {
+  var shows_help = false
+
+  fn give_up() {
+    detail = "You'll see the secret regulations, and this office will take no more forms."
+    is_sure = await dialog.confirm("Give up here?", detail, "Show me", "Keep trying")
+    if is_sure { game.read_regulations() }
+  }
+
+  <header class="masthead">
+    <h1>"Returned " <em>"With Corrections"</em></h1>
+    <nav aria-label="Game">
+      <menus.Menu class="tool office">
+        view label() { <Icon name={icons.landmark}/>{address.title()}<Icon name={icons.chevron_down}/> }
+        for level in Level.all {
+          <menus.MenuItem on.click={go_to_another(level, address)}>"New {level.title} ({difficulty(level)})"</menus.MenuItem>
+        }
+        <menus.MenuItem on.click={copy_link()}>"Copy a link to this office"</menus.MenuItem>
+      </menus.Menu>
+      <button class="tool" aria-label="How to play" on.click={@shows_help = true}>
+        <Icon name={icons.book_open}/><span class="wide-only">"How to play"</span>
+      </button>
+      if not game.file.is_closed and game.forms_to_win is none {
+        <button class="tool" aria-label="Give up" on.click={await give_up()}>
+          <Icon name={icons.flag}/><span class="wide-only">"Give up"</span>
+        </button>
+      }
+    </nav>
+  </header>
+  if @shows_help {
+    <dialog.Dialog class="paper" aria-label="Notes for applicants" on.close={@shows_help = false}>
+      <h2 tabindex="-1" autofocus>"Notes for Applicants"</h2>
+      <Guidance/>
+      <footer><button class="primary" on.click={@shows_help = false}>"Understood"</button></footer>
+    </dialog.Dialog>
+  }
+}
+
+// Goes to any office of this level, except one that has the present office's number.
+pub fn go_to_another(level: Level, present: Address) {
+  number = (present.number + Random.below(offices_per_level - 1)) % offices_per_level + 1
+  router.push("?office={Address { level, number }.code()}")
+}
+
+action copy_link() {
+  skip if running
+
+  if await Clipboard.write(window.location.href) {
+    toasts.show("Link copied. Whoever opens it gets the same desks and clients.")
+  } else {
+    toasts.show("The link couldn't be copied, but it's in the address bar.", kind: :warning)
+  }
+}
