@@ -63,3 +63,10 @@ test "the notes can be read again" {
   tab.click("Understood")
   expect not tab.is_visible("Notes for Applicants")
 }
+
+test "the sound stays off once it's muted" {
+  tab = open_tab("/")
+  tab.click("Mute")
+  tab.reload()
+  expect tab.is_visible("Unmute")
+}

@@ -29,20 +29,34 @@ pub view Corridor(desks: List<Desk>, form: Form) {
     }
   }
 
-  <svg class="corridor" viewBox="0 0 {width} 200" role="img" aria-label="The corridor, where this form is {wording.verdict(stamp(desks, form))}" text-anchor="middle">
+  <svg
+    class="corridor"
+    viewBox="0 0 {width} 200"
+    role="img"
+    aria-label="The corridor, where this form is {wording.verdict(stamp(desks, form))}"
+    text-anchor="middle"
+  >
     <rect width={width} height="200" fill="#e6dab9"/>
     <rect y="128" width={width} height="32" fill="#c9b589"/>
     <path d="M-2 160h{width + 4}v42H-2z" fill="#f3e9cf" stroke={ink}/>
     for at, desk in desks key at {
       <g transform="translate({door_x(at, @spacing)} 0)">
-        <Door title={desk.department.title} color={department_ink(desk.department)} step={@steps.get(at)}/>
+        <Door
+          title={desk.department.title}
+          color={department_ink(desk.department)}
+          step={@steps.get(at)}
+        />
         if desk.duty is :waves_past(count) {
           <Flyover length={(count + 1) * @spacing} is_taken={@steps.get(at) is some(:waved)}/>
         }
       </g>
     }
     <g transform="translate({door_x(desks.size, @spacing)} 0)"><WayOut/></g>
-    <Walker form={form} x={door_x(@goose_at, @spacing) - 66} is_flying={@steps.get(@goose_at) is some(:skipped)}/>
+    <Walker
+      form={form}
+      x={door_x(@goose_at, @spacing) - 66}
+      is_flying={@steps.get(@goose_at) is some(:skipped)}
+    />
   </svg>
 }
 
@@ -55,7 +69,9 @@ view Door(title: Str, color: Literal, step: Step?) {
     <path d="M-13 94h26v26h-26z" fill="#e8f0ec"/>
     <circle cx="13" cy="130" r="2.5" fill="#e9c46f"/>
   </g>
-  if step is some(taken) { <text class="fate {taken.name}" y="191">{wording.step(taken)}</text> }
+  if step is some(taken) {
+    <text class="fate {taken.name}" y="191">{wording.step(taken)}</text>
+  }
 }
 
 view WayOut() {
@@ -74,6 +90,8 @@ view Flyover(length: Int, is_taken: Bool) {
 
 view Walker(form: Form, x: Int, is_flying: Bool) {
   <g class="walker" style.translate="{x}px {if is_flying { 4 } else { 106 }}px">
-    <g transform="scale(.55)" stroke={ink} stroke-width="2.4" stroke-linejoin="round"><Goose form={form}/></g>
+    <g transform="scale(.55)" stroke={ink} stroke-width="2.4" stroke-linejoin="round">
+      <Goose form={form}/>
+    </g>
   </g>
 }

@@ -6,6 +6,7 @@ import ../art/props { Pictogram }
 import ../art/stamps { LargeStamp }
 import ../form { Answer, Field }
 import ../procedure { stamp }
+import ../sound
 import ../visit { visit }
 import ../wording
 
@@ -18,6 +19,7 @@ pub view Application(game: visit) {
 
   fn submit() {
     game.submit()
+    sound.play(@verdict)
     @presses += 1
   }
 

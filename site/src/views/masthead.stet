@@ -7,12 +7,13 @@ import widgets/menus
 import widgets/toasts
 import ../drafting { Level }
 import ../office { Address, offices_per_level }
+import ../sound
 import ../visit { visit }
 import ./guidance { Guidance }
 
 table difficulty(level: Level) -> Str {
-  :parish => "tiresome"
-  :town => "obstructive"
+  :parish   => "tiresome"
+  :town     => "obstructive"
   :ministry => "Kafkaesque"
 }
 
@@ -29,9 +30,13 @@ pub view Masthead(game: visit, address: Address) {
     <h1>"Returned " <em>"With Corrections"</em></h1>
     <nav aria-label="Game">
       <menus.Menu class="tool office">
-        view label() { <Icon name={icons.landmark}/>{address.title()}<Icon name={icons.chevron_down}/> }
+        view label() {
+          <Icon name={icons.landmark}/>{address.title()}<Icon name={icons.chevron_down}/>
+        }
         for level in Level.all {
-          <menus.MenuItem on.click={go_to_another(level, address)}>"New {level.title} ({difficulty(level)})"</menus.MenuItem>
+          <menus.MenuItem on.click={go_to_another(level, address)}>
+            "New {level.title} ({difficulty(level)})"
+          </menus.MenuItem>
         }
         <menus.MenuItem on.click={copy_link()}>"Copy a link to this office"</menus.MenuItem>
       </menus.Menu>
@@ -43,6 +48,13 @@ pub view Masthead(game: visit, address: Address) {
           <Icon name={icons.flag}/><span class="wide-only">"Give up"</span>
         </button>
       }
+      <button
+        class="tool"
+        aria-label={if sound.is_on { "Mute" } else { "Unmute" }}
+        on.click={sound.toggle()}
+      >
+        <Icon name={if sound.is_on { icons.volume_2 } else { icons.volume_x }}/>
+      </button>
     </nav>
   </header>
   if @shows_help {
