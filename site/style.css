@@ -94,3 +94,15 @@ body {
   .question .caption { font-size: 0.64rem; }
   .choice { gap: 0.2rem; padding: 0.3rem 0.2rem; font-size: 0.85rem; }
 }
+
+/* The whole form fits a small laptop's window. */
+@media (min-width: 921px) and (max-height: 790px) {
+  :root { --font-size: 15px; font-size: 90%; }
+  .question { padding-block: 0.05rem; }
+  .choice { padding-block: 0.08rem; }
+}
+
+/* At the bottom of a phone, a toast would cover the form's button. */
+@media (max-width: 920px) {
+  .toasts { --toasts-inset: 0.5rem 0.5rem auto auto; }
+}

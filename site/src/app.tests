@@ -1,5 +1,9 @@
-import test_tabs { css, open_tab }
-import ./playing { verdict }
+import json
+import test_tabs { becomes_true, css, open_tab, role }
+import ./casefile { Casefile }
+import ./form { every_form }
+import ./playing { pencil_in, verdict }
+import ./samples { sample_office }
 
 with test_tabs
 
@@ -37,6 +41,7 @@ test "a link to no office says so, and opens another" {
 }
 
 test "going back while asked about giving up closes neither office" {
+  set_time_limit(2m)
   tab = open_tab("/")
   tab.click("Parish Office No. 2")
   tab.click("New Parish Office (tiresome)")
@@ -69,4 +74,35 @@ test "the sound stays off once it's muted" {
   tab.click("Mute")
   tab.reload()
   expect tab.is_visible("Unmute")
+}
+
+test "a long game fits a phone, and its ledger scrolls back to the first form" {
+  set_time_limit(2m)
+  var file = Casefile(sample_office())
+  forms = every_form()
+  for at in 0..300 { file.submit(forms[at * 20]) }
+
+  tab = open_tab("/")
+  tab.resize(360, 740)
+  tab.store(:local, "casefile-parish-2", json.encode(file))
+  pencil_in(tab, "Conduct", ["Cottage", "Wagon", "Gloomy", "Furious"])
+  expect tab.texts(css(".total")) == ["300 forms sent"] and tab.is_visible("Copy form 300")
+  for part in ["html", ".application", ".entries", ".map"] {
+    expect not tab.overflows_horizontally(css(part))
+  }
+
+  tab.scroll_by(css(".entries"), 0.0, 50_000.0)
+  expect becomes_true(2s, () => tab.is_visible("Copy form 1"))
+}
+
+test "the whole form shows on a small laptop" {
+  tab = open_tab("/")
+  tab.resize(1366, 680)
+  last_row = tab.bounding_box(role(:radio, "Music"))
+  expect last_row.y + last_row.height <= tab.bounding_box(css(".counter")).y
+}
+
+test "pressing things at random breaks nothing" {
+  set_time_limit(3m)
+  open_tab("/").run_random_steps(80)
 }

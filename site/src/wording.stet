@@ -15,7 +15,7 @@ pub fn forecast(stamp: Stamp) -> Text {
 
 pub fn agreement(explained: Int, sent: Int) -> Text {
   if sent == 0 { return "There are no stamps to check it by yet." }
-  "It explains {explained} of your {sent.with_noun("stamp", "stamps")}."
+  "It explains {explained} of {sent.with_noun("stamp", "stamps")}."
 }
 
 pub fn victory(forms: Int) -> Text { "Three permits in {forms} forms" }
@@ -48,7 +48,7 @@ pub table step(taken: Step) -> Str {
 // What an applicant says about the answers that they won't change.
 pub fn plea(particulars: [Answer]) -> Text {
   if particulars.is_empty() {
-    return "All I want is a goose. I will put down whatever it takes."
+    return "All I want is a goose permit. And one for each of my three clients."
   }
 
   particulars.map(answer => Text(excuse(answer))).join(" ")

@@ -17,8 +17,8 @@
 .large-stamp {
   position: absolute;
   top: -29%;
-  right: -4%;
-  width: 43%;
+  right: -1%;
+  width: 41%;
   rotate: 8deg;
   pointer-events: none;
 }

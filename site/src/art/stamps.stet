@@ -25,7 +25,7 @@ pub view SmallStamp(stamp: Stamp) {
 
 pub view LargeStamp(stamp: Stamp) {
   (above, below) = if stamp is :approved {
-    ("PERMIT FOR", "ONE (1) GOOSE")
+    ("RELUCTANTLY", "FOR ONE (1) GOOSE")
   } else {
     ("RETURNED BY", "NO REASON GIVEN")
   }

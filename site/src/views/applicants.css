@@ -51,6 +51,7 @@
 @media (max-width: 920px) {
   .applicants { grid-template-columns: repeat(2, minmax(0, 1fr)); }
   .portrait { width: 2.2rem; height: 2.2rem; }
+  .granted { top: -0.6rem; padding-block: 0; font-size: 0.6rem; }
   .who strong { font-size: 0.95rem; }
   .who small { font-size: 0.75rem; }
 }

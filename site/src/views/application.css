@@ -53,3 +53,6 @@
 
 .counter button { flex: none; height: 2.6rem; padding-inline: 1.2rem; font-size: 1.05rem; }
 .verdict { margin: 0; font: 0.82rem/1.25 var(--typewriter); }
+
+/* An answer that gets the focus is scrolled clear of the counter. */
+.choice input { scroll-margin-bottom: 4.5rem; }

@@ -18,7 +18,7 @@ pub view Guidance() {
       </li>
       <li>
         <strong>"Find the exceptions. "</strong>
-        "Some desks never stamp. They read one or two fields, and quietly wave certain forms past the next one, two or three desks."
+        "Some desks never stamp. They read one or two fields, and quietly wave certain forms past the next one, two or three desks, which then never see them."
       </li>
       <li>
         <strong>"Serve your clients. "</strong>

@@ -3,7 +3,7 @@
 .ledger > header > :global(button) { height: 1.5rem; min-height: 0; font-size: 0.85rem; }
 .total { margin-right: auto; }
 
-.entries { min-height: 0; max-height: 24rem; margin: 0; border: 0; border-radius: 0; background: none; }
+.entries { min-height: 0; max-height: 24rem; margin: 0; padding: 0; border: 0; border-radius: 0; background: none; }
 
 /* The table sizes its columns inline, for text. These hold pictures, and have to fit a phone. */
 .entries :global(table) { width: 100%; min-width: 0 !important; table-layout: auto !important; }
@@ -51,5 +51,6 @@
 @media (max-width: 480px) {
   .entries { --stamp-size: 0.55rem; }
   .answer { padding: 0.05rem; }
+  .check { font-size: 0.7rem; }
   .answer :global(.pictogram) { width: 5.6vw; height: 5.6vw; }
 }

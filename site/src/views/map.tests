@@ -29,12 +29,12 @@ test "the ledger marks the stamps that the map doesn't explain, and order matter
   send(tab, vicars_form())
   pencil_in(tab, "Hats", ["Bonnet"])
   pencil_in(tab, "Waterworks", ["Pond"])
-  expect tab.texts(css(".agreement")) == ["It explains 2 of your 3 stamps."]
+  expect tab.texts(css(".agreement")) == ["It explains 2 of 3 stamps."]
   expect tab.texts(css("tr:has(.disagrees) .copy")) == ["1"]
   expect tab.attribute(css(".disagrees"), "aria-label") == "Your map says Hats"
 
   move_up(tab, "waterworks", 1)
-  expect tab.texts(css(".agreement")) == ["It explains 3 of your 3 stamps."]
+  expect tab.texts(css(".agreement")) == ["It explains 3 of 3 stamps."]
   expect tab.count(css(".disagrees")) == 0
 }
 
@@ -61,4 +61,19 @@ test "a move that's given up leaves the map as it was" {
   expect tab.bounding_box(css(".desk-hats")).y < tab.bounding_box(css(".desk-conduct")).y
   tab.press("escape")
   expect tab.texts(css(".desk .heading strong")) == before
+}
+
+test "a card is dragged by its handle, and a press anywhere else on it opens its sheet" {
+  set_time_limit(2m)
+  tab = open_tab("/")
+  tab.resize(1366, 860)
+  tab.drag(css(".cards > li:has(.desk-loopholes) > button"), css(".map .findings"))
+  wait(1s)
+  expect tab.texts(css(".desk .heading strong"))[..2] == ["Loopholes", "Trades"]
+
+  tab.point_at(css(".desk-hats"), 40.0, 35.0)
+  tab.pointer_down()
+  wait(200ms)
+  tab.pointer_up()
+  expect tab.texts(css(".prompt")) == ["Hats objects to:"]
 }
