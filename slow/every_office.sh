@@ -1,5 +1,5 @@
 #!/bin/sh
-# Generates all 2,997 offices and checks each by brute force, which takes a few minutes. Nothing
+# Generates all 2,997 offices and checks each by brute force, which takes about ten minutes. Nothing
 # proves that the generator's search ends, so run this from the project's top after changing it.
 set -eu
 

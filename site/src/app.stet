@@ -16,7 +16,7 @@ import ./views/regulations { Regulations, SmallPrint }
 import ./visit
 import ./wording
 
-// Most of this office's regulations read a single field, which makes it a kind one to learn on.
+// Most of this office's objections read a single field, which makes it a kind one to learn on.
 const first_office = Address { level: :parish, number: 2 }
 
 live last_visited = storage.slot("last-office", first_office.code())

@@ -57,6 +57,13 @@ test "an address always gives the same office" {
   expect office.clients.map(client => client.particulars) == expected
 }
 
+test "the largest offices are pinned down too" {
+  office = Office.at(Address { level: :ministry, number: 4 })
+  expect office.desks.map(desk => Text(desk.department.name)).join(" ")
+    == "motives precedents hats favours rations loopholes conduct waterworks housing trades feathers"
+  expect office.clients.map(client => client.name) == ["Adm. Bilge", "Mrs Eccles", "Rev. Vesper"]
+}
+
 test "an address is read back from its code" (address: Address) {
   expect Address.parse(address.code()) == address
 }

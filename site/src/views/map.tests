@@ -50,6 +50,8 @@ test "the forecast follows the map alone, waves and all" {
   tab.type("How far Loopholes waves", "2")
   expect tab.texts(css(".desk.skipped .heading strong")) == ["Hats", "Waterworks"]
   expect tab.texts(css(".forecast")) == ["It says this form gets through."]
+  tab.reload()
+  expect tab.value("How far Loopholes waves") == "2"
 }
 
 test "a move that's given up leaves the map as it was" {
