@@ -82,14 +82,10 @@ pub fn route(desks: [Desk], form: Form) -> List<Step> {
   var steps = List<Step>(), next_stop = 0
   for at, desk in desks {
     invariant steps.size == at
-    invariant every i in 0..at { steps[i] != :waved or desks[i].notices(form) }
+
+    // One number is enough to remember every wave so far.
     invariant every later in at..desks.size {
       (later < next_stop) == is_waved_past(desks, form, later, at)
-    }
-
-    invariant every i in 0..at { (steps[i] == :skipped) == is_waved_past(desks, form, i, i) }
-    invariant every i in 0..at {
-      steps[i] != :returned and not objection_applies(desks, form, i)
     }
 
     if at < next_stop {

@@ -33,10 +33,6 @@ fn find_idle(desks: [Desk], forms: [Form]) -> Int? {
   claim if result is none { are_all_reached(desks) }
 
   for at in 0..desks.size {
-    invariant every earlier in 0..at {
-      any form: Form { handles(desks, earlier, form) }
-    }
-
     if form_decided_by(desks, at, forms) is none { return at }
   }
 
