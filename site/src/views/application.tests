@@ -82,3 +82,10 @@ test "a saved game that can't be read is started afresh" {
   tab.click("Submit form")
   expect verdict(tab) == "No. 1: returned by Trades."
 }
+
+test "Enter on an answer submits the form" {
+  tab = open_tab("/")
+  tab.click("Vicar")
+  tab.press("enter")
+  expect verdict(tab) == "No. 1: returned by Waterworks."
+}
