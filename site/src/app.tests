@@ -34,6 +34,30 @@ test "a copied link gives a friend the same clients, and none of the progress" {
   expect verdict(friend) == "Not yet submitted."
 }
 
+// office.tests pins this office down in native code, and the page generates it in JavaScript.
+test "a link gives the office that was published" {
+  tab = open_tab("/?office=town-12")
+  expect tab.texts(css(".who strong"))[1..] == ["Mrs Eccles", "Adm. Spume", "Dean Lent"]
+  expect tab.texts(css(".who small"))[1..]
+    == ["Baker, Slate, Cake", "Admiral, Placid, Apples", "Vicar, Gloomy, Pond, Apples"]
+
+  tab.click("Give up")
+  tab.click("Show me")
+  expect tab.texts(css(".nameplate")).join(" ")
+    == "Waterworks Conduct Loopholes Hats Motives Rations Feathers Precedents Trades Permits"
+  expect tab.texts(css(".truth")) == [
+    "objects to Vicar or Admiral with Bathtub",
+    "objects to Wagon or Castle with Gloomy or Furious",
+    "waves past the next 2 desks for Gloomy with Music",
+    "objects to Crown",
+    "objects to White or Slate with Eggs or Sentry",
+    "objects to Gloomy or Furious with Grass or Cake",
+    "objects to Baker or Vicar with Brown",
+    "waves past the next desk for Wagon with Bucket",
+    "objects to Vicar or Admiral with Bonnet or Top hat",
+  ]
+}
+
 test "a link to no office says so, and opens another" {
   tab = open_tab("/?office=palace-7")
   expect tab.is_visible("There is no such office. You have been referred to Parish Office No. 2.")

@@ -1,10 +1,11 @@
+import codec
+import sha256
 import ./form { Answer }
 import ./procedure { route }
 import ./samples { objector, waver }
 
 // Checks by brute force all that the page tells a player about an office.
-fn is_fair(address: Address) -> Bool {
-  office = Office.at(address)
+fn is_fair(office: Office) -> Bool {
   forms = every_form()
   routes = forms.map(form => route(office.desks, form))
   for at, desk in office.desks {
@@ -30,12 +31,38 @@ fn is_fair(address: Address) -> Bool {
     and Set.of(office.clients.map(client => client.particulars[0])).size == 3
 }
 
-test "an office is fair" {
+// All that there is to an office, with a line for each desk and each client.
+fn written_out(office: Office) -> List<Text> {
+  office.desks.map(desk => {
+    duty: Text = if desk.duty is :waves_past(count) { "waves {count}" } else { "objects" }
+    "{desk.department.name} {duty}: {names_of(desk.pattern)}"
+  }) + office.clients.map(client => "{client.name}: {names_of(client.particulars)}")
+}
+
+fn names_of(answers: [Answer]) -> Text { answers.map(answer => Text(answer.name)).join(" ") }
+
+// Gives a fingerprint of these offices, or names one that's unfair. slow/every_office.sh uses it
+// too.
+fn audit(level: Level, numbers: [Int]) -> Text {
+  var lines = List<Text>()
+  for number in numbers {
+    address = Address { level, number }
+    office = Office.at(address)
+    if not is_fair(office) { return "{address.code()} is unfair" }
+    lines += written_out(office)
+  }
+
+  codec.hex(sha256.sha256(lines.join("\n"))[..6])
+}
+
+test "an office is fair, and is the one that was first published" {
   set_time_limit(2m)
-  expect is_fair(Address {
-    level: each(Level.parish, Level.town, Level.ministry),
-    number: each(1, 2, 3, 4, 500, 999),
-  })
+  (level, published) = each(
+    (Level.parish, "6bf14ef4c358"),
+    (Level.town, "32139f05e27a"),
+    (Level.ministry, "b36b0f3fc8e4"),
+  )
+  expect audit(level, [1, 2, 3, 4, 500, 999]) == published
 }
 
 // Links and saved games hold only an address, so a change to the generator would spoil them.
@@ -57,11 +84,40 @@ test "an address always gives the same office" {
   expect office.clients.map(client => client.particulars) == expected
 }
 
+test "a Town Hall is pinned down too" {
+  expect written_out(Office.at(Address { level: :town, number: 12 })) == [
+    "waterworks objects: vicar admiral bathtub",
+    "conduct objects: wagon castle gloomy furious",
+    "loopholes waves 2: gloomy music",
+    "hats objects: crown",
+    "motives objects: white slate eggs sentry",
+    "rations objects: gloomy furious grass cake",
+    "feathers objects: baker vicar brown",
+    "precedents waves 1: wagon bucket",
+    "trades objects: vicar admiral bonnet top_hat",
+    "Mrs Eccles: baker slate cake",
+    "Adm. Spume: admiral placid apples",
+    "Dean Lent: vicar gloomy pond apples",
+  ]
+}
+
 test "the largest offices are pinned down too" {
-  office = Office.at(Address { level: :ministry, number: 4 })
-  expect office.desks.map(desk => Text(desk.department.name)).join(" ")
-    == "motives precedents hats favours rations loopholes conduct waterworks housing trades feathers"
-  expect office.clients.map(client => client.name) == ["Adm. Bilge", "Mrs Eccles", "Rev. Vesper"]
+  expect written_out(Office.at(Address { level: :ministry, number: 4 })) == [
+    "motives objects: baker admiral sentry music",
+    "precedents waves 1: cottage wagon eggs",
+    "hats objects: top_hat crown apples cake",
+    "favours waves 3: white pond",
+    "rations objects: grass eggs",
+    "loopholes waves 3: white placid",
+    "conduct objects: placid furious apples cake",
+    "waterworks objects: pond bucket apples cake",
+    "housing objects: cottage bathtub bucket",
+    "trades objects: baker vicar cottage castle",
+    "feathers objects: white slate sentry music",
+    "Adm. Bilge: admiral bonnet apples",
+    "Mrs Eccles: baker placid apples",
+    "Rev. Vesper: vicar slate crown apples",
+  ]
 }
 
 test "an address is read back from its code" (address: Address) {
