@@ -64,6 +64,13 @@ pub spec fn objection_applies(desks: [Desk], form: Form, at: Int) -> Bool {
     and not is_waved_past(desks, form, at, at)
 }
 
+pub spec fn exception_applies(desks: [Desk], form: Form, at: Int) -> Bool {
+  0 <= at < desks.size
+    and desks[at].duty is :waves_past(_)
+    and desks[at].notices(form)
+    and not is_waved_past(desks, form, at, at)
+}
+
 // Gives a step for each desk in order, and ends at the desk that returns the form, if one does.
 pub fn route(desks: [Desk], form: Form) -> List<Step> {
   claim result.size <= desks.size
@@ -76,7 +83,13 @@ pub fn route(desks: [Desk], form: Form) -> List<Step> {
     (result[at] == :returned) == objection_applies(desks, form, at)
   }
 
-  claim every at in 0..result.size { result[at] != :waved or desks[at].notices(form) }
+  claim every at in 0..result.size { (result[at] == :waved) == exception_applies(desks, form, at) }
+
+  // A player who is shown "passes" can conclude that the desk saw the form, and doesn't act on it.
+  claim every at in 0..result.size {
+    (result[at] == :passed) == not (is_waved_past(desks, form, at, at) or desks[at].notices(form))
+  }
+
   claim every at in 0..result.size - 1 { not objection_applies(desks, form, at) }
 
   var steps = List<Step>(), next_stop = 0
