@@ -27,16 +27,30 @@ pub fn Casefile.new(office: Office) -> Casefile {
 pub fn Casefile.submit(edit self, form: Form) {
   // Nobody can earn a permit after seeing the answers.
   claim @sent == if @is_closed or old @sent.has(form) { old @sent } else { old @sent + [form] }
-  claim @is_closed == old @is_closed
+  claim @is_closed == old @is_closed and @map == old @map
 
   if not @is_closed and not @sent.has(form) { @sent.push(form) }
 }
 
-pub fn Casefile.close(edit self) { @is_closed = true }
+pub fn Casefile.close(edit self) {
+  claim @is_closed and @sent == old @sent and @map == old @map
 
-pub fn Casefile.number_of(self, form: Form) -> Int? { @sent.find(form).map(index => index + 1) }
+  @is_closed = true
+}
+
+// Forms are numbered from 1, in the order that they were sent.
+pub fn Casefile.number_of(self, form: Form) -> Int? {
+  claim (result is not none) == @sent.has(form)
+  claim if result is some(number) { 1 <= number <= @sent.size and @sent[number - 1] == form }
+
+  @sent.find(form).map(index => index + 1)
+}
 
 // The office doesn't read names, so any approved form with the right particulars is a permit.
+spec fn earns_permit(form: Form, office: Office, particulars: [Answer]) -> Bool {
+  form.fits(particulars) and stamp(office.desks, form) is :approved
+}
+
 pub fn Casefile.permit(self, office: Office, particulars: [Answer]) -> Form? {
   claim if result is some(form) {
     @sent.has(form) and form.fits(particulars) and stamp(office.desks, form) is :approved
@@ -48,11 +62,32 @@ pub fn Casefile.permit(self, office: Office, particulars: [Answer]) -> Form? {
     }
   }
 
+  // The permit is the first such form, so sending another never changes it.
+  claim every at in 0..@sent.size {
+    if earns_permit(@sent[at], office, particulars)
+        and (every earlier in 0..at { not earns_permit(@sent[earlier], office, particulars) }) {
+      result == @sent[at]
+    }
+  }
+
   @sent.first_where(form => form.fits(particulars) and stamp(office.desks, form) is :approved)
 }
 
 pub fn Casefile.permit_count(self, office: Office) -> Int {
+  claim result == office.clients.count(
+    client => @sent.any(form => earns_permit(form, office, client.particulars))
+  )
+
   office.clients.count(client => @permit(office, client.particulars) is not none)
+}
+
+// Whether the first `count` forms that were sent earn every client a permit.
+spec fn Casefile.wins_within(self, office: Office, count: Int) -> Bool {
+  every client in office.clients {
+    any at in 0..@sent.size {
+      at < count and earns_permit(@sent[at], office, client.particulars)
+    }
+  }
 }
 
 // Forms that are sent after the last permit, to finish the map, don't count against the player.
@@ -61,6 +96,11 @@ pub fn Casefile.forms_to_win(self, office: Office) -> Int? {
     any form in @sent {
       form.fits(client.particulars) and stamp(office.desks, form) is :approved
     }
+  }
+
+  // The score is the number of the form that won the game.
+  claim if result is some(score) {
+    1 <= score <= @sent.size and @wins_within(office, score) and not @wins_within(office, score - 1)
   }
 
   var needed = 0

@@ -42,6 +42,8 @@ pub fn explains(map: [Desk], desks: [Desk], form: Form) -> Bool {
 }
 
 pub fn count_explained(map: [Desk], desks: [Desk], forms: [Form]) -> Int {
+  claim result == forms.count(form => stamp(map, form) == stamp(desks, form))
+
   // A map is only ever called right if it gives every one of the forms the office's own stamp.
   claim (result == forms.size) == every form in forms { stamp(map, form) == stamp(desks, form) }
 
