@@ -1,14 +1,38 @@
 // Finds clients for an office. Each is made from a form that the office approves, by fixing a few
 // of its answers, so nobody is given a hopeless case.
 import random { Rng }
-import ./form { Answer, Field, Form, every_form }
+import ./form { Answer, Field, Form, are_in_different_fields, every_form }
 import ./procedure { Desk, stamp }
 
 // The particulars are the answers that the client won't change. They begin with an occupation.
-pub data Client { name: Text, particulars: List<Answer> }
+pub type Client { pub readonly name: Text, pub readonly particulars: List<Answer> }
+  claim are_in_different_fields(@particulars)
 
-pub spec fn can_be_approved(desks: [Desk], particulars: [Answer]) -> Bool {
-  any form: Form { form.fits(particulars) and stamp(desks, form) is :approved }
+pub fn Client.yourself() -> Client { Client { name: "Yourself", particulars: [] } }
+
+// The form that this client sends, when the player has filled in `draft` for them.
+pub fn Client.form(self, draft: Form) -> Form {
+  claim result.has_all(@particulars)
+  claim every field: Field {
+    result.answer(field) == draft.answer(field)
+      or any fixed in @particulars { fixed.field == field }
+  }
+
+  // The padlocks never keep a player from a form that would earn the client's permit.
+  claim if draft.fits(@particulars) { result == draft }
+
+  draft.amended(@particulars)
+}
+
+// Permits read the particulars as a pattern, in which they're never alternatives.
+pub proof fn every_particular_is_needed(client: Client, form: Form) {
+  claim form.fits(client.particulars) == form.has_all(client.particulars)
+}
+
+pub spec fn can_be_approved(desks: [Desk], client: Client) -> Bool {
+  any form: Form {
+    form.has_all(client.particulars) and stamp(desks, form) is :approved
+  }
 }
 
 table names(occupation: Answer) -> List<Text> {
@@ -43,10 +67,18 @@ fn Approvals.draw_cases(
   occupation: Answer,
   extras: Size,
 ) -> List<List<Answer>> {
+  claim every case in result { are_in_different_fields(case) }
+
   forms = @all.filter(form => form.has(occupation))
-  rng.sample(forms, cases_drawn).map(form => {
-    ([occupation] + rng.sample(form.answers[1..], extras)).sorted_by(answer => Int(answer))
-  })
+  rng.sample(forms, cases_drawn).map(form => draw_case(edit rng, form, extras))
+}
+
+fn draw_case(edit rng: Rng, form: Form, extras: Size) -> List<Answer> {
+  claim are_in_different_fields(result)
+
+  case = [form.answer(:occupation)] + rng.sample(form.answers[1..], extras)
+  prove are_in_different_fields(case)
+  case.sorted_by(answer => Int(answer))
 }
 
 // Proposes a baker, a vicar and an admiral, so that no one form can serve two of them. The first

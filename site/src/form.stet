@@ -60,7 +60,21 @@ pub fn Form.answer(self, field: Field) -> Answer {
   @answers[Int(field)]
 }
 
-pub fn Form.has(self, answer: Answer) -> Bool { @answer(answer.field) == answer }
+pub fn Form.has(self, answer: Answer) -> Bool {
+  claim result == @answers.has(answer)
+
+  @answer(answer.field) == answer
+}
+
+pub spec fn Form.has_all(self, answers: [Answer]) -> Bool {
+  every answer in answers { @has(answer) }
+}
+
+pub spec fn are_in_different_fields(answers: [Answer]) -> Bool {
+  every later in 0..answers.size {
+    every earlier in 0..later { answers[earlier].field != answers[later].field }
+  }
+}
 
 pub fn Form.tick(edit self, answer: Answer) {
   claim @has(answer)
@@ -72,6 +86,11 @@ pub fn Form.tick(edit self, answer: Answer) {
 }
 
 pub fn Form.amended(self, answers: [Answer]) -> Form {
+  claim if are_in_different_fields(answers) { result.has_all(answers) }
+  claim every field: Field {
+    result.answer(field) == @answer(field) or answers.has(result.answer(field))
+  }
+
   var form = self
   for answer in answers { form.tick(answer) }
   form

@@ -26,7 +26,7 @@ pub fn Address.parse(code: Str) -> Address? {
 pub type Office { pub readonly desks: List<Desk>, pub readonly clients: List<Client> }
   claim are_all_reached(@desks)
   claim @clients.size == 3
-  claim every client in @clients { can_be_approved(@desks, client.particulars) }
+  claim every client in @clients { can_be_approved(@desks, client) }
 
 pub fn Office.at(address: Address) -> Office {
   var rng = random.stream(address.number, Int(address.level))
@@ -47,7 +47,7 @@ pub fn Office.at(address: Address) -> Office {
 
 fn all_have_a_chance(desks: [Desk], clients: [Client]) -> Bool {
   claim if result {
-    every client in clients { can_be_approved(desks, client.particulars) }
+    every client in clients { can_be_approved(desks, client) }
   }
 
   forms = every_form()

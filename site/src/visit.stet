@@ -18,8 +18,7 @@ pub helper visit(address: Address) {
   pub live has_notes = @file.map.any(desk => not desk.pattern.is_empty())
 
   // The player comes first, as an applicant who is free to say anything.
-  pub live applicants: List<Client> =
-    [Client { name: "Yourself", particulars: [] }] + @office.clients
+  pub live applicants: List<Client> = [Client.yourself()] + @office.clients
 
   var called = 0
   pub live turn = if @file.is_closed { 0 } else { @called }
@@ -31,7 +30,7 @@ pub helper visit(address: Address) {
     client => @file.sent.last_where(sent => sent.fits(client.particulars)) else Form()
   )
 
-  pub live form = @drafts[@turn].amended(@applicant.particulars)
+  pub live form = @applicant.form(@drafts[@turn])
 
   pub var is_celebrating = false
 

@@ -57,6 +57,32 @@ test "a client's particulars are fixed, and each applicant keeps their own form"
   expect tab.is_checked("Cake") and tab.is_checked("Pond") and not tab.is_disabled("Castle")
 }
 
+test "the form that a client sends keeps their particulars, even if it's copied from one without them" {
+  (name, fixed, sent) = each(
+    ("Canon Bell", "Vicar Wagon Crown", "Vicar Wagon Slate Gloomy Crown Pond Cake Eggs"),
+    ("Miss Leaven", "Baker Furious Bonnet", "Baker Castle Slate Furious Bonnet Pond Cake Eggs"),
+    (
+      "Adm. Keel",
+      "Admiral White Bonnet Grass",
+      "Admiral Castle White Gloomy Bonnet Pond Grass Eggs",
+    ),
+  )
+  tab = open_tab("/")
+  send(tab, form_with([:vicar, :castle, :slate, :gloomy, :top_hat, :cake]))
+  call(tab, name)
+  tab.click("Copy form 1")
+  expect tab.texts(css(".choice:has(.padlock)")).join(" ") == fixed
+  expect tab.count(css(".choice:has(:disabled)")) == 3 * fixed.words().list().size
+
+  tab.click("Submit form")
+  row = `tr:has([aria-label="Copy form 2"])`
+  labels = List.filled_by(8, column => {
+    tab.attribute(css("{row} > :nth-child({column + 2}) .answer"), "aria-label") else ""
+  })
+
+  expect labels.join(" ") == sent
+}
+
 test "forms and permits outlast a reload" {
   tab = open_tab("/")
   tab.click("Submit form")
