@@ -108,11 +108,38 @@ pub fn Form.fits(self, pattern: [Answer]) -> Bool {
 
 // There are only 6,561 forms, so a question about all of them is settled by trying each.
 pub fn every_form() -> List<Form> {
+  claim every form: Form { result.has(form) }
+
   var forms: List<Form> = [Form()]
-  for field in Field.all {
+  for done, field in Field.all {
+    invariant every wanted: Form {
+      any form in forms { agree_before(form, wanted, done) }
+    }
+
     answers = field.answers()
-    forms = forms.flat_map(form => answers.map(answer => form.amended([answer])))
+    prove every wanted: Form {
+      answers.has(wanted.answer(field)) and wanted.has(wanted.answer(field))
+    }
+
+    prove Int(field) == done
+    forms = forms.flat_map(form => form.variants(answers))
   }
 
   forms
+}
+
+fn Form.variants(self, answers: [Answer]) -> List<Form> {
+  claim every wanted: Form {
+    every answer in answers {
+      if wanted.has(answer) and agree_before(self, wanted, Int(answer.field)) {
+        any variant in result { agree_before(variant, wanted, Int(answer.field) + 1) }
+      }
+    }
+  }
+
+  answers.map(answer => @amended([answer]))
+}
+
+spec fn agree_before(a: Form, b: Form, count: Int) -> Bool {
+  every at in 0..8 { at >= count or a.answers[at] == b.answers[at] }
 }
