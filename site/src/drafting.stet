@@ -1,4 +1,4 @@
-// Proposes desks at random. Nothing here has to be right, since a draft is pruned and checked.
+// Proposes desks at random. A draft is pruned and checked before it becomes an office.
 import random { Rng }
 import ./form { Answer, Field }
 import ./procedure { Department, Desk }
@@ -19,6 +19,8 @@ pub fn Level.fewest_desks(self) -> Int {
 }
 
 pub fn draft_desks(edit rng: Rng, level: Level) -> List<Desk> {
+  claim result.size <= level.most_desks()
+
   var desks = List<Desk>()
   for department in rng.sample(Department.all.filter(it => it.field is not none), level.objectors) {
     pattern = draft_pattern(edit rng, department, level)

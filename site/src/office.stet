@@ -5,7 +5,7 @@ import ./clients { Client, can_be_approved, propose_clients }
 import ./drafting { Level, draft_desks }
 import ./form { Form, every_form }
 import ./procedure { Desk, stamp }
-import ./pruning { are_all_reached, prune }
+import ./pruning { are_all_needed, are_all_reached, prune }
 
 pub const offices_per_level = 999
 
@@ -25,10 +25,19 @@ pub fn Address.parse(code: Str) -> Address? {
 // No other file can make or change an Office, so its desks stay fixed for the whole game.
 pub type Office { pub readonly desks: List<Desk>, pub readonly clients: List<Client> }
   claim are_all_reached(@desks)
+  claim are_all_needed(@desks)
   claim @clients.size == 3
   claim every client in @clients { can_be_approved(@desks, client) }
 
 pub fn Office.at(address: Address) -> Office {
+  claim match address.level {
+    :parish => result.desks.size == 6
+    :town => 8 <= result.desks.size <= 9
+    :ministry => 10 <= result.desks.size <= 11
+  }
+
+  claim stamp(result.desks, Form()) is not :approved
+
   var rng = random.stream(address.number, Int(address.level))
   loop {
     drafted = draft_desks(edit rng, address.level)

@@ -3,14 +3,29 @@ import sha256
 import ./form { Answer }
 import ./procedure { route }
 import ./samples { objector, waver }
+import ./plain_office { plain_stamp }
+
+table is_right_size(level: Level, desks: Int) -> Bool {
+  :parish   | 6       => true
+  :town     | 8..=9   => true
+  :ministry | 10..=11 => true
+  _         | _       => false
+}
 
 // Checks by brute force all that the page tells a player about an office.
-fn is_fair(office: Office) -> Bool {
+fn is_fair(office: Office, level: Level) -> Bool {
+  if not is_right_size(level, office.desks.size) { return false }
+
   forms = every_form()
+  if forms.any(form => stamp(office.desks, form) != plain_stamp(office.desks, form)) {
+    return false
+  }
+
   routes = forms.map(form => route(office.desks, form))
   for at, desk in office.desks {
     fields = Set.of(desk.pattern.map(answer => answer.field))
     if not (1 <= fields.size <= 2) { return false }
+    if (desk.duty is :objects) != (desk.department.field is not none) { return false }
     if desk.department.field is some(own) and not fields.has(own) { return false }
     if desk.duty is :waves_past(count)
         and not (1 <= count <= 3 and at + count < office.desks.size) {
@@ -18,10 +33,16 @@ fn is_fair(office: Office) -> Bool {
     }
 
     if not routes.any(steps => steps.get(at) is some(:waved | :returned)) { return false }
+    if forms.all(form => plain_stamp(office.desks, form, absent: at) == stamp(office.desks, form)) {
+      return false
+    }
   }
 
   objectors = office.desks.filter(desk => desk.duty is :objects)
   for turn, client in office.clients {
+    if client.particulars[0].field is not :occupation { return false }
+    if stamp(office.desks, client.form(Form())) is :approved { return false }
+
     own = forms.filter(form => client.particulars.all(answer => form.has(answer)))
     if not own.any(form => stamp(office.desks, form) is :approved) { return false }
     if own.any(form => stamp(objectors, form) is :approved) != (turn == 0) { return false }
@@ -48,7 +69,7 @@ fn audit(level: Level, numbers: [Int]) -> Text {
   for number in numbers {
     address = Address { level, number }
     office = Office.at(address)
-    if not is_fair(office) { return "{address.code()} is unfair" }
+    if not is_fair(office, level) { return "{address.code()} is unfair" }
     lines += written_out(office)
   }
 

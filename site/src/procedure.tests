@@ -1,3 +1,4 @@
+import ./plain_office { plain_stamp }
 import ./samples { form_with, objector, waver }
 
 test "only the first of two objections is stamped" {
@@ -28,3 +29,12 @@ test "a desk that's skipped can't wave" {
 
 expect stamp([], form_with([])) == :approved
 expect stamp([objector(:hats, [])], form_with([])) == :approved
+
+// The claims are worded in terms of `is_waved_past`, so this would notice a slip in both.
+test "the stamp is the one that a plain walk down the corridor gives" (
+  desks: List<Desk>,
+  answers: List<Answer>,
+) {
+  form = form_with(answers)
+  expect stamp(desks, form) == plain_stamp(desks, form)
+}
