@@ -3,7 +3,7 @@
 import json { Json }
 import ./form { Answer, Form }
 import ./office { Office }
-import ./mapping { blank_map }
+import ./mapping { blank_map, is_map_of }
 import ./procedure { Desk, stamp }
 
 // The file is closed when the player reads the real regulations.
@@ -21,7 +21,27 @@ pub type Casefile {
 pub Casefile is Json
 
 pub fn Casefile.new(office: Office) -> Casefile {
+  claim result.sent.is_empty() and not result.is_closed and is_map_of(result.map, office.desks)
+
   Casefile { sent: [], map: blank_map(office.desks) }
+}
+
+// A saved map of the wrong desks is replaced by a blank one. The rest of the game is still good.
+pub fn Casefile.restore(text: Str, office: Office) -> Casefile? {
+  claim if result is some(file) { is_map_of(file.map, office.desks) }
+  claim if json.try_decode<Casefile>(text) is some(saved) {
+    result is some(file)
+      and file.sent == saved.sent
+      and file.is_closed == saved.is_closed
+      and file.map
+        == if is_map_of(saved.map, office.desks) { saved.map } else { blank_map(office.desks) }
+  } else {
+    result is none
+  }
+
+  var file = try json.try_decode<Casefile>(text)
+  if not is_map_of(file.map, office.desks) { file.map = blank_map(office.desks) }
+  file
 }
 
 pub fn Casefile.submit(edit self, form: Form) {

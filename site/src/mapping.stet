@@ -3,6 +3,33 @@
 import ./form { Answer, Form }
 import ./procedure { Department, Desk, stamp }
 
+// A map has a card for each of the office's desks, in any order, and no others.
+pub fn is_map_of(map: [Desk], desks: [Desk]) -> Bool {
+  claim result == (have_same_names(map, desks) and every card in map { can_be_drawn(card) })
+
+  Department.all.all(department => count_named(map, department) == count_named(desks, department))
+    and map.all(can_be_drawn)
+}
+
+pub spec fn have_same_names(a: [Desk], b: [Desk]) -> Bool {
+  every department: Department {
+    a.count(desk => desk.department == department) == b.count(desk => desk.department == department)
+  }
+}
+
+fn count_named(desks: [Desk], department: Department) -> Int {
+  desks.count(desk => desk.department == department)
+}
+
+// A card's controls can't change what kind of desk it is, and offer waves of one to three desks.
+fn can_be_drawn(card: Desk) -> Bool {
+  if card.department.field is none {
+    card.duty is :waves_past(1..=3)
+  } else {
+    card.duty is :objects
+  }
+}
+
 // The player is told which desks there are, and nothing about their order or their regulations.
 pub fn blank_map(desks: [Desk]) -> List<Desk> {
   claim every desk in result {
@@ -11,6 +38,7 @@ pub fn blank_map(desks: [Desk]) -> List<Desk> {
 
   claim every at in 1..result.size { Int(result[at - 1].department) <= Int(result[at].department) }
   claim result.size == desks.size
+  claim is_map_of(result, desks)
 
   desks.map(desk => blank_desk(desk.department)).sorted_by(desk => Int(desk.department))
 }
@@ -24,6 +52,12 @@ fn blank_desk(department: Department) -> Desk {
 }
 
 pub fn mark_answer(edit map: List<Desk>, department: Department, answer: Answer, is_marked: Bool) {
+  // If an edit changed anything else, the map might be thrown out when it's next read.
+  claim map.size == old map.size
+  claim every at in 0..map.size {
+    map[at].department == (old map)[at].department and map[at].duty == (old map)[at].duty
+  }
+
   for edit desk in map {
     if desk.department != department { continue }
     desk.pattern.retain(other => other != answer)
@@ -32,6 +66,14 @@ pub fn mark_answer(edit map: List<Desk>, department: Department, answer: Answer,
 }
 
 pub fn set_wave(edit map: List<Desk>, department: Department, count: u8) {
+  claim map.size == old map.size
+  claim every at in 0..map.size {
+    map[at].department == (old map)[at].department
+      and map[at].pattern == (old map)[at].pattern
+      and map[at].duty
+        == if map[at].department == department { :waves_past(count) } else { (old map)[at].duty }
+  }
+
   for edit desk in map {
     if desk.department == department { desk.duty = :waves_past(count) }
   }

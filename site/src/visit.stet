@@ -12,7 +12,12 @@ import ./procedure { Department }
 pub helper visit(address: Address) {
   pub live office = Office.at(address)
 
-  live saved = storage.slot("casefile-{address.code()}", Casefile(@office))
+  live saved = storage.slot(
+    "casefile-{address.code()}",
+    Casefile(@office),
+    from_text: Casefile.restore(_, @office),
+  )
+
   pub live file = @saved.value
   pub live forms_to_win = @file.forms_to_win(@office)
   pub live has_notes = @file.map.any(desk => not desk.pattern.is_empty())

@@ -1,0 +1,84 @@
+import json
+import test_tabs { BrowserTab, css, open_tab }
+import ./mapping { blank_map }
+import ./playing { pencil_in, verdict }
+import ./procedure { Desk }
+import ./samples { objector, sample_office, vicars_form, waver }
+
+with test_tabs
+
+fn open_with_saved(text: Str) -> BrowserTab {
+  tab = open_tab("/")
+  tab.store(:local, "casefile-parish-2", text, is_heard: false)
+  tab.reload()
+  tab
+}
+
+fn saved_game(map: List<Desk>, is_closed: Bool = false) -> Text {
+  "\{\"sent\":[{json.encode(vicars_form())}],\"map\":{json.encode(map)},\"is_closed\":{is_closed}}"
+}
+
+fn cards(tab: BrowserTab) -> Text { tab.texts(css(".desk .heading strong")).join(" ") }
+
+const blank_cards = "Trades Conduct Hats Waterworks Motives Loopholes"
+
+// This is written out, since it's what browsers hold already.
+test "a game that the first version saved is taken as it is" {
+  tab = open_with_saved(
+    `{"sent":[{"answers":["vicar","wagon","white","placid","crown","bucket","grass","eggs"]}],`
+      + `"map":[{"department":"loopholes","pattern":["eggs"],"duty":{"waves_past":3}},`
+      + `{"department":"motives","pattern":[],"duty":"objects"},`
+      + `{"department":"hats","pattern":["cake","crown"],"duty":"objects"},`
+      + `{"department":"trades","pattern":[],"duty":"objects"},`
+      + `{"department":"conduct","pattern":[],"duty":"objects"},`
+      + `{"department":"waterworks","pattern":[],"duty":"objects"}],"is_closed":false}`
+  )
+  expect verdict(tab) == "No. 1: approved!"
+  expect cards(tab) == "Loopholes Motives Hats Trades Conduct Waterworks"
+  expect tab.texts(css(".map .pattern")) == ["Eggs", "Crown with Cake"]
+  expect tab.value("How far Loopholes waves") == "3"
+}
+
+test "a saved map that isn't of this office's desks is replaced, and the forms are kept" {
+  set_time_limit(2m)
+  blank = blank_map(sample_office().desks)
+  maps: List<List<Desk>> = [
+    [],
+    blank[1..],
+    blank + [blank[0]],
+    [blank[1]] + blank[1..],
+    [objector(:rations, [:cake])] + blank[1..],
+    [waver(:trades, [:cake], 1)] + blank[1..],
+    blank[..5] + [objector(:loopholes, [:cake])],
+    blank[..5] + [waver(:loopholes, [:cake], 0)],
+    blank[..5] + [waver(:loopholes, [:cake], 4)],
+  ]
+  for map in maps {
+    tab = open_with_saved(saved_game(map))
+    expect cards(tab) == blank_cards and tab.count(css(".map .pattern")) == 0
+    expect verdict(tab) == "No. 1: approved!"
+    tab.close()
+  }
+}
+
+test "the new map can be drawn on, and outlasts a visit to an office with other desks" {
+  set_time_limit(2m)
+  tab = open_with_saved(saved_game([]))
+  pencil_in(tab, "Trades", ["Baker"])
+  tab.click("Parish Office No. 2")
+  tab.click("New Town Hall (obstructive)")
+  tab.back()
+  expect cards(tab) == blank_cards and tab.texts(css(".map .pattern")) == ["Baker"]
+}
+
+test "such a map is replaced when another tab saves it, whether or not this one hears" {
+  tab = open_tab("/")
+  tab.store(:local, "casefile-parish-2", saved_game([]), is_heard: each(true, false))
+  tab.click("Submit form")
+  expect cards(tab) == blank_cards and verdict(tab) == "No. 2: returned by Trades."
+}
+
+test "replacing a map doesn't reopen a game whose regulations have been read" {
+  tab = open_with_saved(saved_game([], is_closed: true))
+  expect tab.texts(css(".outcome")) == ["You gave up with 1 permit out of 3, after 1 form."]
+}
