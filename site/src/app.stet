@@ -5,7 +5,8 @@ import widgets/tabs
 import widgets/toasts
 import widgets/tooltips
 import ./drafting { Level }
-import ./office { Address }
+import ./office { Address, Office }
+import ./procedure { Desk }
 import ./views/applicants { Applicants }
 import ./views/application { Application }
 import ./views/ledger { Ledger }
@@ -15,6 +16,9 @@ import ./views/permits { Celebration }
 import ./views/regulations { Regulations, SmallPrint }
 import ./visit
 import ./wording
+
+// No view can learn the regulations by generating the office for itself.
+claim never uses Office.at except [visit.secret_office]
 
 // Most of this office's objections read a single field, which makes it a kind one to learn on.
 const first_office = Address { level: :parish, number: 2 }
@@ -52,8 +56,8 @@ view Game(address: Address) {
   live game = visit.visit(address)
 
   <Masthead game={@game} address={address}/>
-  if @game.file.is_closed {
-    <Debrief game={@game} address={address}/>
+  if @game.known.regulations is some(desks) {
+    <Debrief game={@game} desks={desks} address={address}/>
   } else {
     <Counter game={@game}/>
   }
@@ -80,9 +84,9 @@ view Counter(game: visit.visit) {
   </main>
 }
 
-view Debrief(game: visit.visit, address: Address) {
+view Debrief(game: visit.visit, desks: List<Desk>, address: Address) {
   <main class="debrief">
-    <Regulations game={game}/>
+    <Regulations game={game} desks={desks}/>
     <div class="form-panel">
       <Application game={game}/>
       <div class="paper onward">
@@ -92,6 +96,6 @@ view Debrief(game: visit.visit, address: Address) {
         }
       </div>
     </div>
-    <SmallPrint game={game}/>
+    <SmallPrint game={game} desks={desks}/>
   </main>
 }

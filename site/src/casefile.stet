@@ -131,3 +131,29 @@ pub fn Casefile.forms_to_win(self, office: Office) -> Int? {
 
   needed
 }
+
+// Two offices that have the same clients, and have given the same stamp to each form that was sent.
+pub spec fn Casefile.finds_alike(self, office: Office, other: Office) -> Bool {
+  office.clients == other.clients
+    and every form in @sent { stamp(office.desks, form) == stamp(other.desks, form) }
+}
+
+pub proof fn stamps_decide_a_permit(
+  file: Casefile,
+  office: Office,
+  other: Office,
+  particulars: [Answer],
+) {
+  require file.finds_alike(office, other)
+  claim file.permit(office, particulars) == file.permit(other, particulars)
+}
+
+pub proof fn stamps_decide_the_score(file: Casefile, office: Office, other: Office) {
+  require file.finds_alike(office, other)
+  claim file.permit_count(office) == file.permit_count(other)
+  claim file.forms_to_win(office) == file.forms_to_win(other)
+
+  prove every count: Int {
+    file.wins_within(office, count) == file.wins_within(other, count)
+  }
+}

@@ -39,8 +39,25 @@ pub fn blank_map(desks: [Desk]) -> List<Desk> {
   claim every at in 1..result.size { Int(result[at - 1].department) <= Int(result[at].department) }
   claim result.size == desks.size
   claim is_map_of(result, desks)
+  claim is_permutation(result, desks.map(desk => desk.department).map(blank_desk))
+  claim every card in result { identical(card, blank_desk(card.department)) }
 
   desks.map(desk => blank_desk(desk.department)).sorted_by(desk => Int(desk.department))
+}
+
+pub proof fn a_blank_map_gives_only_names(desks: [Desk], others: [Desk]) {
+  require is_permutation(desks.map(desk => desk.department), others.map(desk => desk.department))
+  claim blank_map(desks) == blank_map(others)
+
+  spec names = desks.map(desk => desk.department)
+  spec other_names = others.map(desk => desk.department)
+  permutation_map(names, other_names, blank_desk)
+  prove is_permutation(blank_map(desks), blank_map(others))
+  permutation_sorted(
+    blank_map(desks),
+    blank_map(others),
+    (a, b) => Int(a.department) < Int(b.department),
+  )
 }
 
 fn blank_desk(department: Department) -> Desk {
@@ -79,7 +96,7 @@ pub fn set_wave(edit map: List<Desk>, department: Department, count: u8) {
   }
 }
 
-pub fn explains(map: [Desk], desks: [Desk], form: Form) -> Bool {
+fn explains(map: [Desk], desks: [Desk], form: Form) -> Bool {
   stamp(map, form) == stamp(desks, form)
 }
 

@@ -3,14 +3,17 @@ import storage
 import extra/sortable
 import widgets/toasts
 import ./casefile { Casefile }
-import ./clients { Client }
+import ./disclosure { Disclosure }
 import ./form { Answer, Form }
 import ./mapping
 import ./office { Address, Office }
 import ./procedure { Department }
 
+// The office stays private to this file, so the views have only what `known` and `file` tell them.
+fn secret_office(address: Address) -> Office { Office.at(address) }
+
 pub helper visit(address: Address) {
-  pub live office = Office.at(address)
+  live office = secret_office(address)
 
   live saved = storage.slot(
     "casefile-{address.code()}",
@@ -19,11 +22,10 @@ pub helper visit(address: Address) {
   )
 
   pub live file = @saved.value
-  pub live forms_to_win = @file.forms_to_win(@office)
+  pub live known = Disclosure.of(@office, @file)
+  pub live forms_to_win = @known.forms_to_win
   pub live has_notes = @file.map.any(desk => not desk.pattern.is_empty())
-
-  // The player comes first, as an applicant who is free to say anything.
-  pub live applicants: List<Client> = [Client.yourself()] + @office.clients
+  pub live applicants = @known.applicants
 
   var called = 0
   pub live turn = if @file.is_closed { 0 } else { @called }
@@ -52,18 +54,16 @@ pub helper visit(address: Address) {
     }
   }
 
-  pub fn has_permit(client: Client) -> Bool {
-    @file.permit(@office, client.particulars) is not none
-  }
+  pub fn has_permit(index: Int) -> Bool { @known.permits[index] is not none }
 
   pub fn submit() {
     submitted = @form
-    waiting = @office.clients.filter(client => not has_permit(client))
+    waiting = [1, 2, 3].filter(index => not has_permit(index))
     @saved.change(it => it.submit(submitted))
 
-    served = waiting.first_where(client => has_permit(client)) else return
+    served = waiting.first_where(index => has_permit(index)) else return
     if @forms_to_win is none {
-      toasts.show("{served.name} may keep a goose. Who's next?", kind: :success)
+      toasts.show("{@applicants[served].name} may keep a goose. Who's next?", kind: :success)
     } else {
       @is_celebrating = true
     }

@@ -17,7 +17,7 @@ pub view Applicants(game: visit) {
   >
     view label(turn) {
       client = game.applicants[turn]
-      <Applicant client={client} has_permit={game.has_permit(client)}/>
+      <Applicant client={client} has_permit={game.has_permit(turn)}/>
     }
   </tabs.Tabs>
 }

@@ -5,7 +5,6 @@ import ../art/likeness { Likeness }
 import ../art/props { Pictogram }
 import ../art/stamps { LargeStamp }
 import ../form { Answer, Field }
-import ../procedure { stamp }
 import ../sound
 import ../visit { visit }
 import ../wording
@@ -15,11 +14,11 @@ pub view Application(game: visit) {
   var presses = 0
 
   live number = game.file.number_of(game.form)
-  live verdict = stamp(game.office.desks, game.form)
+  live verdict = game.known.stamp_of(game.form)
 
   fn submit() {
     game.submit()
-    sound.play(@verdict)
+    if @verdict is some(stamp) { sound.play(stamp) }
     @presses += 1
   }
 
@@ -27,9 +26,7 @@ pub view Application(game: visit) {
     <header><h2>"Application to Keep a Goose"</h2><span class="caption">"Form G-8"</span></header>
     <div class="attachment">
       <Likeness form={game.form}/>
-      if @number is not none or game.file.is_closed {
-        <LargeStamp key={@presses} stamp={@verdict}/>
-      }
+      if @verdict is some(stamp) { <LargeStamp key={@presses} stamp={stamp}/> }
     </div>
     <p class="plea">"“{wording.plea(game.applicant.particulars)}”"</p>
     for field in Field.all {
@@ -42,12 +39,10 @@ pub view Application(game: visit) {
     }
     <div class="counter">
       <p class="verdict" role="status">
-        if @number is some(number) {
-          "No. {number}: {wording.verdict(@verdict)}"
-        } else if game.file.is_closed {
-          "This one would be {wording.verdict(@verdict)}"
-        } else {
-          "Not yet submitted."
+        match (@verdict, @number) {
+          (none, _) => "Not yet submitted."
+          (some(stamp), some(number)) => "No. {number}: {wording.verdict(stamp)}"
+          (some(stamp), none) => "This one would be {wording.verdict(stamp)}"
         }
       </p>
       if not game.file.is_closed { <button class="primary">"Submit form"</button> }

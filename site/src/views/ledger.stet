@@ -5,8 +5,7 @@ import extra/data_table
 import ../art/props { Pictogram }
 import ../art/stamps { SmallStamp }
 import ../form { Field, Form }
-import ../mapping { explains }
-import ../procedure { stamp }
+import ../procedure { Stamp, stamp }
 import ../visit { visit }
 import ./guidance { Guidance }
 
@@ -24,9 +23,9 @@ fn ledger_columns() -> List<data_table.Column> {
 }
 
 pub view Ledger(game: visit) {
-  live entries = List.filled_by(game.file.sent.size, index => Entry {
+  live entries = List.filled_by(game.known.stamps.size, index => Entry {
     number: index + 1,
-    stamp: stamp(game.office.desks, game.file.sent[index]).title(),
+    stamp: game.known.stamps[index].title(),
   })
 
   live table = data_table.table(
@@ -50,7 +49,8 @@ pub view Ledger(game: visit) {
       <data_table.Table table={@table} label="Forms sent" cards={false} class="entries">
         view cell(entry, column) {
           form = game.file.sent.get(entry.number - 1) else return
-          <Cell game={game} number={entry.number} form={form} column={column}/>
+          given = game.known.stamps.get(entry.number - 1) else return
+          <Cell game={game} number={entry.number} form={form} given={given} column={column}/>
         }
       </data_table.Table>
       <p class="footnote">
@@ -60,7 +60,7 @@ pub view Ledger(game: visit) {
   </section>
 }
 
-view Cell(game: visit, number: Int, form: Form, column: Str) {
+view Cell(game: visit, number: Int, form: Form, given: Stamp, column: Str) {
   if Field.from_name(column) is some(field) {
     answer = form.answer(field)
     <span
@@ -82,19 +82,15 @@ view Cell(game: visit, number: Int, form: Form, column: Str) {
       "{number}"
     </button>
   } else if column == "stamp" {
-    <SmallStamp stamp={stamp(game.office.desks, form)}/>
+    <SmallStamp stamp={given}/>
   } else if game.has_notes {
-    <MapCheck game={game} form={form}/>
+    <MapCheck guessed={stamp(game.file.map, form)} given={given}/>
   }
 }
 
-view MapCheck(game: visit, form: Form) {
-  agrees = explains(game.file.map, game.office.desks, form)
-  remark = if agrees {
-    "Your map agrees"
-  } else {
-    "Your map says {stamp(game.file.map, form).title()}"
-  }
+view MapCheck(guessed: Stamp, given: Stamp) {
+  agrees = guessed == given
+  remark = if agrees { "Your map agrees" } else { "Your map says {guessed.title()}" }
 
   <span class="check" class.disagrees={not agrees} role="img" aria-label={remark} data-tip={remark}>
     <Icon name={if agrees { icons.check } else { icons.x }}/>

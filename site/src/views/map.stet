@@ -1,6 +1,5 @@
 // The player's map: a card for each desk, to fill in and put in order.
 import extra/sortable { Sortable }
-import ../mapping { count_explained }
 import ../procedure { route, stamp }
 import ../visit { visit }
 import ../wording
@@ -9,7 +8,7 @@ import ./desk_card { DeskCard }
 pub view DeskMap(game: visit) {
   live desks = game.file.map
   live steps = route(@desks, game.form)
-  live explained = count_explained(@desks, game.office.desks, game.file.sent)
+  live explained = game.known.stamps_explained
 
   <section class="paper map" aria-label="Your map">
     <header><h2>"Your Map"</h2><span class="caption">"First desk on top"</span></header>

@@ -25,10 +25,10 @@ pub view Celebration(game: visit) {
 
 pub view Permits(game: visit) {
   <ul class="permits">
-    for client in game.office.clients key client.name {
-      form = game.file.permit(game.office, client.particulars) else continue
+    for turn in 1..game.applicants.size {
+      form = game.known.permits[turn] else continue
       number = game.file.number_of(form) else continue
-      <Permit name={client.name} form={form} number={number}/>
+      <Permit name={game.applicants[turn].name} form={form} number={number}/>
     }
   </ul>
 }

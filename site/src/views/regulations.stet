@@ -11,13 +11,13 @@ import ../wording
 import ./pattern { Pattern }
 import ./permits { Permits }
 
-pub view Regulations(game: visit) {
+pub view Regulations(game: visit, desks: List<Desk>) {
   live forms = every_form()
-  live explained = count_explained(game.file.map, game.office.desks, @forms)
+  live explained = count_explained(game.file.map, desks, @forms)
   live outcome = if game.forms_to_win is some(count) {
     wording.victory(count)
   } else {
-    wording.defeat(game.file.permit_count(game.office), game.file.sent.size)
+    wording.defeat(game.known.clients_served, game.file.sent.size)
   }
 
   <section class="paper regulations" aria-label="The regulations">
@@ -29,15 +29,15 @@ pub view Regulations(game: visit) {
     if game.has_notes {
       <p class="accuracy">{wording.accuracy(@explained, @forms.size)}</p>
     }
-    <figure><Corridor desks={game.office.desks} form={game.form}/></figure>
+    <figure><Corridor desks={desks} form={game.form}/></figure>
     <p class="hint">"Change any answer on the form to see how far she gets."</p>
   </section>
 }
 
 // This is a sheet of its own so that, on a phone, the form can come straight after the corridor.
-pub view SmallPrint(game: visit) {
+pub view SmallPrint(game: visit, desks: List<Desk>) {
   <section class="paper" aria-label="The small print">
-    <Comparison desks={game.office.desks} map={game.file.map}/>
+    <Comparison desks={desks} map={game.file.map}/>
     <Permits game={game}/>
   </section>
 }

@@ -1,0 +1,73 @@
+// All that the office lets a player know. The views are given this, and never the office itself.
+import ./casefile { Casefile, stamps_decide_a_permit, stamps_decide_the_score }
+import ./clients { Client }
+import ./form { Form }
+import ./mapping { count_explained }
+import ./office { Office }
+import ./procedure { Desk, Stamp, stamp }
+
+pub type Disclosure {
+  sent: List<Form>,
+  pub readonly stamps: List<Stamp>,
+
+  // The player comes first, as an applicant who is free to say anything.
+  pub readonly applicants: List<Client>,
+  pub readonly permits: List<Form?>,
+  pub readonly clients_served: Int,
+  pub readonly forms_to_win: Int?,
+  pub readonly stamps_explained: Int,
+  pub readonly regulations: List<Desk>?,
+}
+  claim @stamps.size == @sent.size and @permits.size == @applicants.size
+
+pub fn Disclosure.of(office: Office, file: Casefile) -> Disclosure {
+  claim result.sent == file.sent
+  claim result.stamps == file.sent.map(form => stamp(office.desks, form))
+  claim result.applicants == [Client.yourself()] + office.clients
+  claim result.permits == result.applicants.map(client => file.permit(office, client.particulars))
+  claim result.clients_served == file.permit_count(office)
+  claim result.forms_to_win == file.forms_to_win(office)
+  claim result.stamps_explained == count_explained(file.map, office.desks, file.sent)
+  claim result.regulations == if file.is_closed { some(office.desks) } else { none }
+
+  applicants = [Client.yourself()] + office.clients
+  Disclosure {
+    sent: file.sent,
+    stamps: file.sent.map(form => stamp(office.desks, form)),
+    applicants,
+    permits: applicants.map(client => file.permit(office, client.particulars)),
+    clients_served: file.permit_count(office),
+    forms_to_win: file.forms_to_win(office),
+    stamps_explained: count_explained(file.map, office.desks, file.sent),
+    regulations: if file.is_closed { office.desks } else { none },
+  }
+}
+
+pub fn Disclosure.stamp_of(self, form: Form) -> Stamp? {
+  if @regulations is some(desks) { return stamp(desks, form) }
+  @stamps[try @sent.find(form)]
+}
+
+pub proof fn a_stamp_costs_a_form(office: Office, file: Casefile, form: Form) {
+  claim Disclosure.of(office, file).stamp_of(form)
+    == if file.is_closed or file.sent.has(form) { some(stamp(office.desks, form)) } else { none }
+}
+
+// Until the regulations are read, two offices can't be told apart if they have the same clients and
+// have given the same stamps. This covers any field that's added to a Disclosure later.
+pub proof fn the_office_never_says_why(office: Office, other: Office, file: Casefile) {
+  require not file.is_closed, file.finds_alike(office, other)
+  claim Disclosure.of(office, file) == Disclosure.of(other, file)
+
+  stamps_decide_the_score(file, office, other)
+  prove every client: Client {
+    file.permit(office, client.particulars) == file.permit(other, client.particulars)
+  } by {
+    stamps_decide_a_permit(file, office, other, client.particulars)
+  }
+
+  prove Disclosure.of(office, file).stamps == Disclosure.of(other, file).stamps
+  prove Disclosure.of(office, file).applicants == Disclosure.of(other, file).applicants
+  prove Disclosure.of(office, file).permits == Disclosure.of(other, file).permits
+  prove Disclosure.of(office, file).stamps_explained == Disclosure.of(other, file).stamps_explained
+}
