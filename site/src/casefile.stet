@@ -152,8 +152,4 @@ pub proof fn stamps_decide_the_score(file: Casefile, office: Office, other: Offi
   require file.finds_alike(office, other)
   claim file.permit_count(office) == file.permit_count(other)
   claim file.forms_to_win(office) == file.forms_to_win(other)
-
-  prove every count: Int {
-    file.wins_within(office, count) == file.wins_within(other, count)
-  }
 }

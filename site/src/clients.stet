@@ -77,7 +77,6 @@ fn draw_case(edit rng: Rng, form: Form, extras: Size) -> List<Answer> {
   claim are_in_different_fields(result)
 
   case = [form.answer(:occupation)] + rng.sample(form.answers[1..], extras)
-  prove are_in_different_fields(case)
   case.sorted_by(answer => Int(answer))
 }
 

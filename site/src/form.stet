@@ -112,6 +112,7 @@ pub fn every_form() -> List<Form> {
 
   var forms: List<Form> = [Form()]
   for done, field in Field.all {
+    // Each way of answering the fields so far is in the list.
     invariant every wanted: Form {
       any form in forms { agree_before(form, wanted, done) }
     }

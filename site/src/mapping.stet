@@ -49,10 +49,6 @@ pub proof fn a_blank_map_gives_only_names(desks: [Desk], others: [Desk]) {
   require is_permutation(desks.map(desk => desk.department), others.map(desk => desk.department))
   claim blank_map(desks) == blank_map(others)
 
-  spec names = desks.map(desk => desk.department)
-  spec other_names = others.map(desk => desk.department)
-  permutation_map(names, other_names, blank_desk)
-  prove is_permutation(blank_map(desks), blank_map(others))
   permutation_sorted(
     blank_map(desks),
     blank_map(others),

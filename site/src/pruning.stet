@@ -35,6 +35,7 @@ pub fn prune(drafted: [Desk]) -> List<Desk> {
   forms = every_form()
   var desks: List<Desk> = drafted
   loop {
+    // A desk is only closed once every form has been tried without it.
     invariant every form: Form { stamp(desks, form) == stamp(drafted, form) }
     decreases desks.size
 
@@ -71,7 +72,6 @@ fn form_decided_by(desks: [Desk], at: Size, forms: [Form]) -> Form? {
   others = without(desks, at)
   for form in forms {
     is_handled = route(desks, form).get(at) is some(:waved | :returned)
-    prove is_handled == handles(desks, at, form)
     proof unhandled_form_keeps_its_stamp(desks, at, others, form)
     if is_handled and stamp(others, form) != stamp(desks, form) { return form }
   }
