@@ -14,25 +14,33 @@ It's written in Stet, whose pages are experimental. It has only been tried in Ch
     stet run --watch      # serves it at the address that it prints
     stet prove            # proves the claims
     stet test             # runs the tests, many of them in Chromium
-    slow/every_office.sh  # checks all 2,997 offices, in about ten minutes
+    slow/every_office.sh  # checks all 2,997 offices, in about five minutes
     stet release          # writes the site to site/dist
 
 ## The rules that it keeps
 
-These are proved.
+These are proved, for calls that return. The proofs are about the rules' values, and none says what a view draws.
 
 - **Identical forms get identical stamps.** A stamp depends only on the form and the office's fixed list of desks. It's that of the first desk that objects and that the form wasn't waved past, and the form is approved just when there's no such desk (`procedure.stet`).
-- **Every desk can be reached.** For each desk of an office, some form gets there and is returned or waved on by it. The generator removes desks until that's so (`pruning.stet`).
-- **Every office has three clients, and each has an acceptable form.** This is checked each time an office is generated, and the generator tries again if the check fails. What's proved is that no office gets out without passing (`office.stet`).
-- **A client has a permit just when you've sent an approved form with their particulars,** and you've won just when all three have one (`casefile.stet`).
+- **A form's route says what happened at each desk:** whether the form was passed, waved on or returned there, or skipped it (`procedure.stet`).
+- **Every desk can be reached, and matters.** For each desk of an office, some form gets there and is returned or waved on by it, and some form's stamp would change without it. The generator removes desks until that's so, which always ends and changes no form's stamp (`pruning.stet`).
+- **An office is the right size.** A Parish Office has 6 desks, a Town Hall 8 or 9, and a Ministry 10 or 11. Each returns the untouched form (`office.stet`).
+- **A client has at most one fixed answer to a field, and their form keeps them all.** Any form that has those answers can be theirs (`clients.stet`). That the page sends that form, and shows the padlocks, is only tested.
+- **A client's permit is the first approved form that you sent with all their particulars.** You've won just when all three have one, and your score is the number of the form that earned the last (`casefile.stet`).
 - **No form is counted twice,** and submitting adds nothing once you've read the regulations (`casefile.stet`).
+- **The office never says why.** Until you read the regulations, what it discloses depends only on its clients and the stamps of the forms that you've sent (`disclosure.stet`), and a blank map depends only on the desks' names (`mapping.stet`). The compiler checks that no view calls `Office.at` for itself. That `visit.stet`, which holds the office, hands the views nothing more is only tested, by playing two offices side by side. The office is generated in your browser, so it's no secret from a debugger.
+- **A restored game has a card for each of the office's desks, and no others.** It keeps the forms that were saved, and whether you had read the regulations (`casefile.stet`). Saving it, and moving its cards, are only tested.
 
-These are only tested.
+This is checked each time an office is generated.
 
-- The generator's search ends, and its offices are as the notes describe them. A desk reads one or two fields, an objecting desk reads its own, a wave passes one to three desks, and just the last two clients need one. The tests try 18 offices, and the slow script tries them all.
-- Removing a desk changes no form's stamp.
-- An address always gives the same office. Links and saved games rely on that, so a change to the generator would spoil them.
-- The scores, saving, the locking of a client's answers, and everything that the page shows. No test listens to the sound.
+- **Every office has three clients, and each has an acceptable form** with all of their particulars. The generator tries again if the check fails. What's proved is that no office gets out without passing (`office.stet`).
+
+These are only tested. For the first two, the tests try 18 offices, and the slow script tries them all.
+
+- The generator's search ends, and its offices are as the notes describe them. No two desks share a name, a desk reads one or two fields, an objecting desk reads its own, a wave passes one to three desks, and just the last two clients need one. No form serves two clients.
+- An address always gives the same office, down to its regulations and its clients' names and particulars. Links and saved games rely on that, so each is compared with a fingerprint of what was first published. That's done in native code, and the page tests read back parish-2 and town-12 from the page's JavaScript.
+- A game that the first version saved still loads, and two tabs share one game.
+- Which answers a circle adds to your map, and everything that the page shows. No test listens to the sound.
 
 ## Where the brief was silent
 
@@ -42,9 +50,10 @@ These are only tested.
 - The generator also removes a desk that forms do reach, if it never changes a stamp.
 - Forms that are sent after the third permit don't count against you.
 - A reload keeps your sent forms and your map, but not changes to a form that you haven't sent.
+- A saved game that can't be read is started afresh. If it can, but its map has the wrong desks or a card that you couldn't have drawn, only the map is.
 
 ## The code
 
-In site/src, the rules are in `form`, `procedure`, `pruning`, `drafting`, `clients`, `office`, `casefile` and `mapping`, which have no vars or views. `visit` has a game's state, views/ has the page's parts, and art/ has the drawings.
+In site/src, the rules are in `form`, `procedure`, `pruning`, `drafting`, `clients`, `office`, `casefile`, `mapping` and `disclosure`, which have no vars or views. `visit` has a game's state, views/ has the page's parts, and art/ has the drawings.
 
 The page uses Stet's look, data table, sortable list, icons, tabs, menus, dialogs, toasts and tooltips. It leaves two parts that might have fitted. The combobox's MultiSelect could pick a desk's answers, but a small copy of the form shows which of them share a field, and that's what a guess means. The shortcuts widget would have had one command, and Enter already submits a form.
