@@ -1,5 +1,5 @@
-import test_tabs { css, open_tab, wait }
-import ../playing { call, pencil_in, send, verdict, win_in_four }
+import test_tabs { css, open_tab, role, wait }
+import ../playing { call, move_up, pencil_in, send, verdict, win_in_four }
 import ../samples { form_with, vicars_form }
 
 with test_tabs
@@ -37,6 +37,26 @@ test "once the regulations are read, any form can be tried but none can be sent,
   expect verdict(tab) == "This one would be returned by Trades."
   tab.reload()
   expect not tab.is_visible("Submit form") and not other.is_visible("Submit form")
+}
+
+test "a tab that hasn't heard that the regulations were read can't improve the map" {
+  set_time_limit(2m)
+  tab = open_tab("/")
+  pencil_in(tab, "Loopholes", ["Grass"])
+  saved = tab.stored(:local, "casefile-parish-2") else panic("the guess was saved")
+  closed = saved.replace(`"is_closed":false`, `"is_closed":true`)
+  tab.store(:local, "casefile-parish-2", closed, is_heard: false)
+
+  match each("circle", "wave", "move") {
+    "circle" => {
+      tab.click("Notes on Loopholes")
+      tab.click(role(:checkbox, "Bucket"))
+    }
+    "wave" => tab.type("How far Loopholes waves", "2")
+    else => move_up(tab, "loopholes", 4)
+  }
+
+  expect tab.texts(css(".guessed"))[1] == "Desk 6, waves past the next desk for Grass"
 }
 
 // Trades returns 4/9 of all forms, which is 2,916. This map approves the rest, and is right about
