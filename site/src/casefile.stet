@@ -1,15 +1,16 @@
 // All that a player has done at one office. Stamps and permits aren't kept here. They're worked out
 // from the forms whenever they're needed, so they can't disagree with the office.
 import json { Json }
+import extra/sortable/moves { Move }
 import ./form { Answer, Form }
 import ./office { Office }
 import ./mapping { blank_map, is_map_of }
-import ./procedure { Desk, stamp }
+import ./procedure { Department, Desk, stamp }
 
 // The file is closed when the player reads the real regulations.
 pub type Casefile {
   pub readonly sent: List<Form>,
-  pub map: List<Desk>,
+  pub readonly map: List<Desk>,
   pub readonly is_closed: Bool = false,
 }
   // No form is counted against the player twice.
@@ -17,6 +18,9 @@ pub type Casefile {
   claim every later in 0..@sent.size {
     every earlier in 0..later { @sent[earlier] != @sent[later] }
   }
+
+  // Nothing that a player does after seeing the answers can change how they're marked.
+  claim every method { not old @is_closed or identical(self, old self) }
 
 pub Casefile is Json
 
@@ -56,6 +60,18 @@ pub fn Casefile.close(edit self) {
   claim @is_closed and @sent == old @sent and @map == old @map
 
   @is_closed = true
+}
+
+pub fn Casefile.mark_answer(edit self, department: Department, answer: Answer, is_marked: Bool) {
+  mapping.mark_answer(edit @map, department, answer, is_marked)
+}
+
+pub fn Casefile.set_wave(edit self, department: Department, count: u8) {
+  mapping.set_wave(edit @map, department, count)
+}
+
+pub fn Casefile.move_desk(edit self, move: Move<Department>) {
+  move.apply(edit @map, desk => desk.department)
 }
 
 // Forms are numbered from 1, in the order that they were sent.

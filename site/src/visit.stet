@@ -5,7 +5,6 @@ import widgets/toasts
 import ./casefile { Casefile }
 import ./disclosure { Disclosure }
 import ./form { Answer, Form }
-import ./mapping
 import ./office { Address, Office }
 import ./procedure { Department }
 
@@ -76,14 +75,12 @@ pub helper visit(address: Address) {
   }
 
   pub fn mark_answer(department: Department, answer: Answer, is_marked: Bool) {
-    @saved.change(it => mapping.mark_answer(edit it.map, department, answer, is_marked))
+    @saved.change(it => it.mark_answer(department, answer, is_marked))
   }
 
   pub fn set_wave(department: Department, count: u8) {
-    @saved.change(it => mapping.set_wave(edit it.map, department, count))
+    @saved.change(it => it.set_wave(department, count))
   }
 
-  pub fn move_desk(move: sortable.Move<Department>) {
-    @saved.change(it => move.apply(edit it.map, desk => desk.department))
-  }
+  pub fn move_desk(move: sortable.Move<Department>) { @saved.change(it => it.move_desk(move)) }
 }
