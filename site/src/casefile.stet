@@ -63,15 +63,15 @@ pub fn Casefile.close(edit self) {
 }
 
 pub fn Casefile.mark_answer(edit self, department: Department, answer: Answer, is_marked: Bool) {
-  mapping.mark_answer(edit @map, department, answer, is_marked)
+  if not @is_closed { mapping.mark_answer(edit @map, department, answer, is_marked) }
 }
 
 pub fn Casefile.set_wave(edit self, department: Department, count: u8) {
-  mapping.set_wave(edit @map, department, count)
+  if not @is_closed { mapping.set_wave(edit @map, department, count) }
 }
 
 pub fn Casefile.move_desk(edit self, move: Move<Department>) {
-  move.apply(edit @map, desk => desk.department)
+  if not @is_closed { move.apply(edit @map, desk => desk.department) }
 }
 
 // Forms are numbered from 1, in the order that they were sent.
