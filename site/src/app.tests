@@ -1,5 +1,5 @@
 import json
-import test_tabs { becomes_true, css, open_tab, role }
+import test_tabs { becomes_true, css, open_blank_tab, open_tab, role }
 import ./casefile { Casefile }
 import ./form { every_form }
 import ./playing { pencil_in, verdict }
@@ -82,6 +82,25 @@ test "a finished game leads on to a new one" {
   tab.click("Show me")
   tab.click("Ministry")
   expect tab.address().starts_with("/?office=ministry-") and tab.is_visible("Submit form")
+}
+
+test "a new office isn't one whose game is over" {
+  set_time_limit(2m)
+  tab = open_blank_tab()
+  for number in 1..=999 {
+    if number == 421 { continue }
+    tab.store(:local, "casefile-parish-{number}", `{"sent":[],"map":[],"is_closed":true}`)
+  }
+
+  tab.visit("/")
+  if each(true, false) {
+    tab.click("Parish Office")
+  } else {
+    tab.click("Parish Office No. 2")
+    tab.click("New Parish Office (tiresome)")
+  }
+
+  expect tab.address() == "/?office=parish-421" and tab.is_visible("Submit form")
 }
 
 test "the notes can be read again" {
