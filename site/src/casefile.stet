@@ -63,7 +63,9 @@ pub fn Casefile.close(edit self) {
 }
 
 pub fn Casefile.mark_answer(edit self, department: Department, answer: Answer, is_marked: Bool) {
-  if not @is_closed { mapping.mark_answer(edit @map, department, answer, is_marked) }
+  if not @is_closed {
+    mapping.mark_answer(edit @map, department, answer, is_marked)
+  }
 }
 
 pub fn Casefile.set_wave(edit self, department: Department, count: u8) {

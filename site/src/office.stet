@@ -22,6 +22,22 @@ pub fn Address.parse(code: Str) -> Address? {
   Address { level: try Level.from_name(level), number: try OfficeNumber.of(try number.to_int()) }
 }
 
+// The offices that a player may be sent to, when they ask for a new one.
+pub fn new_offices(level: Level, present: Address, played: [Address]) -> List<Address> {
+  claim not result.is_empty()
+  claim every offered in result { offered.level == level and offered != present }
+
+  // Nobody is sent back to an old game while there's an office that they haven't tried.
+  claim every other: Address {
+    if other.level == level and other != present and not played.has(other) {
+      every offered in result { not played.has(offered) }
+    }
+  }
+
+  all = List.filled_by(offices_per_level, index => Address { level, number: index + 1 })
+  all.filter(address => address.number != present.number)
+}
+
 // No other file can make or change an Office, so its desks stay fixed for the whole game.
 pub type Office { pub readonly desks: List<Desk>, pub readonly clients: List<Client> }
   claim are_all_reached(@desks)

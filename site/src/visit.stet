@@ -2,6 +2,7 @@
 import storage
 import extra/sortable
 import widgets/toasts
+import ./archive
 import ./casefile { Casefile }
 import ./disclosure { Disclosure }
 import ./form { Answer, Form }
@@ -15,7 +16,7 @@ pub helper visit(address: Address) {
   live office = secret_office(address)
 
   live saved = storage.slot(
-    "casefile-{address.code()}",
+    archive.key_for(address),
     Casefile(@office),
     from_text: Casefile.restore(_, @office),
   )

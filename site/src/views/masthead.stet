@@ -5,8 +5,9 @@ import router
 import widgets/dialog
 import widgets/menus
 import widgets/toasts
+import ../archive { played_offices }
 import ../drafting { Level }
-import ../office { Address, offices_per_level }
+import ../office { Address, new_offices }
 import ../sound
 import ../visit { visit }
 import ./guidance { Guidance }
@@ -66,10 +67,9 @@ pub view Masthead(game: visit, address: Address) {
   }
 }
 
-// Goes to any office of this level, except one that has the present office's number.
 pub fn go_to_another(level: Level, present: Address) {
-  number = (present.number + Random.below(offices_per_level - 1)) % offices_per_level + 1
-  router.push("?office={Address { level, number }.code()}")
+  offered = new_offices(level, present, played_offices())
+  router.push("?office={offered[Random.below(offered.size)].code()}")
 }
 
 action copy_link() {
