@@ -35,7 +35,11 @@ pub fn new_offices(level: Level, present: Address, played: [Address]) -> List<Ad
   }
 
   all = List.filled_by(offices_per_level, index => Address { level, number: index + 1 })
-  all.filter(address => address.number != present.number)
+  prove every other: Address { other.level != level or all[other.number - 1] == other }
+
+  others = all.filter(address => address != present)
+  untried = others.filter(address => not played.has(address))
+  if untried.is_empty() { others } else { untried }
 }
 
 // No other file can make or change an Office, so its desks stay fixed for the whole game.
