@@ -1,0 +1,113 @@
+#!/usr/bin/env python3
+"""Tries on the built site what a page test can't, by driving Chromium over its debugging pipe."""
+import contextlib
+import functools
+import http.server
+import json
+import os
+import shutil
+import signal
+import subprocess
+import tempfile
+import threading
+import time
+import unittest
+
+
+class QuietHandler(http.server.SimpleHTTPRequestHandler):
+    def log_message(self, *_):
+        pass
+
+
+class Browser:
+    def __init__(self, profile):
+        names = ["chromium", "chromium-browser", "google-chrome", "chrome-headless-shell"]
+        named = os.environ.get("CHROME") or os.environ.get("CHROME_PATH")
+        program = named or next(filter(shutil.which, names))
+        flags = ["--headless", "--disable-background-networking", "--remote-debugging-pipe"]
+        if os.geteuid() == 0:
+            flags.append("--no-sandbox")  # Chromium's own sandbox doesn't support root.
+
+        # Chromium reads its commands from file 3, and answers on file 4.
+        redirected = ["sh", "-c", 'exec "$@" 3<&0 4>&1 </dev/null >/dev/null 2>&1', "sh"]
+        self.process = subprocess.Popen(
+            [*redirected, program, *flags, f"--user-data-dir={profile}"],
+            stdin=subprocess.PIPE,
+            stdout=subprocess.PIPE,
+            start_new_session=True,
+        )
+        self.session = {}
+        tab = self.call("Target.createTarget", url="about:blank")
+        self.session = self.call("Target.attachToTarget", flatten=True, **tab)
+
+    def call(self, method, **params):
+        command = {"id": 1, "method": method, "params": params, **self.session}
+        self.process.stdin.write(json.dumps(command).encode() + b"\0")
+        self.process.stdin.flush()
+        while "id" not in (message := self.receive()):
+            pass
+        return message["result"]
+
+    def receive(self):
+        message = bytearray()
+        while (byte := self.process.stdout.read(1)) != b"\0":
+            if not byte:
+                raise EOFError("Chromium has stopped")
+            message += byte
+        return json.loads(message)
+
+    def evaluate(self, expression):
+        reply = self.call("Runtime.evaluate", expression=expression, returnByValue=True)
+        return reply["result"].get("value")
+
+    def wait_for(self, selector):
+        deadline = time.monotonic() + 30
+        while not self.evaluate(f"document.querySelector({selector!r}) != null"):
+            assert time.monotonic() < deadline, f"the page never showed {selector}"
+            time.sleep(0.1)
+
+    def click(self, selector):
+        self.wait_for(selector)
+        self.evaluate(f"document.querySelector({selector!r}).click()")
+
+    def kill(self):
+        os.killpg(self.process.pid, signal.SIGKILL)
+        self.process.communicate()
+
+
+class RealBrowser(unittest.TestCase):
+    def setUp(self):
+        handler = functools.partial(QuietHandler, directory=os.environ["SITE"])
+        server = http.server.ThreadingHTTPServer(("127.0.0.1", 0), handler)
+        threading.Thread(target=server.serve_forever, daemon=True).start()
+        self.address = f"http://127.0.0.1:{server.server_port}/?office=parish-2"
+        self.profile = tempfile.mkdtemp()
+        self.addCleanup(shutil.rmtree, self.profile, ignore_errors=True)
+
+    @contextlib.contextmanager
+    def browser_until_killed(self):
+        browser = Browser(self.profile)
+        try:
+            browser.call("Page.navigate", url=self.address)
+            yield browser
+        finally:
+            browser.kill()
+
+    def test_a_crash_loses_no_forms_or_guesses(self):
+        with self.browser_until_killed() as browser:
+            # Chromium writes local storage to disk five seconds after its first change, and then
+            # about once a minute. So these moves are made just after that first write.
+            browser.wait_for(".verdict")
+            time.sleep(7)
+            browser.click(".counter button")
+            browser.click("[aria-label='Notes on Hats']")
+            browser.click(".guess-sheet input")
+            browser.wait_for(".desk-hats .pattern")
+            time.sleep(10)
+
+        with self.browser_until_killed() as browser:
+            browser.wait_for("[aria-label='Copy form 1']")
+            browser.wait_for(".desk-hats .pattern")
+
+
+unittest.main()
