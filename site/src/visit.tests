@@ -1,7 +1,7 @@
 import json
 import test_tabs { BrowserTab, css, open_tab }
 import ./mapping { blank_map }
-import ./playing { pencil_in, verdict }
+import ./playing { move_up, pencil_in, verdict }
 import ./procedure { Desk }
 import ./samples { objector, sample_office, vicars_form, waver }
 
@@ -81,4 +81,29 @@ test "such a map is replaced when another tab saves it, whether or not this one 
 test "replacing a map doesn't reopen a game whose regulations have been read" {
   tab = open_with_saved(saved_game([], is_closed: true))
   expect tab.texts(css(".outcome")) == ["You gave up with 1 permit out of 3, after 1 form."]
+}
+
+// A crash can undo any recent write that isn't to the :unsent area.
+fn reopen_after_crash(tab: BrowserTab) -> BrowserTab {
+  for key in tab.stored_keys(:local) { tab.store(:local, key, none, is_heard: false) }
+  address = tab.address()
+  tab.close()
+  open_tab(address)
+}
+
+test "all that a game shows comes back after a crash" {
+  set_time_limit(2m)
+  tab = open_tab("/")
+  tab.click("Submit form")
+  move_up(tab, "loopholes", 2)
+  tab.type("How far Loopholes waves", "3")
+  pencil_in(tab, "Loopholes", ["Eggs"])
+  if each(false, true) {
+    tab.click("Give up")
+    tab.click("Show me")
+  }
+
+  tab.reload()
+  before = tab.screen()
+  expect reopen_after_crash(tab).screen() == before
 }
