@@ -1,5 +1,5 @@
 import json
-import test_tabs { becomes_true, css, open_blank_tab, open_tab, role }
+import test_tabs { TabStorageArea, becomes_true, css, open_tab, role }
 import ./casefile { Casefile }
 import ./form { every_form }
 import ./playing { pencil_in, verdict }
@@ -86,13 +86,15 @@ test "a finished game leads on to a new one" {
 
 test "a new office isn't one whose game is over" {
   set_time_limit(2m)
-  tab = open_blank_tab()
+  tab = open_tab("/")
+  finished = `{"sent":[],"map":[],"is_closed":true}`
   for number in 1..=999 {
     if number == 421 { continue }
-    tab.store(:local, "casefile-parish-{number}", `{"sent":[],"map":[],"is_closed":true}`)
+    area: TabStorageArea = if number % 2 == 0 { :unsent } else { :local }
+    tab.store(area, "casefile-parish-{number}", finished, is_heard: false)
   }
 
-  tab.visit("/")
+  tab.reload()
   if each(true, false) {
     tab.click("Parish Office")
   } else {
@@ -127,7 +129,7 @@ test "a long game fits a phone, and its ledger scrolls back to the first form" {
 
   tab = open_tab("/")
   tab.resize(360, 740)
-  tab.store(:local, "casefile-parish-2", json.encode(file))
+  tab.store(:unsent, "casefile-parish-2", json.encode(file))
   pencil_in(tab, "Conduct", ["Cottage", "Wagon", "Gloomy", "Furious"])
   expect tab.texts(css(".total")) == ["300 forms sent"] and tab.is_visible("Copy form 300")
   for part in ["html", ".application", ".entries", ".map"] {

@@ -54,6 +54,6 @@ test "two offices look alike for as long as they have given the same stamps" {
   expect anonymous_screen(tabs[0], here) != anonymous_screen(tabs[1], there)
 
   // Even now, what's saved has only the player's own forms and guesses.
-  saved = tabs[0].stored(:local, "casefile-parish-4")
-  expect saved is not none and saved == tabs[1].stored(:local, "casefile-parish-13")
+  saved = tabs[0].stored(:unsent, "casefile-parish-4")
+  expect saved is not none and saved == tabs[1].stored(:unsent, "casefile-parish-13")
 }

@@ -1,5 +1,4 @@
 // The state of a game at one office, which all the views share.
-import storage
 import extra/sortable
 import widgets/toasts
 import ./archive
@@ -9,19 +8,14 @@ import ./form { Answer, Form }
 import ./office { Address, Office }
 import ./procedure { Department }
 
-// The office stays private to this file, so the views have only what `known` and `file` tell them.
+// The views are never given the office, so they have only what `known` and `file` tell them.
 fn secret_office(address: Address) -> Office { Office.at(address) }
 
 pub helper visit(address: Address) {
   live office = secret_office(address)
+  live saved = archive.saved_game(address, @office)
 
-  live saved = storage.slot(
-    archive.key_for(address),
-    Casefile(@office),
-    from_text: Casefile.restore(_, @office),
-  )
-
-  pub live file = @saved.value
+  pub live file = @saved.file
   pub live known = Disclosure.of(@office, @file)
   pub live forms_to_win = @known.forms_to_win
   pub live has_notes = @file.map.any(desk => not desk.pattern.is_empty())

@@ -1,5 +1,5 @@
 import json
-import test_tabs { BrowserTab, css, open_tab }
+import test_tabs { BrowserTab, TabStorageArea, css, open_tab }
 import ./mapping { blank_map }
 import ./playing { move_up, pencil_in, verdict }
 import ./procedure { Desk }
@@ -7,9 +7,9 @@ import ./samples { objector, sample_office, vicars_form, waver }
 
 with test_tabs
 
-fn open_with_saved(text: Str) -> BrowserTab {
+fn open_with_saved(text: Str, area: TabStorageArea = :unsent) -> BrowserTab {
   tab = open_tab("/")
-  tab.store(:local, "casefile-parish-2", text, is_heard: false)
+  tab.store(area, "casefile-parish-2", text, is_heard: false)
   tab.reload()
   tab
 }
@@ -31,9 +31,17 @@ test "a game that the first version saved is taken as it is" {
       + `{"department":"hats","pattern":["cake","crown"],"duty":"objects"},`
       + `{"department":"trades","pattern":[],"duty":"objects"},`
       + `{"department":"conduct","pattern":[],"duty":"objects"},`
-      + `{"department":"waterworks","pattern":[],"duty":"objects"}],"is_closed":false}`
+      + `{"department":"waterworks","pattern":[],"duty":"objects"}],"is_closed":false}`,
+    area: :local,
   )
   expect verdict(tab) == "No. 1: approved!"
+  if each(false, true) {
+    tab.click("Cake")
+    tab.click("Submit form")
+    tab.reload()
+    expect verdict(tab) == "No. 2: approved!"
+  }
+
   expect cards(tab) == "Loopholes Motives Hats Trades Conduct Waterworks"
   expect tab.texts(css(".map .pattern")) == ["Eggs", "Crown with Cake"]
   expect tab.value("How far Loopholes waves") == "3"
@@ -73,13 +81,13 @@ test "the new map can be drawn on, and outlasts a visit to an office with other 
 
 test "such a map is replaced when another tab saves it, whether or not this one hears" {
   tab = open_tab("/")
-  tab.store(:local, "casefile-parish-2", saved_game([]), is_heard: each(true, false))
+  tab.store(:unsent, "casefile-parish-2", saved_game([]), is_heard: each(true, false))
   tab.click("Submit form")
   expect cards(tab) == blank_cards and verdict(tab) == "No. 2: returned by Trades."
 }
 
 test "replacing a map doesn't reopen a game whose regulations have been read" {
-  tab = open_with_saved(saved_game([], is_closed: true))
+  tab = open_with_saved(saved_game([], is_closed: true), area: each(:unsent, :local))
   expect tab.texts(css(".outcome")) == ["You gave up with 1 permit out of 3, after 1 form."]
 }
 

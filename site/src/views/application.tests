@@ -103,7 +103,7 @@ test "two tabs add to one file, and neither loses the other's forms" {
 
 test "a saved game that can't be read is started afresh" {
   tab = open_tab("/")
-  tab.store(:local, "casefile-parish-2", `{"sent":[{"answers":["cake"]}]}`)
+  tab.store(:unsent, "casefile-parish-2", `{"sent":[{"answers":["cake"]}]}`)
   tab.reload()
   tab.click("Submit form")
   expect verdict(tab) == "No. 1: returned by Trades."

@@ -43,9 +43,9 @@ test "a tab that hasn't heard that the regulations were read can't improve the m
   set_time_limit(2m)
   tab = open_tab("/")
   pencil_in(tab, "Loopholes", ["Grass"])
-  saved = tab.stored(:local, "casefile-parish-2") else panic("the guess was saved")
+  saved = tab.stored(:unsent, "casefile-parish-2") else panic("the guess was saved")
   closed = saved.replace(`"is_closed":false`, `"is_closed":true`)
-  tab.store(:local, "casefile-parish-2", closed, is_heard: false)
+  tab.store(:unsent, "casefile-parish-2", closed, is_heard: false)
 
   match each("circle", "wave", "move") {
     "circle" => {
