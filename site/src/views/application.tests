@@ -91,6 +91,14 @@ test "forms and permits outlast a reload" {
   expect verdict(tab) == "No. 2: approved!" and tab.count(css(".granted")) == 2
 }
 
+test "a form that's half filled in outlasts a reload" {
+  tab = open_tab("/")
+  call(tab, "Canon Bell")
+  tab.click("Cake")
+  tab.reload()
+  expect tab.is_checked("Cake") and tab.count(css(".padlock")) == 3
+}
+
 test "two tabs add to one file, and neither loses the other's forms" {
   (first, second) = (open_tab("/"), open_tab("/"))
   second.click("Vicar")
