@@ -24,7 +24,8 @@ fn play_at_random(tab: BrowserTab, seed: Int) {
 }
 
 fn ticked(tab: BrowserTab) -> List<Answer> {
-  Answer.all.filter(answer => tab.is_checked(answer.label))
+  labels = tab.texts(css(".application .choice:has(:checked)"))
+  Answer.all.filter(answer => labels.has(answer.label))
 }
 
 // Who is at the counter, and then what each applicant's form says.
@@ -62,4 +63,25 @@ test "however a player leaves, they come back to the forms that they left" {
   }
 
   expect all_forms(back) == all_forms(twin)
+}
+
+test "each of two tabs keeps its own form through a reload" {
+  (first, second) = (open_tab("/"), open_tab("/"))
+  first.click("Cake")
+  second.click("Vicar")
+  for tab in [first, second] { tab.reload() }
+  expect ticked(first) == Form().amended([:cake]).answers
+  expect ticked(second) == Form().amended([:vicar]).answers
+}
+
+test "saved drafts that can't be read give way to the last form that was sent" {
+  tab = open_tab("/")
+  tab.click("Cake")
+  tab.click("Submit form")
+  (called, count) = each((4, 4), (3, 3))
+  damaged = "\{\"called\":{called},\"forms\":{json.encode(List.filled(count, Form()))}}"
+  tab.store(:session, "drafts-parish-2", damaged)
+  tab.store(:local, "drafts-parish-2", damaged)
+  tab.reload()
+  expect ticked(tab) == Form().amended([:cake]).answers
 }

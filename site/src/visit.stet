@@ -4,6 +4,7 @@ import widgets/toasts
 import ./archive
 import ./casefile { Casefile }
 import ./disclosure { Disclosure }
+import ./drafts { Turn, kept_drafts }
 import ./form { Answer, Form }
 import ./office { Address, Office }
 import ./procedure { Department }
@@ -21,28 +22,32 @@ pub helper visit(address: Address) {
   pub live has_notes = @file.map.any(desk => not desk.pattern.is_empty())
   pub live applicants = @known.applicants
 
-  var called = 0
-  pub live turn = if @file.is_closed { 0 } else { @called }
-  pub live applicant = @applicants[@turn]
-
   // Each applicant has a form of their own, which starts as the last one that could have been
   // theirs.
-  var drafts = @applicants.map(
+  live first_forms = @applicants.map(
     client => @file.sent.last_where(sent => sent.fits(client.particulars)) else Form()
   )
 
-  pub live form = @applicant.form(@drafts[@turn])
+  live drafts = kept_drafts(address, @first_forms)
+  pub live turn: Turn = if @file.is_closed { 0 } else { @drafts.value.called }
+  pub live applicant = @applicants[@turn]
+  pub live form = @applicant.form(@drafts.value.forms[@turn])
 
   pub var is_celebrating = false
 
   pub fn stop_celebrating() { @is_celebrating = false }
 
-  pub fn call_applicant(index: Int) { @called = index }
+  pub fn call_applicant(index: Turn) { @drafts.change(it => it.called = index) }
 
-  pub fn tick(answer: Answer) { @drafts[@turn].tick(answer) }
+  pub fn tick(answer: Answer) {
+    index = @turn
+    @drafts.change(it => it.forms[index].tick(answer))
+  }
+
+  fn replace_draft(index: Turn, draft: Form) { @drafts.change(it => it.forms[index] = draft) }
 
   pub fn copy_form(original: Form) {
-    @drafts[@turn] = original
+    replace_draft(@turn, original)
     if not original.fits(@applicant.particulars) {
       toasts.show("Copied, apart from the answers that {@applicant.name} won't change.")
     }
@@ -64,7 +69,7 @@ pub helper visit(address: Address) {
   }
 
   pub fn read_regulations() {
-    @drafts[0] = @form
+    replace_draft(0, @form)
     @is_celebrating = false
     @saved.change(it => it.close())
   }
