@@ -26,3 +26,11 @@ test "the third permit wins the game" {
   tab.click("Submit form")
   expect tab.count(css(".celebration")) == 0
 }
+
+test "a winner sees their score on a phone" {
+  set_time_limit(2m)
+  tab = open_tab("/")
+  tab.resize(360, 740)
+  win_in_four(tab)
+  expect tab.bounding_box(css(".celebration h2")).y >= 0.0
+}
