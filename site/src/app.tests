@@ -1,8 +1,8 @@
 import json
-import test_tabs { TabStorageArea, becomes_true, css, open_tab, role }
+import test_tabs { TabStorageArea, becomes_true, css, open_tab, role, wait }
 import ./casefile { Casefile }
 import ./form { every_form }
-import ./playing { pencil_in, verdict }
+import ./playing { pencil_in, verdict, win_in_four }
 import ./samples { sample_office }
 
 with test_tabs
@@ -138,6 +138,23 @@ test "a long game fits a phone, and its ledger scrolls back to the first form" {
 
   tab.scroll_by(css(".entries"), 0.0, 50_000.0)
   expect becomes_true(2s, () => tab.is_visible("Copy form 1"))
+}
+
+test "each dialog opens with its heading in sight, however small the window" {
+  set_time_limit(3m)
+  (width, height) = each((320, 568), (740, 320))
+  tab = open_tab("/")
+  tab.resize(width, height)
+  match each("help", "give up", "win") {
+    "help" => tab.click("How to play")
+    "give up" => tab.click("Give up")
+    else => win_in_four(tab)
+  }
+
+  wait(1s)
+  heading = tab.bounding_box(css("dialog h2"))
+  expect heading.y >= tab.bounding_box(css("dialog")).y
+    and heading.y + heading.height <= F64(height)
 }
 
 test "the whole form shows on a small laptop" {
