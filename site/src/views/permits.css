@@ -1,5 +1,6 @@
 .celebration { width: 60rem; max-width: calc(100vw - 1rem); padding: 1.5rem; text-align: center; }
 .celebration h2 { font-size: 2rem; }
+.celebration h2:focus { outline: none; }
 .celebration > p { max-width: none; margin: 0; font-style: italic; }
 .celebration footer { display: flex; flex-wrap: wrap; justify-content: center; gap: 0.5rem; }
 

@@ -13,7 +13,7 @@ pub view Celebration(game: visit) {
     aria-label="All permits granted"
     on.close={game.stop_celebrating()}
   >
-    <h2>{wording.victory(forms)}</h2>
+    <h2 tabindex="-1" autofocus>{wording.victory(forms)}</h2>
     <p>"The office regrets that it has run out of objections."</p>
     <Permits game={game}/>
     <footer>
