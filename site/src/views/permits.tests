@@ -34,3 +34,13 @@ test "a winner sees their score on a phone" {
   win_in_four(tab)
   expect tab.bounding_box(css(".celebration h2")).y >= 0.0
 }
+
+test "a winner isn't offered their map once another tab has read the regulations" {
+  set_time_limit(2m)
+  tab = open_tab("/")
+  win_in_four(tab)
+  expect tab.is_visible("Finish my map first")
+  open_tab("/").click("Read the regulations")
+  expect not tab.is_visible("Finish my map first")
+  expect tab.texts(css(".outcome")) == ["Three permits in 4 forms."]
+}
