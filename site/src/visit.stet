@@ -34,6 +34,7 @@ pub helper visit(address: Address) {
   pub live form = @applicant.form(@drafts.value.forms[@turn])
 
   pub var is_celebrating = false
+  tested claim if @is_celebrating { @forms_to_win is not none and not @file.is_closed }
 
   pub fn stop_celebrating() { @is_celebrating = false }
 
