@@ -33,10 +33,10 @@ pub helper visit(address: Address) {
   pub live applicant = @applicants[@turn]
   pub live form = @applicant.form(@drafts.value.forms[@turn])
 
-  pub var is_celebrating = false
-  tested claim if @is_celebrating { @forms_to_win is not none and not @file.is_closed }
+  var has_just_won = false
+  pub live is_celebrating = @has_just_won and @forms_to_win is not none and not @file.is_closed
 
-  pub fn stop_celebrating() { @is_celebrating = false }
+  pub fn stop_celebrating() { @has_just_won = false }
 
   pub fn call_applicant(index: Turn) { @drafts.change(it => it.called = index) }
 
@@ -65,13 +65,12 @@ pub helper visit(address: Address) {
     if @forms_to_win is none {
       toasts.show("{@applicants[served].name} may keep a goose. Who's next?", kind: :success)
     } else {
-      @is_celebrating = true
+      @has_just_won = true
     }
   }
 
   pub fn read_regulations() {
     replace_draft(0, @form)
-    @is_celebrating = false
     @saved.change(it => it.close())
   }
 
