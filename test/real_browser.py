@@ -25,6 +25,7 @@ class Browser:
         named = os.environ.get("CHROME") or os.environ.get("CHROME_PATH")
         program = named or next(filter(shutil.which, names))
         flags = ["--headless", "--disable-background-networking", "--remote-debugging-pipe"]
+        flags.append("--window-size=1400,1000")
         if os.geteuid() == 0:
             flags.append("--no-sandbox")  # Chromium's own sandbox doesn't support root.
 
@@ -70,6 +71,11 @@ class Browser:
         self.wait_for(selector)
         self.evaluate(f"document.querySelector({selector!r}).click()")
 
+    def picture(self, selector):
+        self.wait_for(selector)
+        box = self.evaluate(f"document.querySelector({selector!r}).getBoundingClientRect().toJSON()")
+        return self.call("Page.captureScreenshot", clip={**box, "scale": 1})["data"]
+
     def kill(self):
         os.killpg(self.process.pid, signal.SIGKILL)
         self.process.communicate()
@@ -108,6 +114,15 @@ class RealBrowser(unittest.TestCase):
         with self.browser_until_killed() as browser:
             browser.wait_for("[aria-label='Copy form 1']")
             browser.wait_for(".desk-hats .pattern")
+
+    def test_high_contrast_shows_which_answer_is_ticked(self):
+        with self.browser_until_killed() as browser:
+            forced = [{"name": "forced-colors", "value": "active"}]
+            browser.call("Emulation.setEmulatedMedia", features=forced)
+            vicar = ".application .choice:nth-of-type(2)"
+            before = browser.picture(vicar)
+            browser.click(f"{vicar} input")
+            self.assertTrue(browser.picture(vicar) != before, "it looks as it did")
 
 
 unittest.main()
