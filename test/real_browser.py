@@ -73,6 +73,7 @@ class Browser:
 
     def picture(self, selector):
         self.wait_for(selector)
+        time.sleep(0.5)  # This lets any transition finish.
         box = self.evaluate(f"document.querySelector({selector!r}).getBoundingClientRect().toJSON()")
         return self.call("Page.captureScreenshot", clip={**box, "scale": 1})["data"]
 
@@ -115,14 +116,25 @@ class RealBrowser(unittest.TestCase):
             browser.wait_for("[aria-label='Copy form 1']")
             browser.wait_for(".desk-hats .pattern")
 
-    def test_high_contrast_shows_which_answer_is_ticked(self):
+    def test_high_contrast_shows_each_state_that_has_no_words(self):
+        vicar = ".application .choice:nth-of-type(2)"
+        client = ".applicants [role=tab]:nth-child(2)"
+        presses_and_what_they_mark = [
+            (f"{vicar} input", [vicar, ".ledger .answer", ".ledger .copy"]),
+            (client, [client]),
+            ("[aria-label='Notes on Hats']", []),
+            (".guess-sheet input", [".guess-sheet .choice"]),
+        ]
         with self.browser_until_killed() as browser:
             forced = [{"name": "forced-colors", "value": "active"}]
             browser.call("Emulation.setEmulatedMedia", features=forced)
-            vicar = ".application .choice:nth-of-type(2)"
-            before = browser.picture(vicar)
-            browser.click(f"{vicar} input")
-            self.assertTrue(browser.picture(vicar) != before, "it looks as it did")
+            browser.click(".counter button")
+            for pressed, parts in presses_and_what_they_mark:
+                before = {part: browser.picture(part) for part in parts}
+                browser.click(pressed)
+                unchanged = [part for part in parts if browser.picture(part) == before[part]]
+                with self.subTest(pressed):
+                    self.assertEqual(unchanged, [])
 
 
 unittest.main()
