@@ -106,3 +106,8 @@ body {
 @media (max-width: 920px) {
   .toasts { --toasts-inset: 0.5rem 0.5rem auto auto; }
 }
+
+/* Forced colors would draw every answer's transparent ring. */
+@media (forced-colors: active) {
+  .choice:not(:has(:checked)) { border-color: Canvas; }
+}

@@ -54,3 +54,9 @@
   .check { font-size: 0.7rem; }
   .answer :global(.pictogram) { width: 5.6vw; height: 5.6vw; }
 }
+
+/* Forced colors remove any background that isn't one of the system's. */
+@media (forced-colors: active) {
+  .answer.differs { background: Mark; }
+  .copy.current { border: 3px solid Highlight; }
+}

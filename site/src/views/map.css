@@ -13,3 +13,7 @@
   background: var(--bright-paper);
   box-shadow: 0 1px 2px #0004;
 }
+
+@media (forced-colors: active) {
+  .cards > :global(li > button), .cards > :global(li > button *) { color: ButtonText; }
+}
