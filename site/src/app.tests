@@ -157,6 +157,12 @@ test "each dialog opens with its heading in sight, however small the window" {
     and heading.y + heading.height <= F64(height)
 }
 
+test "no answer runs into its neighbor" {
+  tab = open_tab("/")
+  tab.resize(320, 568)
+  expect not tab.overflows_horizontally(css(".choice"))
+}
+
 test "the whole form shows on a small laptop" {
   tab = open_tab("/")
   tab.resize(1366, 680)
