@@ -157,10 +157,18 @@ test "each dialog opens with its heading in sight, however small the window" {
     and heading.y + heading.height <= F64(height)
 }
 
-test "no answer runs into its neighbor" {
+test "no answer runs into its neighbor, on the form or on a card, at any width" {
+  set_time_limit(2m)
   tab = open_tab("/")
-  tab.resize(320, 568)
-  expect not tab.overflows_horizontally(css(".choice"))
+  tab.click("Notes on Hats")
+  var cramped = List<Int>()
+  for width in 320..1300 by 10 {
+    tab.resize(width, 2000)
+    expect tab.is_visible(css(".guess-sheet .choice"))
+    if tab.overflows_horizontally(css("html, .choice")) { cramped.push(width) }
+  }
+
+  expect cramped == []
 }
 
 test "the whole form shows on a small laptop" {
