@@ -95,6 +95,11 @@ body {
   .choice { gap: 0.2rem; padding: 0.3rem 0.2rem; font-size: 0.85rem; }
 }
 
+/* On the narrowest phones, there's no room for a word beside its picture. */
+@media (max-width: 374px) {
+  .choice { flex-direction: column; line-height: 1; }
+}
+
 /* The whole form fits a small laptop's window. */
 @media (min-width: 921px) and (max-height: 790px) {
   :root { --font-size: 15px; font-size: 90%; }
