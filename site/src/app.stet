@@ -19,6 +19,7 @@ import ./wording
 
 // No view can learn the regulations by generating the office for itself.
 claim never uses Office.at except [visit.secret_office]
+claim never uses drafting.draft_desks except [visit.secret_office]
 
 // Most of this office's objections read a single field, which makes it a kind one to learn on.
 const first_office = Address { level: :parish, number: 2 }
