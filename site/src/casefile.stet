@@ -22,6 +22,14 @@ pub type Casefile {
   // Nothing that a player does after seeing the answers can change how they're marked.
   claim every method { not old @is_closed or identical(self, old self) }
 
+  // No move loses a form, or leaves a map that `restore` would throw out.
+  claim every method {
+    @sent.size >= old @sent.size and @sent[..old @sent.size] == old @sent
+  }
+  claim every method {
+    not is_map_of(old @map, old @map) or is_map_of(@map, old @map)
+  }
+
 pub Casefile is Json
 
 pub fn Casefile.new(office: Office) -> Casefile {
@@ -69,6 +77,8 @@ pub fn Casefile.mark_answer(edit self, department: Department, answer: Answer, i
 }
 
 pub fn Casefile.set_wave(edit self, department: Department, count: u8) {
+  require department.field is none, 1 <= count <= 3
+
   if not @is_closed { mapping.set_wave(edit @map, department, count) }
 }
 

@@ -8,7 +8,11 @@ import ./procedure { Desk, stamp }
 pub type Client { pub readonly name: Text, pub readonly particulars: List<Answer> }
   claim are_in_different_fields(@particulars)
 
-pub fn Client.yourself() -> Client { Client { name: "Yourself", particulars: [] } }
+pub fn Client.yourself() -> Client {
+  claim every draft: Form { result.form(draft) == draft }
+
+  Client { name: "Yourself", particulars: [] }
+}
 
 // The form that this client sends, when the player has filled in `draft` for them.
 pub fn Client.form(self, draft: Form) -> Form {

@@ -71,6 +71,18 @@ pub fn mark_answer(edit map: List<Desk>, department: Department, answer: Answer,
     map[at].department == (old map)[at].department and map[at].duty == (old map)[at].duty
   }
 
+  // One circle is drawn or rubbed out, and no other guess is lost.
+  claim every at in 0..map.size {
+    every guess: Answer {
+      map[at].pattern.has(guess)
+        == if map[at].department == department and guess == answer {
+          is_marked
+        } else {
+          (old map)[at].pattern.has(guess)
+        }
+    }
+  }
+
   for edit desk in map {
     if desk.department != department { continue }
     desk.pattern.retain(other => other != answer)
