@@ -18,3 +18,15 @@ test "the game is won once each client has an approved form" {
   file.submit(admirals_form().amended([:music]))
   expect file.forms_to_win(office) == 6
 }
+
+// A thorough run also damages this text, which it doesn't do in a page test.
+test "a game with forms and guesses is restored as it was saved" {
+  office = sample_office()
+  var file = Casefile(office)
+  file.submit(vicars_form())
+  file.submit(bakers_form())
+  file.mark_answer(:hats, :crown, true)
+  file.set_wave(:loopholes, 3)
+  file.close()
+  expect Casefile.restore(json.encode(file), office) == file
+}

@@ -2,7 +2,6 @@
 import extra/sortable
 import widgets/toasts
 import ./archive
-import ./casefile { Casefile }
 import ./disclosure { Disclosure }
 import ./drafts { Turn, kept_drafts }
 import ./form { Answer, Form }
