@@ -14,6 +14,7 @@ It's written in Stet, whose pages are experimental. It has only been tried in Ch
     stet run --watch      # serves it at the address that it prints
     stet prove            # proves the claims
     stet test             # runs the tests, many of them in Chromium
+    stet test --scripts   # also kills a real Chromium, and tries high contrast (needs Python 3)
     slow/every_office.sh  # checks all 2,997 offices, in about five minutes
     stet release          # writes the site to site/dist
 
@@ -27,9 +28,11 @@ These are proved, for calls that return. The proofs are about the rules' values,
 - **An office is the right size.** A Parish Office has 6 desks, a Town Hall 8 or 9, and a Ministry 10 or 11. Each returns the untouched form (`office.stet`).
 - **A client has at most one fixed answer to a field, and their form keeps them all.** Any form that has those answers can be theirs (`clients.stet`). That the page sends that form, and shows the padlocks, is only tested.
 - **A client's permit is the first approved form that you sent with all their particulars.** You've won just when all three have one, and your score is the number of the form that earned the last (`casefile.stet`).
-- **No form is counted twice,** and submitting adds nothing once you've read the regulations (`casefile.stet`).
-- **The office never says why.** Until you read the regulations, what it discloses depends only on its clients and the stamps of the forms that you've sent (`disclosure.stet`), and a blank map depends only on the desks' names (`mapping.stet`). The compiler checks that no view calls `Office.at` for itself. That `visit.stet`, which holds the office, hands the views nothing more is only tested, by playing two offices side by side. The office is generated in your browser, so it's no secret from a debugger.
-- **A restored game has a card for each of the office's desks, and no others.** It keeps the forms that were saved, and whether you had read the regulations (`casefile.stet`). Saving it, and moving its cards, are only tested.
+- **No form is counted twice, and no move loses a form or a card.** Once you've read the regulations, no move changes your sent forms or your map (`casefile.stet`).
+- **Circling an answer changes that one guess, and no other** (`mapping.stet`). That the page passes on your circles, and where a dragged card lands, are only tested.
+- **A new office is one that you haven't played,** while there's another of that size left (`office.stet`). Finding out which you've played is only tested.
+- **The office never says why.** Until you read the regulations, what it discloses depends only on its clients and the stamps of the forms that you've sent (`disclosure.stet`), and a blank map depends only on the desks' names (`mapping.stet`). The compiler checks that no view calls `Office.at` or `draft_desks` for itself. That `visit.stet`, which holds the office, hands the views nothing more is only tested, by playing two offices side by side. The office is generated in your browser, so it's no secret from a debugger.
+- **A restored game has a card for each of the office's desks, and no others.** It keeps the forms that were saved, and whether you had read the regulations (`casefile.stet`). Saving it is only tested.
 
 This is checked each time an office is generated.
 
@@ -40,7 +43,9 @@ These are only tested. For the first two, the tests try 18 offices, and the slow
 - The generator's search ends, and its offices are as the notes describe them. No two desks share a name, a desk reads one or two fields, an objecting desk reads its own, a wave passes one to three desks, and just the last two clients need one. No form serves two clients.
 - An address always gives the same office, down to its regulations and its clients' names and particulars. Links and saved games rely on that, so each is compared with a fingerprint of what was first published. That's done in native code, and the page tests read back parish-2 and town-12 from the page's JavaScript.
 - A game that the first version saved still loads, and two tabs share one game.
-- Which answers a circle adds to your map, and everything that the page shows. No test listens to the sound.
+- Your sent forms and your map outlast a crash, and unsent forms outlast a reload or a closed tab.
+- The regulations are only opened when you ask, after winning or giving up.
+- Everything that the page shows. No test listens to the sound.
 
 ## Where the brief was silent
 
@@ -49,11 +54,12 @@ These are only tested. For the first two, the tests try 18 offices, and the slow
 - The office doesn't read names, so a form that you send as yourself earns a client's permit if it has their particulars.
 - The generator also removes a desk that forms do reach, if it never changes a stamp.
 - Forms that are sent after the third permit don't count against you.
-- A reload keeps your sent forms and your map, but not changes to a form that you haven't sent.
-- A saved game that can't be read is started afresh. If it can, but its map has the wrong desks or a card that you couldn't have drawn, only the map is.
+- Each tab has its own unsent forms, and a new tab starts with those that were changed last. A crash can undo the last minute of changes to them.
+- You've played an office once you've sent it a form, changed its map or given up. If you've played all 999 of a size, a "new" one is any of the others.
+- A saved game that can't be read is started afresh. If it can, but its map has the wrong desks, a desk of the wrong kind, or a wave that isn't of one to three desks, only the map is. You aren't told of either.
 
 ## The code
 
-In site/src, the rules are in `form`, `procedure`, `pruning`, `drafting`, `clients`, `office`, `casefile`, `mapping` and `disclosure`, which have no vars or views. `visit` has a game's state, views/ has the page's parts, and art/ has the drawings.
+In site/src, the rules are in `form`, `procedure`, `pruning`, `drafting`, `clients`, `office`, `casefile`, `mapping` and `disclosure`, which have no vars or views. `visit` has a game's state, which `archive` and `drafts` keep in the browser. views/ has the page's parts, and art/ has the drawings.
 
 The page uses Stet's look, data table, sortable list, icons, tabs, menus, dialogs, toasts and tooltips. It leaves two parts that might have fitted. The combobox's MultiSelect could pick a desk's answers, but a small copy of the form shows which of them share a field, and that's what a guess means. The shortcuts widget would have had one command, and Enter already submits a form.
