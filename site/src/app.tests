@@ -1,42 +1,44 @@
 import json
-import test_tabs { TabStorageArea, becomes_true, css, open_tab, role, wait }
+import test_tabs { TabStorageArea, becomes_true, css, role, wait }
 import ./casefile { Casefile }
 import ./form { every_form }
-import ./playing { pencil_in, verdict, win_in_four }
+import ./playing { open_game, pencil_in, reload_game, verdict, wait_for_office, win_in_four }
 import ./samples { sample_office }
 
 with test_tabs
 
 test "each office keeps its own game, and the page reopens at the last one" {
-  tab = open_tab("/")
+  tab = open_game("/")
   expect tab.address() == "/?office=parish-2"
   tab.click("Submit form")
   tab.click("Parish Office No. 2")
   tab.click("New Town Hall (obstructive)")
+  wait_for_office(tab)
   expect tab.address().starts_with("/?office=town-")
   expect verdict(tab) == "Not yet submitted." and tab.count(css(".desk")) >= 8
-  expect open_tab("/").address() == tab.address()
+  expect open_game("/").address() == tab.address()
 
   tab.back()
+  wait_for_office(tab)
   expect verdict(tab) == "No. 1: returned by Trades."
 }
 
 test "a copied link gives a friend the same clients, and none of the progress" {
-  tab = open_tab("/?office=ministry-4")
+  tab = open_game("/?office=ministry-4")
   tab.click("Submit form")
   tab.click("Ministry No. 4")
   tab.click("Copy a link to this office")
   link = tab.copied() else ""
   expect link.starts_with("http") and link.ends_with("/?office=ministry-4")
 
-  friend = open_tab("/?office=ministry-4", browser: "friend")
+  friend = open_game("/?office=ministry-4", browser: "friend")
   expect friend.texts(css(".who")) == tab.texts(css(".who"))
   expect verdict(friend) == "Not yet submitted."
 }
 
 // office.tests pins this office down in native code, and the page generates it in JavaScript.
 test "a link gives the office that was published" {
-  tab = open_tab("/?office=town-12")
+  tab = open_game("/?office=town-12")
   expect tab.texts(css(".who strong"))[1..] == ["Mrs Eccles", "Adm. Spume", "Dean Lent"]
   expect tab.texts(css(".who small"))[1..]
     == ["Baker, Slate, Cake", "Admiral, Placid, Apples", "Vicar, Gloomy, Pond, Apples"]
@@ -59,34 +61,38 @@ test "a link gives the office that was published" {
 }
 
 test "a link to no office says so, and opens another" {
-  tab = open_tab("/?office=palace-7")
+  tab = open_game("/?office=palace-7")
   expect tab.is_visible("There is no such office. You have been referred to Parish Office No. 2.")
   expect tab.is_visible("Submit form")
 }
 
 test "going back while asked about giving up closes neither office" {
   set_time_limit(2m)
-  tab = open_tab("/")
+  tab = open_game("/")
   tab.click("Parish Office No. 2")
   tab.click("New Parish Office (tiresome)")
+  wait_for_office(tab)
   tab.click("Give up")
   tab.back()
+  wait_for_office(tab)
   expect not tab.is_visible("Show me") and tab.is_visible("Submit form")
   tab.forward()
+  wait_for_office(tab)
   expect tab.is_visible("Submit form")
 }
 
 test "a finished game leads on to a new one" {
-  tab = open_tab("/")
+  tab = open_game("/")
   tab.click("Give up")
   tab.click("Show me")
   tab.click("Ministry")
+  wait_for_office(tab)
   expect tab.address().starts_with("/?office=ministry-") and tab.is_visible("Submit form")
 }
 
 test "a new office isn't one whose game is over" {
   set_time_limit(2m)
-  tab = open_tab("/")
+  tab = open_game("/")
   finished = `{"sent":[],"map":[],"is_closed":true}`
   for number in 1..=999 {
     if number == 421 { continue }
@@ -94,19 +100,21 @@ test "a new office isn't one whose game is over" {
     tab.store(area, "casefile-parish-{number}", finished, is_heard: false)
   }
 
-  tab.reload()
+  reload_game(tab)
   if each(true, false) {
     tab.click("Parish Office")
+    wait_for_office(tab)
   } else {
     tab.click("Parish Office No. 2")
     tab.click("New Parish Office (tiresome)")
+    wait_for_office(tab)
   }
 
   expect tab.address() == "/?office=parish-421" and tab.is_visible("Submit form")
 }
 
 test "the notes can be read again" {
-  tab = open_tab("/")
+  tab = open_game("/")
   tab.click("Submit form")
   tab.click("How to play")
   expect tab.is_visible("Notes for Applicants")
@@ -115,9 +123,9 @@ test "the notes can be read again" {
 }
 
 test "the sound stays off once it's muted" {
-  tab = open_tab("/")
+  tab = open_game("/")
   tab.click("Mute")
-  tab.reload()
+  reload_game(tab)
   expect tab.is_visible("Unmute")
 }
 
@@ -127,7 +135,7 @@ test "a long game fits a phone, and its ledger scrolls back to the first form" {
   forms = every_form()
   for at in 0..300 { file.submit(forms[at * 20]) }
 
-  tab = open_tab("/")
+  tab = open_game("/")
   tab.resize(360, 740)
   tab.store(:unsent, "casefile-parish-2", json.encode(file))
   pencil_in(tab, "Conduct", ["Cottage", "Wagon", "Gloomy", "Furious"])
@@ -143,7 +151,7 @@ test "a long game fits a phone, and its ledger scrolls back to the first form" {
 test "each dialog opens with its heading in sight, however small the window" {
   set_time_limit(3m)
   (width, height) = each((320, 568), (740, 320))
-  tab = open_tab("/")
+  tab = open_game("/")
   tab.resize(width, height)
   match each("help", "give up", "win") {
     "help" => tab.click("How to play")
@@ -159,7 +167,7 @@ test "each dialog opens with its heading in sight, however small the window" {
 
 test "no answer runs into its neighbor, on the form or on a card, at any width" {
   set_time_limit(2m)
-  tab = open_tab("/")
+  tab = open_game("/")
   tab.click("Notes on Hats")
   var cramped = List<Int>()
   for width in 320..1300 by 10 {
@@ -172,7 +180,7 @@ test "no answer runs into its neighbor, on the form or on a card, at any width" 
 }
 
 test "the whole form shows on a small laptop" {
-  tab = open_tab("/")
+  tab = open_game("/")
   tab.resize(1366, 680)
   last_row = tab.bounding_box(role(:radio, "Music"))
   expect last_row.y + last_row.height <= tab.bounding_box(css(".counter")).y
@@ -180,5 +188,5 @@ test "the whole form shows on a small laptop" {
 
 test "pressing things at random breaks nothing" {
   set_time_limit(3m)
-  open_tab("/").run_random_steps(80)
+  open_game("/").run_random_steps(80)
 }

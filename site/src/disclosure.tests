@@ -1,7 +1,7 @@
-import test_tabs { BrowserTab, css, open_tab }
+import test_tabs { BrowserTab, css }
 import ./form { every_form }
 import ./office { Address }
-import ./playing { fill_in, pencil_in, send }
+import ./playing { fill_in, open_game, pencil_in, send }
 
 with test_tabs
 
@@ -22,7 +22,10 @@ test "two offices look alike for as long as they have given the same stamps" {
   set_time_limit(3m)
   (here, there) = (Address { level: :parish, number: 4 }, Address { level: :parish, number: 13 })
   (office, other) = (Office.at(here), Office.at(there))
-  tabs = [open_tab("/?office={here.code()}"), open_tab("/?office={there.code()}", browser: "other")]
+  tabs = [
+    open_game("/?office={here.code()}"),
+    open_game("/?office={there.code()}", browser: "other"),
+  ]
   expect anonymous_screen(tabs[0], here) == anonymous_screen(tabs[1], there)
   for tab in tabs {
     pencil_in(tab, "Hats", ["Bonnet"])

@@ -1,7 +1,7 @@
 import random
-import test_tabs { BrowserTab, css, open_tab }
+import test_tabs { BrowserTab, css }
 import ./form { Answer, Form }
-import ./playing { call }
+import ./playing { call, open_game, reload_game, wait_for_office }
 
 with test_tabs
 
@@ -43,22 +43,24 @@ fn all_forms(tab: BrowserTab) -> (Text, List<List<Answer>>) {
 test "however a player leaves, they come back to the forms that they left" {
   set_time_limit(3m)
   seed = each(0..6)
-  (tab, twin) = (open_tab("/"), open_tab("/", browser: "twin"))
+  (tab, twin) = (open_game("/"), open_game("/", browser: "twin"))
   for player in [tab, twin] { play_at_random(player, seed) }
 
   var back = tab
   match seed % 3 {
-    0 => tab.reload()
+    0 => reload_game(tab)
     1 => {
       tab.click("Parish Office No. 2")
       tab.click("New Town Hall (obstructive)")
+      wait_for_office(tab)
       expect ticked(tab) == Form().answers
       tab.click("Music")
       tab.back()
+      wait_for_office(tab)
     }
     else => {
       tab.close()
-      back = open_tab("/")
+      back = open_game("/")
     }
   }
 
@@ -66,22 +68,22 @@ test "however a player leaves, they come back to the forms that they left" {
 }
 
 test "each of two tabs keeps its own form through a reload" {
-  (first, second) = (open_tab("/"), open_tab("/"))
+  (first, second) = (open_game("/"), open_game("/"))
   first.click("Cake")
   second.click("Vicar")
-  for tab in [first, second] { tab.reload() }
+  for tab in [first, second] { reload_game(tab) }
   expect ticked(first) == Form().amended([:cake]).answers
   expect ticked(second) == Form().amended([:vicar]).answers
 }
 
 test "saved drafts that can't be read give way to the last form that was sent" {
-  tab = open_tab("/")
+  tab = open_game("/")
   tab.click("Cake")
   tab.click("Submit form")
   (called, count) = each((4, 4), (3, 3))
   damaged = "\{\"called\":{called},\"forms\":{json.encode(List.filled(count, Form()))}}"
   tab.store(:session, "drafts-parish-2", damaged)
   tab.store(:local, "drafts-parish-2", damaged)
-  tab.reload()
+  reload_game(tab)
   expect ticked(tab) == Form().amended([:cake]).answers
 }

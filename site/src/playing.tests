@@ -1,7 +1,23 @@
 // Steps that the page tests share.
-import test_tabs { BrowserTab, css, role }
+import test_tabs { BrowserTab, becomes_true, css, open_tab, role }
 import ./form { Form }
 import ./samples { admirals_form, bakers_form, vicars_form }
+
+// The masthead's menu is named for the office, and is drawn with the rest of its game.
+pub fn wait_for_office(tab: BrowserTab) {
+  expect becomes_true(1s, () => tab.is_visible(css(".masthead .office")))
+}
+
+pub fn open_game(address: Str, browser: Str = "tab") -> BrowserTab {
+  tab = open_tab(address, browser: browser)
+  wait_for_office(tab)
+  tab
+}
+
+pub fn reload_game(tab: BrowserTab) {
+  tab.reload()
+  wait_for_office(tab)
+}
 
 pub fn fill_in(tab: BrowserTab, form: Form) {
   for answer in form.answers {

@@ -1,16 +1,16 @@
 import json
-import test_tabs { BrowserTab, TabStorageArea, css, open_tab }
+import test_tabs { BrowserTab, TabStorageArea, css }
 import ./mapping { blank_map }
-import ./playing { move_up, pencil_in, verdict }
+import ./playing { move_up, open_game, pencil_in, reload_game, verdict, wait_for_office }
 import ./procedure { Desk }
 import ./samples { objector, sample_office, vicars_form, waver }
 
 with test_tabs
 
 fn open_with_saved(text: Str, area: TabStorageArea = :unsent) -> BrowserTab {
-  tab = open_tab("/")
+  tab = open_game("/")
   tab.store(area, "casefile-parish-2", text, is_heard: false)
-  tab.reload()
+  reload_game(tab)
   tab
 }
 
@@ -38,7 +38,7 @@ test "a game that the first version saved is taken as it is" {
   if each(false, true) {
     tab.click("Cake")
     tab.click("Submit form")
-    tab.reload()
+    reload_game(tab)
     expect verdict(tab) == "No. 2: approved!"
   }
 
@@ -75,12 +75,14 @@ test "the new map can be drawn on, and outlasts a visit to an office with other 
   pencil_in(tab, "Trades", ["Baker"])
   tab.click("Parish Office No. 2")
   tab.click("New Town Hall (obstructive)")
+  wait_for_office(tab)
   tab.back()
+  wait_for_office(tab)
   expect cards(tab) == blank_cards and tab.texts(css(".map .pattern")) == ["Baker"]
 }
 
 test "such a map is replaced when another tab saves it, whether or not this one hears" {
-  tab = open_tab("/")
+  tab = open_game("/")
   tab.store(:unsent, "casefile-parish-2", saved_game([]), is_heard: each(true, false))
   tab.click("Submit form")
   expect cards(tab) == blank_cards and verdict(tab) == "No. 2: returned by Trades."
@@ -96,12 +98,12 @@ fn reopen_after_crash(tab: BrowserTab) -> BrowserTab {
   for key in tab.stored_keys(:local) { tab.store(:local, key, none, is_heard: false) }
   address = tab.address()
   tab.close()
-  open_tab(address)
+  open_game(address)
 }
 
 test "all that a game shows comes back after a crash" {
   set_time_limit(2m)
-  tab = open_tab("/")
+  tab = open_game("/")
   tab.click("Submit form")
   move_up(tab, "loopholes", 2)
   tab.type("How far Loopholes waves", "3")
@@ -111,7 +113,7 @@ test "all that a game shows comes back after a crash" {
     tab.click("Show me")
   }
 
-  tab.reload()
+  reload_game(tab)
   before = tab.screen()
   expect reopen_after_crash(tab).screen() == before
 }

@@ -1,12 +1,12 @@
-import test_tabs { css, open_tab }
+import test_tabs { css }
 import ../form { Answer }
-import ../playing { call, send, verdict }
+import ../playing { call, open_game, reload_game, send, verdict }
 import ../samples { form_with, vicars_form }
 
 with test_tabs
 
 test "the likeness draws whichever answer is ticked, and not its rivals" {
-  tab = open_tab("/")
+  tab = open_game("/")
   for answer in Answer.all {
     tab.click(answer.label)
     for rival in answer.field.answers() {
@@ -17,7 +17,7 @@ test "the likeness draws whichever answer is ticked, and not its rivals" {
 }
 
 test "a form comes back with the first objection alone, and only once it's sent" {
-  tab = open_tab("/")
+  tab = open_game("/")
   expect tab.count(css(".large-stamp")) == 0
   tab.click("Submit form")
   expect verdict(tab) == "No. 1: returned by Trades."
@@ -33,7 +33,7 @@ test "a form comes back with the first objection alone, and only once it's sent"
 }
 
 test "a form that's sent again keeps its number and its stamp" {
-  tab = open_tab("/")
+  tab = open_game("/")
   tab.double_click("Submit form")
   send(tab, form_with([:vicar]))
   expect verdict(tab) == "No. 2: returned by Waterworks."
@@ -42,7 +42,7 @@ test "a form that's sent again keeps its number and its stamp" {
 }
 
 test "a client's particulars are fixed, and each applicant keeps their own form" {
-  tab = open_tab("/")
+  tab = open_game("/")
   tab.click("Cake")
   call(tab, "Canon Bell")
   expect tab.texts(css(".choice:has(.padlock)")) == ["Vicar", "Wagon", "Crown"]
@@ -67,7 +67,7 @@ test "the form that a client sends keeps their particulars, even if it's copied 
       "Admiral Castle White Gloomy Bonnet Pond Grass Eggs",
     ),
   )
-  tab = open_tab("/")
+  tab = open_game("/")
   send(tab, form_with([:vicar, :castle, :slate, :gloomy, :top_hat, :cake]))
   call(tab, name)
   tab.click("Copy form 1")
@@ -84,23 +84,23 @@ test "the form that a client sends keeps their particulars, even if it's copied 
 }
 
 test "forms and permits outlast a reload" {
-  tab = open_tab("/")
+  tab = open_game("/")
   tab.click("Submit form")
   send(tab, vicars_form())
-  tab.reload()
+  reload_game(tab)
   expect verdict(tab) == "No. 2: approved!" and tab.count(css(".granted")) == 2
 }
 
 test "a form that's half filled in outlasts a reload" {
-  tab = open_tab("/")
+  tab = open_game("/")
   call(tab, "Canon Bell")
   tab.click("Cake")
-  tab.reload()
+  reload_game(tab)
   expect tab.is_checked("Cake") and tab.count(css(".padlock")) == 3
 }
 
 test "two tabs add to one file, and neither loses the other's forms" {
-  (first, second) = (open_tab("/"), open_tab("/"))
+  (first, second) = (open_game("/"), open_game("/"))
   second.click("Vicar")
   first.click("Submit form")
   second.click("Submit form")
@@ -110,15 +110,15 @@ test "two tabs add to one file, and neither loses the other's forms" {
 }
 
 test "a saved game that can't be read is started afresh" {
-  tab = open_tab("/")
+  tab = open_game("/")
   tab.store(:unsent, "casefile-parish-2", `{"sent":[{"answers":["cake"]}]}`)
-  tab.reload()
+  reload_game(tab)
   tab.click("Submit form")
   expect verdict(tab) == "No. 1: returned by Trades."
 }
 
 test "Enter on an answer submits the form" {
-  tab = open_tab("/")
+  tab = open_game("/")
   tab.click("Vicar")
   tab.press("enter")
   expect verdict(tab) == "No. 1: returned by Waterworks."

@@ -1,11 +1,11 @@
-import test_tabs { BrowserTab, css, open_tab, role }
-import ../playing { call, send, verdict }
+import test_tabs { BrowserTab, css, role }
+import ../playing { call, open_game, send, verdict }
 import ../samples { form_with, vicars_form }
 
 with test_tabs
 
 fn open_with_three_forms() -> BrowserTab {
-  tab = open_tab("/")
+  tab = open_game("/")
   send(tab, form_with([:cake]))
   send(tab, form_with([:vicar]))
   send(tab, vicars_form())
@@ -13,7 +13,7 @@ fn open_with_three_forms() -> BrowserTab {
 }
 
 test "the notes give way to the ledger at the first form" {
-  tab = open_tab("/")
+  tab = open_game("/")
   expect tab.is_visible("Notes for Applicants")
   tab.click("Submit form")
   expect not tab.is_visible("Notes for Applicants")

@@ -1,11 +1,11 @@
-import test_tabs { css, open_tab, wait }
-import ../playing { move_up, pencil_in, send }
+import test_tabs { css, wait }
+import ../playing { move_up, open_game, pencil_in, reload_game, send }
 import ../samples { form_with, vicars_form }
 
 with test_tabs
 
 test "a new map names the desks in the form's order, which gives nothing away" {
-  tab = open_tab("/")
+  tab = open_game("/")
   expect tab.texts(css(".desk .heading strong"))
     == ["Trades", "Conduct", "Hats", "Waterworks", "Motives", "Loopholes"]
   expect tab.count(css(".map .pattern")) == 0 and tab.count(css(".step")) == 0
@@ -13,17 +13,17 @@ test "a new map names the desks in the form's order, which gives nothing away" {
 }
 
 test "a guess is read back in words, and can be rubbed out" {
-  tab = open_tab("/")
+  tab = open_game("/")
   pencil_in(tab, "Hats", ["Cake", "Crown", "Apples"])
   expect tab.texts(css(".map .pattern")) == ["Crown with Apples or Cake"]
   expect tab.texts(css(".agreement")) == ["There are no stamps to check it by yet."]
   pencil_in(tab, "Hats", ["Cake"])
-  tab.reload()
+  reload_game(tab)
   expect tab.texts(css(".map .pattern")) == ["Crown with Apples"]
 }
 
 test "the ledger marks the stamps that the map doesn't explain, and order matters" {
-  tab = open_tab("/")
+  tab = open_game("/")
   send(tab, form_with([:vicar]))
   send(tab, form_with([:vicar, :bucket, :cake]))
   send(tab, vicars_form())
@@ -40,7 +40,7 @@ test "the ledger marks the stamps that the map doesn't explain, and order matter
 
 // Trades would really return this form, and the forecast mustn't let that slip.
 test "the forecast follows the map alone, waves and all" {
-  tab = open_tab("/")
+  tab = open_game("/")
   pencil_in(tab, "Waterworks", ["Pond"])
   pencil_in(tab, "Loopholes", ["Eggs"])
   move_up(tab, "loopholes", 3)
@@ -50,12 +50,12 @@ test "the forecast follows the map alone, waves and all" {
   tab.type("How far Loopholes waves", "2")
   expect tab.texts(css(".desk.skipped .heading strong")) == ["Hats", "Waterworks"]
   expect tab.texts(css(".forecast")) == ["It says this form gets through."]
-  tab.reload()
+  reload_game(tab)
   expect tab.value("How far Loopholes waves") == "2"
 }
 
 test "a move that's given up leaves the map as it was" {
-  tab = open_tab("/")
+  tab = open_game("/")
   before = tab.texts(css(".desk .heading strong"))
   tab.press_in(css(".cards > li:has(.desk-hats) > button"), "space")
   tab.press("up")
@@ -67,7 +67,7 @@ test "a move that's given up leaves the map as it was" {
 
 test "a card is dragged by its handle, and a press anywhere else on it opens its sheet" {
   set_time_limit(2m)
-  tab = open_tab("/")
+  tab = open_game("/")
   tab.resize(1366, 860)
   tab.drag(css(".cards > li:has(.desk-loopholes) > button"), css(".map .findings"))
   wait(1s)

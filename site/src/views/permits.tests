@@ -1,11 +1,11 @@
-import test_tabs { css, open_tab }
-import ../playing { send, win_in_four }
+import test_tabs { css }
+import ../playing { open_game, send, win_in_four }
 import ../samples { vicars_form }
 
 with test_tabs
 
 test "a client's permit is announced once" {
-  tab = open_tab("/")
+  tab = open_game("/")
   send(tab, vicars_form())
   tab.click("Submit form")
   send(tab, vicars_form().amended([:cake]))
@@ -15,7 +15,7 @@ test "a client's permit is announced once" {
 
 test "the third permit wins the game" {
   set_time_limit(2m)
-  tab = open_tab("/")
+  tab = open_game("/")
   win_in_four(tab)
   expect tab.texts(css(".celebration h2")) == ["Three permits in 4 forms"]
   expect tab.texts(css(".permit strong")) == ["Canon Bell", "Miss Leaven", "Adm. Keel"]
@@ -29,7 +29,7 @@ test "the third permit wins the game" {
 
 test "a winner sees their score on a phone" {
   set_time_limit(2m)
-  tab = open_tab("/")
+  tab = open_game("/")
   tab.resize(360, 740)
   win_in_four(tab)
   expect tab.bounding_box(css(".celebration h2")).y >= 0.0
@@ -37,10 +37,10 @@ test "a winner sees their score on a phone" {
 
 test "a winner isn't offered their map once another tab has read the regulations" {
   set_time_limit(2m)
-  tab = open_tab("/")
+  tab = open_game("/")
   win_in_four(tab)
   expect tab.is_visible("Finish my map first")
-  open_tab("/").click("Read the regulations")
+  open_game("/").click("Read the regulations")
   expect not tab.is_visible("Finish my map first")
   expect tab.texts(css(".outcome")) == ["Three permits in 4 forms."]
 }

@@ -1,11 +1,11 @@
-import test_tabs { css, open_tab, role, wait }
-import ../playing { call, move_up, pencil_in, send, verdict, win_in_four }
+import test_tabs { css, role, wait }
+import ../playing { call, move_up, open_game, pencil_in, reload_game, send, verdict, win_in_four }
 import ../samples { form_with, vicars_form }
 
 with test_tabs
 
 test "giving up asks first, and then shows the real desks in order" {
-  tab = open_tab("/")
+  tab = open_game("/")
   tab.click("Give up")
   tab.click("Keep trying")
   expect tab.count(css(".truth")) == 0
@@ -28,20 +28,20 @@ test "giving up asks first, and then shows the real desks in order" {
 }
 
 test "once the regulations are read, any form can be tried but none can be sent, in any tab" {
-  (tab, other) = (open_tab("/"), open_tab("/"))
+  (tab, other) = (open_game("/"), open_game("/"))
   call(tab, "Canon Bell")
   tab.click("Give up")
   tab.click("Show me")
   expect verdict(tab) == "This one would be returned by Waterworks."
   tab.click("Baker")
   expect verdict(tab) == "This one would be returned by Trades."
-  tab.reload()
+  reload_game(tab)
   expect not tab.is_visible("Submit form") and not other.is_visible("Submit form")
 }
 
 test "a tab that hasn't heard that the regulations were read can't improve the map" {
   set_time_limit(2m)
-  tab = open_tab("/")
+  tab = open_game("/")
   pencil_in(tab, "Loopholes", ["Grass"])
   saved = tab.stored(:unsent, "casefile-parish-2") else panic("the guess was saved")
   closed = saved.replace(`"is_closed":false`, `"is_closed":true`)
@@ -63,7 +63,7 @@ test "a tab that hasn't heard that the regulations were read can't improve the m
 // the 588 that really are approved: 7 choices of occupation, dwelling and temper, times 14 of
 // headwear, bathing and diet, times 2 purposes and 3 plumages.
 test "the map is marked against every possible form" {
-  tab = open_tab("/")
+  tab = open_game("/")
   pencil_in(tab, "Trades", ["Baker", "Admiral", "Placid", "Gloomy"])
   tab.click("Give up")
   tab.click("Show me")
@@ -75,7 +75,7 @@ test "the map is marked against every possible form" {
 
 test "a winner can send more forms for free, and then read the regulations" {
   set_time_limit(2m)
-  tab = open_tab("/")
+  tab = open_game("/")
   win_in_four(tab)
   tab.press("escape")
   send(tab, form_with([:music]))
@@ -86,7 +86,7 @@ test "a winner can send more forms for free, and then read the regulations" {
 
 // Seven doors are 137 apart, from 104 to 926, and the goose stands 66 short of one.
 test "the corridor shows the route of the form on the counter" {
-  tab = open_tab("/")
+  tab = open_game("/")
   tab.click("Give up")
   tab.click("Show me")
   expect tab.texts(css(".nameplate"))
