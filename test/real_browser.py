@@ -15,6 +15,12 @@ import unittest
 
 
 class QuietHandler(http.server.SimpleHTTPRequestHandler):
+    def do_GET(self):
+        if "worker" in self.path and self.server.withholds_workers:
+            self.send_error(503)
+        else:
+            super().do_GET()
+
     def log_message(self, *_):
         pass
 
@@ -67,6 +73,10 @@ class Browser:
             assert time.monotonic() < deadline, f"the page never showed {selector}"
             time.sleep(0.1)
 
+    def text(self, selector):
+        self.wait_for(selector)
+        return self.evaluate(f"document.querySelector({selector!r}).textContent")
+
     def click(self, selector):
         self.wait_for(selector)
         self.evaluate(f"document.querySelector({selector!r}).click()")
@@ -82,20 +92,34 @@ class Browser:
         self.process.communicate()
 
 
+# Notes the time of each frame, and what the page is saying in it.
+WATCH_FRAMES = """
+    window.frames_drawn = [];
+    (function note() {
+        const parts = [...document.querySelectorAll("h1, .office, [role=alert]")];
+        frames_drawn.push([performance.now(), parts.map(part => part.textContent).join(" | ")]);
+        requestAnimationFrame(note);
+    })();
+"""
+
+
 class RealBrowser(unittest.TestCase):
     def setUp(self):
         handler = functools.partial(QuietHandler, directory=os.environ["SITE"])
-        server = http.server.ThreadingHTTPServer(("127.0.0.1", 0), handler)
-        threading.Thread(target=server.serve_forever, daemon=True).start()
-        self.address = f"http://127.0.0.1:{server.server_port}/?office=parish-2"
+        self.server = http.server.ThreadingHTTPServer(("127.0.0.1", 0), handler)
+        self.server.withholds_workers = False
+        threading.Thread(target=self.server.serve_forever, daemon=True).start()
         self.profile = tempfile.mkdtemp()
         self.addCleanup(shutil.rmtree, self.profile, ignore_errors=True)
 
     @contextlib.contextmanager
-    def browser_until_killed(self):
+    def browser_until_killed(self, office="parish-2", script="", slowdown=1):
         browser = Browser(self.profile)
         try:
-            browser.call("Page.navigate", url=self.address)
+            browser.call("Page.enable")
+            browser.call("Page.addScriptToEvaluateOnNewDocument", source=script)
+            browser.call("Emulation.setCPUThrottlingRate", rate=slowdown)
+            browser.call("Page.navigate", url=f"http://127.0.0.1:{self.server.server_port}/?office={office}")
             yield browser
         finally:
             browser.kill()
@@ -135,6 +159,30 @@ class RealBrowser(unittest.TestCase):
                 unchanged = [part for part in parts if browser.picture(part) == before[part]]
                 with self.subTest(pressed):
                     self.assertEqual(unchanged, [])
+
+    def test_the_page_goes_on_drawing_while_the_slowest_office_opens(self):
+        notice = "Returned With Corrections | Please wait. Parish Office No. 364 is at lunch."
+        with self.browser_until_killed("parish-364", WATCH_FRAMES, slowdown=4) as browser:
+            self.assertEqual(browser.text(".office"), "Parish Office No. 364")
+            frames, now = browser.evaluate("[frames_drawn, performance.now()]")
+
+        times = [at for at, words in frames if words == notice]
+        self.assertGreater(len(times), 10)
+
+        # A share of the wait means the same on a slow machine as on a fast one.
+        times.append(now)
+        longest_freeze = max(later - earlier for earlier, later in zip(times, times[1:]))
+        self.assertLess(longest_freeze, (times[-1] - times[0]) / 2)
+
+    def test_an_office_that_cannot_be_opened_can_be_tried_again(self):
+        self.server.withholds_workers = True
+        with self.browser_until_killed() as browser:
+            for is_still_withheld in [True, False]:
+                self.assertEqual(browser.text("main button"), "Try again")
+                self.assertEqual(browser.text("[role=alert]"), "Parish Office No. 2 couldn't be opened.")
+                self.server.withholds_workers = is_still_withheld
+                browser.click("main button")
+            self.assertEqual(browser.text(".office"), "Parish Office No. 2")
 
 
 unittest.main()

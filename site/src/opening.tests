@@ -1,7 +1,24 @@
-import test_tabs { css, open_tab, role }
-import ./playing { verdict, wait_for_office }
+import random
+import test_tabs { BrowserTab, css, open_tab, role, wait }
+import ./office { Address, Office }
+import ./playing { open_game, verdict, wait_for_office }
 
 with test_tabs
+
+fn address_of(tab: BrowserTab) -> Address {
+  Address.parse(tab.address().replace("/?office=", "")) else panic("the address names an office")
+}
+
+fn expect_waiting_room(tab: BrowserTab) {
+  notice = "Please wait. {address_of(tab).title()} is at lunch."
+  expect tab.texts(css("h1, [role=alert]")) == ["Returned With Corrections", notice]
+  expect tab.count(css(".office, .who, .application, .ledger, .map")) == 0
+}
+
+fn ask_for_new(tab: BrowserTab, kind: Str) {
+  tab.click(css(".masthead .office"))
+  tab.click("New {kind}")
+}
 
 test "the title and a notice are shown until the office is ready" {
   set_time_limit(3m)
@@ -16,4 +33,88 @@ test "the title and a notice are shown until the office is ready" {
     == ["Vicar, Castle, Apples", "Admiral, Bonnet, Apples", "Baker, Wagon, White, Crown"]
   tab.click("Submit form")
   expect verdict(tab) == "No. 1: returned by Trades."
+}
+
+test "every way to an office leads through its waiting room" {
+  set_time_limit(2m)
+  tab = open_tab("/")
+  expect_waiting_room(tab)
+  for way in ["new", "back", "forward", "reload", "link"] {
+    wait_for_office(tab)
+    match way {
+      "new" => ask_for_new(tab, "Parish Office (tiresome)")
+      "back" => tab.back()
+      "forward" => tab.forward()
+      "reload" => tab.reload()
+      else => tab.visit("/?office=town-12")
+    }
+
+    expect_waiting_room(tab)
+  }
+}
+
+test "an office that's left while it opens never takes over, and hasn't been played" {
+  set_time_limit(2m)
+  tab = open_game("/?office=parish-2")
+  tab.click("Submit form")
+  ask_for_new(tab, "Ministry (Kafkaesque)")
+  expect_waiting_room(tab)
+  ministry = address_of(tab)
+  tab.back()
+  for _ in 0..2 {
+    wait(1s)
+    expect tab.texts(css(".office, .total")) == ["Parish Office No. 2", "1 form sent"]
+    expect verdict(tab) == "No. 1: returned by Trades."
+  }
+
+  // With every other Ministry played, it's the only one that can be offered.
+  for number in 1..=999 {
+    if number == ministry.number { continue }
+    tab.store(:local, "casefile-ministry-{number}", `{"sent":[],"map":[]}`, is_heard: false)
+  }
+
+  ask_for_new(tab, "Ministry (Kafkaesque)")
+  expect address_of(tab) == ministry
+}
+
+test "the page doesn't reopen at an office that was left before it opened" {
+  tab = open_game("/?office=parish-4")
+  tab.visit("/?office=town-12")
+  tab.close()
+  expect open_tab("/").address() == "/?office=parish-4"
+}
+
+// An office takes 10 ms to open here, so these pauses leave some waits early and let others end.
+test "however fast a player moves, all that's shown is of the office that the address names" {
+  set_time_limit(3m)
+  tab = open_game("/")
+  var history = List<(Address, List<Text>)>()
+  for place, form in ["Baker", "Vicar", "Admiral"] {
+    if place > 0 { ask_for_new(tab, "Parish Office (tiresome)") }
+    tab.click(form)
+    tab.click("Submit form")
+    clients = Office.at(address_of(tab)).clients.map(client => client.name)
+    shown = [address_of(tab).title(), "Yourself"] + clients + [verdict(tab), "1 form sent"]
+    history.push((address_of(tab), shown))
+  }
+
+  var rng = random.new(1), at = 2, games_seen = 0
+  for _ in 0..24 {
+    goes_back = at == 2 or (at == 1 and rng.chance(0.5))
+    if goes_back { tab.back() } else { tab.forward() }
+    at += if goes_back { -1 } else { 1 }
+    (address, shown) = history[at]
+    expect address_of(tab) == address
+    expect_waiting_room(tab)
+
+    wait(4ms * rng.below(4))
+    if tab.is_visible(css(".office")) {
+      expect tab.texts(css(".office, .who strong, .verdict, .total")) == shown
+      games_seen += 1
+    } else {
+      expect_waiting_room(tab)
+    }
+  }
+
+  expect 0 < games_seen < 24
 }
