@@ -7,7 +7,7 @@ A puzzle about paperwork. You want a permit to keep a goose, and the office send
 - **Your map** is your guess. Circle what you think each desk acts on, and drag the desks into order. It forecasts the next stamp, and the ledger marks any stamp that it doesn't explain.
 - **The regulations** are shown when you win or give up, and your map is marked against all 6,561 possible forms.
 
-There are three sizes of office, with 999 of each. A link such as `?office=town-12` always gives the same one, and the browser keeps a game for each.
+There are three sizes of office, with 999 of each. A link such as `?office=town-12` always gives the same one, and the browser keeps a game for each. An office can take some seconds to generate, so a worker does that while the page says that it's at lunch.
 
 It's written in Stet, whose pages are experimental. It has only been tried in Chromium.
 
@@ -55,6 +55,8 @@ These are only tested. For the first two, the tests try 18 offices, and the slow
 - The generator also removes a desk that forms do reach, if it never changes a stamp.
 - Forms that are sent after the third permit don't count against you.
 - Each tab has its own unsent forms, and a new tab starts with those that were changed last. A crash can undo the last minute of changes to them.
+- With no office in its address, the page goes to the last one that opened. One that you left while it was at lunch doesn't count.
+- Opening an office may fetch the worker's script, so it can fail without a connection. The page then says so, and offers to try again.
 - You've played an office once you've sent it a form, changed its map or given up. If you've played all 999 of a size, a "new" one is any of the others.
 - A saved game that can't be read is started afresh. If it can, but its map has the wrong desks, a desk of the wrong kind, or a wave that isn't of one to three desks, only the map is. You aren't told of either.
 

@@ -14,7 +14,8 @@ import ./views/map { DeskMap }
 import ./views/masthead { Masthead, go_to_another }
 import ./views/permits { Celebration }
 import ./views/regulations { Regulations, SmallPrint }
-import ./visit
+import ./views/waiting_room { WaitingRoom }
+import ./visit { SealedOffice }
 import ./wording
 
 // No view can learn the regulations by generating the office for itself.
@@ -31,10 +32,7 @@ live requested = Address.parse(router.query("office") else "")
 task keep_address {
   restart on router.url
 
-  if @requested is some(address) {
-    @last_visited.set(address.code())
-    return
-  }
+  if @requested is not none { return }
 
   fallback = Address.parse(@last_visited.value) else first_office
   if router.query("office") is not none {
@@ -46,19 +44,38 @@ task keep_address {
 
 view Page() {
   <div class="page light">
-    if @requested is some(address) { <Game key={address.code()} address={address}/> }
+    if @requested is some(address) { <Arrival key={address.code()} address={address}/> }
     <dialog.ConfirmDialog/>
     <toasts.ToastList/>
     <tooltips.Tooltips/>
   </div>
 }
 
-view Game(address: Address) {
-  live game = visit.visit(address)
+// The task stops when this view goes, so nothing comes of an office that's left while it opens.
+view Arrival(address: Address) {
+  var opened: SealedOffice? = none
+  var has_failed = false
 
-  <Masthead game={@game} address={address}/>
+  task open {
+    run while not @has_failed
+
+    @opened = await visit.open_office(address)
+    if @opened is none { @has_failed = true } else { @last_visited.set(address.code()) }
+  }
+
+  if @opened is some(office) {
+    <Game office={office}/>
+  } else {
+    <WaitingRoom address={address} has_failed={@has_failed} on.retry={@has_failed = false}/>
+  }
+}
+
+view Game(office: SealedOffice) {
+  live game = visit.visit(office)
+
+  <Masthead game={@game}/>
   if @game.known.regulations is some(desks) {
-    <Debrief game={@game} desks={desks} address={address}/>
+    <Debrief game={@game} desks={desks}/>
   } else {
     <Counter game={@game}/>
   }
@@ -85,7 +102,7 @@ view Counter(game: visit.visit) {
   </main>
 }
 
-view Debrief(game: visit.visit, desks: List<Desk>, address: Address) {
+view Debrief(game: visit.visit, desks: List<Desk>) {
   <main class="debrief">
     <Regulations game={game} desks={desks}/>
     <div class="form-panel">
@@ -93,7 +110,9 @@ view Debrief(game: visit.visit, desks: List<Desk>, address: Address) {
       <div class="paper onward">
         <span>"Other geese are waiting. Apply to a new…"</span>
         for level in Level.all {
-          <button class="primary" on.click={go_to_another(level, address)}>{level.title}</button>
+          <button class="primary" on.click={go_to_another(level, game.address)}>
+            {level.title}
+          </button>
         }
       </div>
     </div>

@@ -1,4 +1,6 @@
 // The state of a game at one office, which all the views share.
+import tasks
+import worker
 import extra/sortable
 import widgets/toasts
 import ./archive
@@ -8,12 +10,26 @@ import ./form { Answer, Form }
 import ./office { Address, Office }
 import ./procedure { Department }
 
-// The views are never given the office, so they have only what `known` and `file` tell them.
-fn secret_office(address: Address) -> Office { Office.at(address) }
+// The views can pass this on but can't look inside, so they have only what `known` and `file` tell
+// them. It carries its own address, from which a game takes its name and its place in storage.
+pub type SealedOffice { pub readonly address: Address, office: Office }
 
-pub helper visit(address: Address) {
-  live office = secret_office(address)
-  live saved = archive.saved_game(address, @office)
+fn secret_office(address: Address) -> SealedOffice {
+  claim result.address == address
+
+  SealedOffice { address, office: Office.at(address) }
+}
+
+// Generating an office can take a phone many seconds, so a worker does it. This gives none if the
+// worker can't be loaded, or panics. Stopping the caller stops the worker.
+pub fn open_office(address: Address) -> SealedOffice? {
+  await tasks.isolated(() => await worker.run(() => secret_office(address))) catch _ { none }
+}
+
+pub helper visit(sealed: SealedOffice) {
+  pub live address = sealed.address
+  live office = sealed.office
+  live saved = archive.saved_game(@address, @office)
 
   pub live file = @saved.file
   pub live known = Disclosure.of(@office, @file)
@@ -27,7 +43,7 @@ pub helper visit(address: Address) {
     client => @file.sent.last_where(sent => sent.fits(client.particulars)) else Form()
   )
 
-  live drafts = kept_drafts(address, @first_forms)
+  live drafts = kept_drafts(@address, @first_forms)
   pub live turn: Turn = if @file.is_closed { 0 } else { @drafts.value.called }
   pub live applicant = @applicants[@turn]
   pub live form = @applicant.form(@drafts.value.forms[@turn])

@@ -18,7 +18,11 @@ table difficulty(level: Level) -> Str {
   :ministry => "Kafkaesque"
 }
 
-pub view Masthead(game: visit, address: Address) {
+pub view Banner(children: view()) {
+  <header class="masthead"><h1>"Returned " <em>"With Corrections"</em></h1>children()</header>
+}
+
+pub view Masthead(game: visit) {
   var shows_help = false
 
   fn give_up() {
@@ -27,15 +31,14 @@ pub view Masthead(game: visit, address: Address) {
     if is_sure { game.read_regulations() }
   }
 
-  <header class="masthead">
-    <h1>"Returned " <em>"With Corrections"</em></h1>
+  <Banner>
     <nav aria-label="Game">
       <menus.Menu class="tool office">
         view label() {
-          <Icon name={icons.landmark}/>{address.title()}<Icon name={icons.chevron_down}/>
+          <Icon name={icons.landmark}/>{game.address.title()}<Icon name={icons.chevron_down}/>
         }
         for level in Level.all {
-          <menus.MenuItem on.click={go_to_another(level, address)}>
+          <menus.MenuItem on.click={go_to_another(level, game.address)}>
             "New {level.title} ({difficulty(level)})"
           </menus.MenuItem>
         }
@@ -57,7 +60,7 @@ pub view Masthead(game: visit, address: Address) {
         <Icon name={if sound.is_on { icons.volume_2 } else { icons.volume_x }}/>
       </button>
     </nav>
-  </header>
+  </Banner>
   if @shows_help {
     <dialog.Dialog class="paper" aria-label="Notes for applicants" on.close={@shows_help = false}>
       <h2 tabindex="-1" autofocus>"Notes for Applicants"</h2>

@@ -1,7 +1,7 @@
 import random
 import test_tabs { BrowserTab, css, open_tab, role, wait }
-import ./office { Address, Office }
-import ./playing { open_game, verdict, wait_for_office }
+import ../office { Address, Office }
+import ../playing { open_game, verdict, wait_for_office }
 
 with test_tabs
 
