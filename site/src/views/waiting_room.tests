@@ -1,7 +1,8 @@
 import random
 import test_tabs { BrowserTab, css, open_tab, role, wait }
 import ../office { Address, Office }
-import ../playing { open_game, verdict, wait_for_office }
+import ../playing { call, open_game, send, verdict, wait_for_office }
+import ../samples { vicars_form }
 
 with test_tabs
 
@@ -117,4 +118,17 @@ test "however fast a player moves, all that's shown is of the office that the ad
   }
 
   expect 0 < games_seen < 24
+}
+
+test "a remark about a client doesn't follow the player to another office" {
+  set_time_limit(2m)
+  tab = open_game("/")
+  send(tab, vicars_form())
+  call(tab, "Miss Leaven")
+  tab.click("Copy form 1")
+  expect tab.count(css(".toast"), showing: "Canon Bell") == 1
+  expect tab.count(css(".toast"), showing: "Miss Leaven") == 1
+
+  ask_for_new(tab, "Parish Office (tiresome)")
+  expect tab.texts(css(".toast")) == []
 }
