@@ -22,6 +22,9 @@ import ./wording
 claim never uses Office.at except [visit.secret_office]
 claim never uses drafting.draft_desks except [visit.secret_office]
 
+// A plain toast stays up at the next office, so it mustn't tell of a game.
+claim never uses toasts.show except [keep_address, masthead.copy_link]
+
 // Most of this office's objections read a single field, which makes it a kind one to learn on.
 const first_office = Address { level: :parish, number: 2 }
 
