@@ -57,6 +57,7 @@ These are only tested. For the first two, the tests try 18 offices, and the slow
 - Each tab has its own unsent forms, and a new tab starts with those that were changed last. A crash can undo the last minute of changes to them.
 - With no office in its address, the page goes to the last one that opened. One that you left while it was at lunch doesn't count.
 - Opening an office may fetch the worker's script, so it can fail without a connection. The page then says so, and offers to try again.
+- A toast that names a client goes when you leave their office.
 - You've played an office once you've sent it a form, changed its map or given up. If you've played all 999 of a size, a "new" one is any of the others.
 - A saved game that can't be read is started afresh. If it can, but its map has the wrong desks, a desk of the wrong kind, or a wave that isn't of one to three desks, only the map is. You aren't told of either.
 

@@ -53,6 +53,19 @@ pub helper visit(sealed: SealedOffice) {
 
   pub fn stop_celebrating() { @has_just_won = false }
 
+  // A remark mustn't be seen at another office. Only a toast that has a button can be taken down,
+  // which happens when the code that's showing it is stopped.
+  action remark(text: Text, kind: toasts.Kind) {
+    restart if running for text
+
+    _ = await toasts.show_with_button(text, "Noted", kind: kind, duration: 5s)
+  }
+
+  task withdraw_remarks_on_leaving {
+    on_exit(() => remark.stop())
+    await until false
+  }
+
   pub fn call_applicant(index: Turn) { @drafts.change(it => it.called = index) }
 
   pub fn tick(answer: Answer) {
@@ -65,7 +78,7 @@ pub helper visit(sealed: SealedOffice) {
   pub fn copy_form(original: Form) {
     replace_draft(@turn, original)
     if not original.fits(@applicant.particulars) {
-      toasts.show("Copied, apart from the answers that {@applicant.name} won't change.")
+      remark("Copied, apart from the answers that {@applicant.name} won't change.", :info)
     }
   }
 
@@ -78,7 +91,7 @@ pub helper visit(sealed: SealedOffice) {
 
     served = waiting.first_where(index => has_permit(index)) else return
     if @forms_to_win is none {
-      toasts.show("{@applicants[served].name} may keep a goose. Who's next?", kind: :success)
+      remark("{@applicants[served].name} may keep a goose. Who's next?", :success)
     } else {
       @has_just_won = true
     }
