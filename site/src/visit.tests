@@ -93,6 +93,33 @@ test "replacing a map doesn't reopen a game whose regulations have been read" {
   expect tab.texts(css(".outcome")) == ["You gave up with 1 permit out of 3, after 1 form."]
 }
 
+const file_message = "Your file at this office couldn't be read, so a new one has been opened."
+
+const map_message =
+  "Your map of this office couldn't be read, so you have a blank one. Your forms are safe."
+
+const unreadable_game = `{"sent":[{"answers":["cake"]}]}`
+
+fn messages(tab: BrowserTab) -> List<Text> {
+  tab.texts(css(".toast")).map(text => Text(text.cut_text(" Noted").0))
+}
+
+test "a player is told when their file is started afresh, until there's a good one" {
+  tab = open_with_saved(unreadable_game)
+  expect messages(tab) == [file_message] and tab.count(css(".entries")) == 0
+  tab.click("Submit form")
+  reload_game(tab)
+  expect verdict(tab) == "No. 1: returned by Trades." and messages(tab) == []
+}
+
+test "a player is told when only their map is replaced" {
+  tab = open_with_saved(saved_game([]))
+  expect messages(tab) == [map_message]
+  expect cards(tab) == blank_cards and tab.count(css(".map .pattern")) == 0
+  expect verdict(tab) == "No. 1: approved!"
+  expect tab.texts(css("[role=tab]:has(.granted) strong")) == ["Yourself", "Canon Bell"]
+}
+
 // A crash can undo any recent write that isn't to the :unsent area.
 fn reopen_after_crash(tab: BrowserTab) -> BrowserTab {
   for key in tab.stored_keys(:local) { tab.store(:local, key, none, is_heard: false) }
