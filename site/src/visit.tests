@@ -1,5 +1,6 @@
 import json
-import test_tabs { BrowserTab, TabStorageArea, css }
+import test_tabs { BrowserTab, TabStorageArea, css, wait }
+import ./form { Answer }
 import ./mapping { blank_map }
 import ./playing { move_up, open_game, pencil_in, reload_game, verdict, wait_for_office }
 import ./procedure { Desk }
@@ -98,6 +99,9 @@ const file_message = "Your file at this office couldn't be read, so a new one ha
 const map_message =
   "Your map of this office couldn't be read, so you have a blank one. Your forms are safe."
 
+const earlier_message =
+  "Your latest file at this office couldn't be read, so an earlier copy has been opened."
+
 const unreadable_game = `{"sent":[{"answers":["cake"]}]}`
 
 fn messages(tab: BrowserTab) -> List<Text> {
@@ -118,6 +122,74 @@ test "a player is told when only their map is replaced" {
   expect cards(tab) == blank_cards and tab.count(css(".map .pattern")) == 0
   expect verdict(tab) == "No. 1: approved!"
   expect tab.texts(css("[role=tab]:has(.granted) strong")) == ["Yourself", "Canon Bell"]
+}
+
+type Save = absent | good | wrong_map | unreadable
+
+// A save that can be read has one form, and a good map has one guess.
+fn save_text(save: Save, guess: Answer) -> Text? {
+  match save {
+    :absent => none
+    :good => saved_game([objector(:trades, [guess])] + blank_map(sample_office().desks)[1..])
+    :wrong_map => saved_game([objector(:trades, [guess])])
+    :unreadable => Text(unreadable_game)
+  }
+}
+
+// Today's save guesses Vicar, and the first version's guesses Baker.
+table outcome(today: Save, first_version: Save) -> (Int, List<Text>, List<Text>) {
+  :good                  | _                      => (1, ["Vicar"], [])
+  :wrong_map             | _                      => (1, [], [map_message])
+  :absent                | :absent                => (0, [], [])
+  :absent                | :good                  => (1, ["Baker"], [])
+  :absent                | :wrong_map             => (1, [], [map_message])
+  :unreadable            | :good                  => (1, ["Baker"], [earlier_message])
+  :unreadable            | :wrong_map             => (1, [], [earlier_message])
+  :absent or :unreadable | :absent or :unreadable => (0, [], [file_message])
+}
+
+fn forms_guesses_and_messages(tab: BrowserTab) -> (Int, List<Text>, List<Text>) {
+  (tab.count(css(".ledger .copy")), tab.texts(css(".map .pattern")), messages(tab))
+}
+
+test "whatever is in the two places for a save, the player is told just what they've lost" {
+  set_time_limit(3m)
+  tab = open_game("/")
+  today = each(Save.all)
+  for first_version in Save.all {
+    tab.store(:unsent, "casefile-parish-2", save_text(today, :vicar), is_heard: false)
+    tab.store(:local, "casefile-parish-2", save_text(first_version, :baker), is_heard: false)
+    reload_game(tab)
+    expect forms_guesses_and_messages(tab) == outcome(today, first_version)
+  }
+}
+
+// A tab that has the game open still holds a good copy, which it saves over one that can't be read.
+test "damage during a game is reported just if it costs something, even if the tab doesn't hear" {
+  set_time_limit(3m)
+  tab = open_with_saved(save_text(:good, :vicar) else panic("there is a save"))
+  damage = each(Save.wrong_map, Save.unreadable)
+  tab.store(:unsent, "casefile-parish-2", save_text(damage, :vicar), is_heard: each(true, false))
+  tab.click("Cake")
+  tab.click("Submit form")
+  expect forms_guesses_and_messages(tab)
+    == if damage is :wrong_map { (2, [], [map_message]) } else { (2, ["Vicar"], []) }
+}
+
+test "the message stays until it's dismissed, or the player leaves that office" {
+  set_time_limit(2m)
+  tab = open_with_saved(unreadable_game)
+  tab.click("Submit form")
+  wait(20s)
+  expect messages(tab) == [file_message]
+  if each(true, false) {
+    tab.click("Noted")
+  } else {
+    tab.click("Parish Office No. 2")
+    tab.click("New Parish Office (tiresome)")
+  }
+
+  expect messages(tab) == []
 }
 
 // A crash can undo any recent write that isn't to the :unsent area.
