@@ -59,7 +59,8 @@ These are only tested. For the first two, the tests try 18 offices, and the slow
 - Opening an office may fetch the worker's script, so it can fail without a connection. The page then says so, and offers to try again.
 - A toast that names a client goes when you leave their office.
 - You've played an office once you've sent it a form, changed its map or given up. If you've played all 999 of a size, a "new" one is any of the others.
-- A saved game that can't be read is started afresh. If it can, but its map has the wrong desks, a desk of the wrong kind, or a wave that isn't of one to three desks, only the map is. You aren't told of either.
+- A saved game that can't be read is started afresh. If it can, but its map has the wrong desks, a desk of the wrong kind, or a wave that isn't of one to three desks, only the map is. You're told which, until you dismiss the message or leave, and again at each visit until a move has saved over the damage.
+- If today's save can't be read but the first version's can, that earlier copy is opened, and the message says so. If a save becomes unreadable while its game is open, the tab saves its own copy over it, and says nothing.
 
 ## The code
 

@@ -1,7 +1,7 @@
 // Where the browser keeps each office's game. That's the :unsent area, which outlasts a crash.
 // Browsers may also hold games in :local, and each of those is carried over at its next change.
 import storage
-import ./casefile { Casefile }
+import ./casefile { Casefile, Loss }
 import ./office { Address, Office }
 
 const key_prefix = "casefile-"
@@ -15,7 +15,29 @@ pub helper saved_game(address: Address, office: Office) {
 
   pub live file = @latest.value
 
-  pub fn change(make_change: pure fn(edit Casefile)) { @latest.change(make_change) }
+  // These read the same two saves, to find whether each is intact. Like the slots above, one that
+  // has found something keeps it, even if its save can't be read later on.
+  live earlier_check = storage.slot(@name, true, from_text: Casefile.is_intact(_, office))
+
+  live latest_check =
+    storage.slot(@name, true, from_text: Casefile.is_intact(_, office), area: :unsent)
+
+  live damage: Loss? = match (@latest_check.found, @earlier_check.found) {
+    (none, none) if @latest_check.is_unreadable or @earlier_check.is_unreadable => :whole_file
+    (none, some(_)) if @latest_check.is_unreadable => :latest_file
+    (some(false), _) | (none, some(false)) => :map
+    else => none
+  }
+
+  // A change saves over the damage, perhaps before the player has heard of it.
+  var saved_over: Loss? = none
+  pub live loss = if @damage is none { @saved_over } else { @damage }
+
+  pub fn change(make_change: pure fn(edit Casefile)) {
+    @latest_check.read_again()
+    @saved_over = @loss
+    @latest.change(make_change)
+  }
 }
 
 pub fn played_offices() -> List<Address> {

@@ -56,6 +56,18 @@ pub fn Casefile.restore(text: Str, office: Office) -> Casefile? {
   file
 }
 
+// Whether `restore` gives back all that was saved, or none if it gives nothing.
+pub fn Casefile.is_intact(text: Str, office: Office) -> Bool? {
+  claim result
+    == Casefile.restore(text, office).map(file => json.try_decode<Casefile>(text) == file)
+
+  saved = try json.try_decode<Casefile>(text)
+  is_map_of(saved.map, office.desks)
+}
+
+// What a damaged save has cost: the map, the moves since an earlier copy, or everything.
+pub type Loss = map | latest_file | whole_file
+
 pub fn Casefile.submit(edit self, form: Form) {
   // Nobody can earn a permit after seeing the answers.
   claim @sent == if @is_closed or old @sent.has(form) { old @sent } else { old @sent + [form] }

@@ -9,6 +9,7 @@ import ./drafts { Turn, kept_drafts }
 import ./form { Answer, Form }
 import ./office { Address, Office }
 import ./procedure { Department }
+import ./wording
 
 // The views can pass this on but can't look inside, so they have only what `known` and `file` tell
 // them. It carries its own address, from which a game takes its name and its place in storage.
@@ -64,6 +65,13 @@ pub helper visit(sealed: SealedOffice) {
   task withdraw_remarks_on_leaving {
     on_exit(() => remark.stop())
     await until false
+  }
+
+  task report_loss {
+    restart on @saved.loss
+
+    loss = @saved.loss else return
+    _ = await toasts.show_with_button(wording.loss(loss), "Noted", kind: :warning, duration: 0s)
   }
 
   pub fn call_applicant(index: Turn) { @drafts.change(it => it.called = index) }

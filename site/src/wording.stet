@@ -1,4 +1,5 @@
 // The sentences that the page builds from the game's values.
+import ./casefile { Loss }
 import ./form { Answer }
 import ./procedure { Duty, Stamp, Step }
 
@@ -30,6 +31,12 @@ pub fn accuracy(explained: Int, possible: Int) -> Text {
   }
 
   "Your map gives the right stamp for {explained.with_commas()} of the {possible.with_commas()} possible forms."
+}
+
+pub table loss(lost: Loss) -> Str {
+  :map         => "Your map of this office couldn't be read, so you have a blank one. Your forms are safe."
+  :latest_file => "Your latest file at this office couldn't be read, so an earlier copy has been opened."
+  :whole_file  => "Your file at this office couldn't be read, so a new one has been opened."
 }
 
 pub table duty(of: Duty) -> Text {
