@@ -1,4 +1,4 @@
-import test_tabs { css, role, wait }
+import test_tabs { BrowserTab, css, role, wait }
 import ../playing { call, move_up, open_game, pencil_in, reload_game, send, verdict, win_in_four }
 import ../samples { form_with, vicars_form }
 
@@ -105,4 +105,26 @@ test "the corridor shows the route of the form on the counter" {
   expect tab.texts(css(".fate")) == ["passes", "passes", "passes", "objects"]
   expect tab.count(css(".flyover.taken")) == 0
   expect tab.attribute(css(".walker"), "style") == "translate: 449px 106px;"
+}
+
+// Whether all of the goose and of this door, with its nameplate, are within the corridor's frame.
+fn shows_goose_at(tab: BrowserTab, door: Str) -> Bool {
+  frame = tab.bounding_box(css(".regulations figure"))
+  [css(".walker"), css(".corridor > g", showing: door)].all(part => {
+    box = tab.bounding_box(part)
+    frame.x <= box.x and box.x + box.width <= frame.x + frame.width
+  })
+}
+
+test "on a phone, the corridor follows the goose to the door where she stops" {
+  set_time_limit(3m)
+  tab = open_game("/?office=ministry-99")
+  tab.resize(390, 800)
+  for label in ["Brown", "Apples", "Sentry", "Give up", "Show me"] { tab.click(label) }
+  wait(5s)
+  expect shows_goose_at(tab, "Permits")
+
+  tab.click("Grass")
+  wait(5s)
+  expect shows_goose_at(tab, "Hats")
 }
