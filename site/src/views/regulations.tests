@@ -1,5 +1,10 @@
 import test_tabs { BrowserTab, css, role, wait }
-import ../playing { call, move_up, open_game, pencil_in, reload_game, send, verdict, win_in_four }
+import ../form { every_form }
+import ../office { Address, Office }
+import ../procedure { stamp }
+import ../playing {
+  fill_in, call, move_up, open_game, pencil_in, reload_game, send, verdict, win_in_four,
+}
 import ../samples { form_with, vicars_form }
 
 with test_tabs
@@ -107,13 +112,14 @@ test "the corridor shows the route of the form on the counter" {
   expect tab.attribute(css(".walker"), "style") == "translate: 449px 106px;"
 }
 
-// Whether all of the goose and of this door, with its nameplate, are within the corridor's frame.
+fn is_in_corridor_view(tab: BrowserTab, part: Str) -> Bool {
+  (frame, box) = (tab.bounding_box(css(".regulations figure")), tab.bounding_box(part))
+  frame.x <= box.x and box.x + box.width <= frame.x + frame.width
+}
+
 fn shows_goose_at(tab: BrowserTab, door: Str) -> Bool {
-  frame = tab.bounding_box(css(".regulations figure"))
-  [css(".walker"), css(".corridor > g", showing: door)].all(part => {
-    box = tab.bounding_box(part)
-    frame.x <= box.x and box.x + box.width <= frame.x + frame.width
-  })
+  is_in_corridor_view(tab, css(".walker"))
+    and is_in_corridor_view(tab, css(".corridor > g", showing: door))
 }
 
 test "on a phone, the corridor follows the goose to the door where she stops" {
@@ -127,4 +133,44 @@ test "on a phone, the corridor follows the goose to the door where she stops" {
   tab.click("Grass")
   wait(5s)
   expect shows_goose_at(tab, "Hats")
+}
+
+test "at any width, the goose is in view wherever she stops, and the page stays where it was" {
+  set_time_limit(4m)
+  address = each(Address { level: :ministry, number: 99 }, Address { level: :parish, number: 2 })
+  desks = Office.at(address).desks
+  tab = open_game("/?office={address.code()}")
+  tab.set_frame_rate(10)
+  tab.click("Give up")
+  tab.click("Show me")
+  for given, form in Map.of(every_form(), form => (stamp(desks, form), form)) {
+    door: Text = if given is :approved { "Permits" } else { given.title() }
+    tab.resize(320, 480)
+    fill_in(tab, form)
+    before = tab.bounding_box(css(".application"))
+    wait(4s)
+    expect shows_goose_at(tab, door) and tab.bounding_box(css(".application")) == before
+
+    // The corridor is narrow again at 921, where it first goes beside the form.
+    for width in [1400, 390, 700, 921] {
+      tab.resize(width, 480)
+      wait(200ms)
+      expect shows_goose_at(tab, door)
+    }
+  }
+}
+
+test "the corridor can be scrolled away from the goose, until the form is next changed" {
+  set_time_limit(2m)
+  tab = open_game("/")
+  tab.resize(320, 800)
+  tab.click("Give up")
+  tab.click("Show me")
+  tab.scroll_by(css(".regulations figure"), 2000.0, 0.0)
+  wait(5s)
+  expect is_in_corridor_view(tab, css(".corridor > g", showing: "Permits"))
+
+  tab.click("Cake")
+  wait(1s)
+  expect shows_goose_at(tab, "Trades")
 }
