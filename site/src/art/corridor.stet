@@ -1,5 +1,6 @@
 // The real procedure as a corridor. The goose on the form walks along it, flies over the doors that
 // she's waved past, and stops at the one that returns her.
+import browser
 import ../form { Form }
 import ../procedure { Desk, Step, first_objection, route, stamp }
 import ../wording
@@ -15,6 +16,7 @@ const width = 1000
 pub view Corridor(desks: List<Desk>, form: Form) {
   // The position after the last desk is the way out.
   var goose_at = 0
+  var frame_width = 0
 
   live steps = route(desks, form)
   live destination = first_objection(desks, form) else desks.size
@@ -29,35 +31,51 @@ pub view Corridor(desks: List<Desk>, form: Form) {
     }
   }
 
-  <svg
-    class="corridor"
-    viewBox="0 0 {width} 200"
-    role="img"
-    aria-label="The corridor, where this form is {wording.verdict(stamp(desks, form))}"
-    text-anchor="middle"
-  >
-    <rect width={width} height="200" fill="#e6dab9"/>
-    <rect y="128" width={width} height="32" fill="#c9b589"/>
-    <path d="M-2 160h{width + 4}v42H-2z" fill="#f3e9cf" stroke={ink}/>
-    for at, desk in desks key at {
-      <g transform="translate({door_x(at, @spacing)} 0)">
-        <Door
-          title={desk.department.title}
-          color={department_ink(desk.department)}
-          step={@steps.get(at)}
-        />
-        if desk.duty is :waves_past(count) {
-          <Flyover length={(count + 1) * @spacing} is_taken={@steps.get(at) is some(:waved)}/>
-        }
-      </g>
-    }
-    <g transform="translate({door_x(desks.size, @spacing)} 0)"><WayOut/></g>
-    <Walker
-      form={form}
-      x={door_x(@goose_at, @spacing) - 66}
-      is_flying={@steps.get(@goose_at) is some(:skipped)}
-    />
-  </svg>
+  // This scrolls only the frame, since scroll_into_view would pull the page away from the form.
+  task follow_goose {
+    restart on @goose_at, @frame_width, form
+
+    await next_draw()
+    frame = document.element("figure#corridor-frame")
+    door = door_x(@goose_at, @spacing) * frame.scroll_width / width
+    frame.scroll_to(left: door - frame.client_width / 2)
+  }
+
+  fn watch_width(frame: HTMLElement) {
+    ResizeObserver(_ => @frame_width = frame.client_width).observe(frame)
+  }
+
+  <figure id="corridor-frame" on.mount={watch_width(element)}>
+    <svg
+      class="corridor"
+      viewBox="0 0 {width} 200"
+      role="img"
+      aria-label="The corridor, where this form is {wording.verdict(stamp(desks, form))}"
+      text-anchor="middle"
+    >
+      <rect width={width} height="200" fill="#e6dab9"/>
+      <rect y="128" width={width} height="32" fill="#c9b589"/>
+      <path d="M-2 160h{width + 4}v42H-2z" fill="#f3e9cf" stroke={ink}/>
+      for at, desk in desks key at {
+        <g transform="translate({door_x(at, @spacing)} 0)">
+          <Door
+            title={desk.department.title}
+            color={department_ink(desk.department)}
+            step={@steps.get(at)}
+          />
+          if desk.duty is :waves_past(count) {
+            <Flyover length={(count + 1) * @spacing} is_taken={@steps.get(at) is some(:waved)}/>
+          }
+        </g>
+      }
+      <g transform="translate({door_x(desks.size, @spacing)} 0)"><WayOut/></g>
+      <Walker
+        form={form}
+        x={door_x(@goose_at, @spacing) - 66}
+        is_flying={@steps.get(@goose_at) is some(:skipped)}
+      />
+    </svg>
+  </figure>
 }
 
 fn door_x(at: Int, spacing: Int) -> Int { 36 + at * spacing + spacing / 2 }

@@ -4,5 +4,4 @@ h2:focus { outline: none; }
 .comparison { margin: 0.6rem 0 0; font-size: 0.92rem; }
 .comparison, .comparison :global(:is(tr, th, td)) { --row-background: transparent; border-color: var(--ruling); background: none; box-shadow: none; }
 .guessed { color: var(--faded-ink); }
-figure { margin: 0.7rem 0 0; overflow-x: auto; border: 1.5px solid var(--ink); }
 .hint { margin: 0.2rem 0 0; color: var(--faded-ink); font-size: 0.85rem; font-style: italic; }

@@ -29,7 +29,7 @@ pub view Regulations(game: visit, desks: List<Desk>) {
     if game.has_notes {
       <p class="accuracy">{wording.accuracy(@explained, @forms.size)}</p>
     }
-    <figure><Corridor desks={desks} form={game.form}/></figure>
+    <Corridor desks={desks} form={game.form}/>
     <p class="hint">"Change any answer on the form to see how far she gets."</p>
   </section>
 }
