@@ -16,9 +16,9 @@
 
 .large-stamp {
   position: absolute;
-  top: -29%;
+  top: -27%;
   right: -1%;
-  width: 41%;
+  width: 39%;
   rotate: 8deg;
   pointer-events: none;
 }

@@ -1,5 +1,8 @@
 .application { display: flex; flex-direction: column; gap: 0; }
 
+/* The title wraps before it reaches the stamp. */
+h2 { max-width: 60%; }
+
 .attachment {
   position: relative;
   margin-bottom: 0.5rem;

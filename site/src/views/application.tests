@@ -123,3 +123,22 @@ test "Enter on an answer submits the form" {
   tab.press("enter")
   expect verdict(tab) == "No. 1: returned by Waterworks."
 }
+
+test "the stamp never covers the form's title, at the counter or at the ending" {
+  set_time_limit(2m)
+  tab = open_game("/")
+  tab.click("Submit form")
+  if each(false, true) {
+    tab.click("Give up")
+    tab.click("Show me")
+  }
+
+  var covered = List<Int>()
+  for width in 320..1500 by 35 {
+    tab.resize(width, 700)
+    title = tab.bounding_box(css(".application h2"))
+    if title.overlaps(tab.bounding_box(css(".large-stamp"))) { covered.push(width) }
+  }
+
+  expect covered == []
+}
