@@ -10,7 +10,13 @@ pub table department_ink(department: Department) -> Literal {
   :waterworks => "#1c5fab"
   :rations    => "#ad2a6f"
   :motives    => "#0c6873"
-  else        => "#5c5f12"
+  :favours    => "#5e1230"
+  :loopholes  => "#5c5f12"
+  :precedents => "#141a66"
+}
+
+claim every one: Department {
+  every other: Department { one == other or department_ink(one) != department_ink(other) }
 }
 
 fn stamp_ink(stamp: Stamp) -> Literal {

@@ -1,7 +1,7 @@
 import test_tabs { BrowserTab, css, role, wait }
 import ../form { every_form }
 import ../office { Address, Office }
-import ../procedure { stamp }
+import ../procedure { Department, stamp }
 import ../playing {
   fill_in, call, move_up, open_game, pencil_in, reload_game, send, verdict, win_in_four,
 }
@@ -173,4 +173,16 @@ test "the corridor can be scrolled away from the goose, until the form is next c
   tab.click("Cake")
   wait(1s)
   expect shows_goose_at(tab, "Trades")
+}
+
+test "no two doors of a corridor share a color" {
+  set_time_limit(2m)
+  tab = open_game("/?office=ministry-4")
+  tab.click("Give up")
+  tab.click("Show me")
+  colors = Department.all.map(department => {
+    tab.attribute(css(".nameplate", text: department.title), "fill")
+  })
+
+  expect Set.of(colors).size == 11
 }
