@@ -1,6 +1,8 @@
-import test_tabs { css }
-import ../form { Answer }
-import ../playing { call, open_game, reload_game, send, verdict }
+import test_tabs { BrowserTab, css }
+import ../form { Answer, every_form }
+import ../office { Address, Office }
+import ../procedure { stamp }
+import ../playing { call, fill_in, open_game, reload_game, send, verdict }
 import ../samples { form_with, vicars_form }
 
 with test_tabs
@@ -30,6 +32,37 @@ test "a form comes back with the first objection alone, and only once it's sent"
   send(tab, form_with([:vicar, :bucket]))
   expect verdict(tab) == "No. 3: approved!"
   expect tab.texts(css("[role=tab]:has(.granted) strong")) == ["Yourself"]
+}
+
+fn large_stamp(tab: BrowserTab) -> Text { tab.texts(css(".large-stamp text"))[1] }
+
+test "the large stamp changes with the form on the counter" {
+  tab = open_game("/?office=parish-2")
+  send(tab, form_with([:vicar]))
+  expect large_stamp(tab) == "WATERWORKS"
+  send(tab, form_with([:vicar, :bucket, :cake]))
+  expect large_stamp(tab) == "HATS"
+  tab.click("Copy form 1")
+  expect large_stamp(tab) == "WATERWORKS"
+}
+
+test "the large stamp is the form's own, for every stamp, at the counter and at the ending" {
+  set_time_limit(3m)
+  desks = Office.at(Address { level: :ministry, number: 4 }).desks
+  forms = Map.of(every_form(), form => (stamp(desks, form).title().upper_ascii(), form))
+  expect forms.size == 9
+
+  tab = open_game("/?office=ministry-4")
+  is_ending = each(false, true)
+  if is_ending {
+    tab.click("Give up")
+    tab.click("Show me")
+  }
+
+  for title, form in forms {
+    if is_ending { fill_in(tab, form) } else { send(tab, form) }
+    expect large_stamp(tab) == title
+  }
 }
 
 test "a form that's sent again keeps its number and its stamp" {
