@@ -1,6 +1,7 @@
-import test_tabs { css }
+import test_tabs { BrowserTab, css }
+import ../form { Answer, Form }
 import ../playing { open_game, send, win_in_four }
-import ../samples { vicars_form }
+import ../samples { admirals_form, bakers_form, vicars_form }
 
 with test_tabs
 
@@ -25,6 +26,41 @@ test "the third permit wins the game" {
   tab.click("Finish my map first")
   tab.click("Submit form")
   expect tab.count(css(".celebration")) == 0
+}
+
+// The forms are Canon Bell's, Miss Leaven's and Adm. Keel's, and were the first three to be sent.
+fn expect_permits(tab: BrowserTab, forms: [Form]) {
+  expect tab.texts(css(".permit strong")) == ["Canon Bell", "Miss Leaven", "Adm. Keel"]
+  expect tab.texts(css(".permit .caption")) == ["Permit No. 1", "Permit No. 2", "Permit No. 3"]
+  for at, form in forms {
+    picture = ".permit:nth-child({at + 1}) .likeness"
+    drawn = Answer.all.filter(answer => tab.count(css("{picture} .prop-{answer.name}")) > 0)
+    expect drawn == form.answers
+    described = form.answers.map(answer => Text(answer.label)).join(", ")
+    expect tab.name_of(css(picture)) == "Likeness: {described}"
+  }
+}
+
+test "each permit's picture shows the form that earned it, and not a later one" {
+  set_time_limit(3m)
+
+  // The first set all have White, Grass and Eggs, so the second varies those.
+  forms = each(
+    [vicars_form(), bakers_form(), admirals_form()],
+    [
+      vicars_form().amended([:slate, :bathtub, :apples, :music]),
+      bakers_form().amended([:brown, :bucket]),
+      admirals_form().amended([:bathtub, :music]),
+    ],
+  )
+  tab = open_game("/?office=parish-2")
+  for form in forms { send(tab, form) }
+  expect_permits(tab, forms)
+
+  tab.click("Finish my map first")
+  send(tab, vicars_form().amended([:cake]))
+  tab.click("Read the regulations")
+  expect_permits(tab, forms)
 }
 
 test "a winner sees their score on a phone" {
