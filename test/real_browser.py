@@ -81,6 +81,10 @@ class Browser:
         self.wait_for(selector)
         self.evaluate(f"document.querySelector({selector!r}).click()")
 
+    def reload(self):
+        # Unlike Page.reload, this doesn't answer until the old page has gone.
+        self.call("Page.navigate", url=self.evaluate("location.href"))
+
     def picture(self, selector):
         self.wait_for(selector)
         time.sleep(0.5)  # This lets any transition finish.
@@ -100,6 +104,18 @@ WATCH_FRAMES = """
         frames_drawn.push([performance.now(), parts.map(part => part.textContent).join(" | ")]);
         requestAnimationFrame(note);
     })();
+"""
+
+COUNT_SOUNDS = """
+    window.sounds_started = 0;
+    const ways = [[AudioScheduledSourceNode, "start"], [AudioBufferSourceNode, "start"], [HTMLMediaElement, "play"]];
+    for (const [source, method] of ways) {
+        const start = source.prototype[method];
+        source.prototype[method] = function (...given) {
+            sounds_started++;
+            return start.apply(this, given);
+        };
+    }
 """
 
 
@@ -183,6 +199,29 @@ class RealBrowser(unittest.TestCase):
                 self.server.withholds_workers = is_still_withheld
                 browser.click("main button")
             self.assertEqual(browser.text(".office"), "Parish Office No. 2")
+
+    def test_a_muted_game_makes_no_sound(self):
+        with self.browser_until_killed(script=COUNT_SOUNDS) as browser:
+
+            def sounds_on_sending(verdict):
+                browser.evaluate("sounds_started = 0")
+                browser.click(".counter button")
+                time.sleep(0.3)
+                self.assertEqual(browser.text(".verdict"), verdict)
+                return browser.evaluate("sounds_started")
+
+            browser.click("[aria-label=Mute]")
+            self.assertEqual(sounds_on_sending("No. 1: returned by Trades."), 0)
+            for answer in ["vicar", "bathtub"]:
+                browser.click(f".application .choice:has(.prop-{answer}) input")
+            self.assertEqual(sounds_on_sending("No. 2: approved!"), 0)
+
+            browser.reload()
+            self.assertEqual(sounds_on_sending("No. 2: approved!"), 0)
+            browser.click("[aria-label=Unmute]")
+            self.assertEqual(sounds_on_sending("No. 2: approved!"), 3)  # A thump, and two honks.
+            browser.click("[aria-label=Mute]")
+            self.assertEqual(sounds_on_sending("No. 2: approved!"), 0)
 
 
 unittest.main()
