@@ -14,7 +14,7 @@ It's written in Stet, whose pages are experimental. It has only been tried in Ch
     stet run --watch      # serves it at the address that it prints
     stet prove            # proves the claims
     stet test             # runs the tests, many of them in Chromium
-    stet test --scripts   # also kills a real Chromium, and tries high contrast (needs Python 3)
+    stet test --scripts   # also kills, slows and listens to a real Chromium (needs Python 3)
     slow/every_office.sh  # checks all 2,997 offices, in about five minutes
     stet release          # writes the site to site/dist
 
@@ -32,7 +32,8 @@ These are proved, for calls that return. The proofs are about the rules' values,
 - **Circling an answer changes that one guess, and no other** (`mapping.stet`). That the page passes on your circles, and where a dragged card lands, are only tested.
 - **A new office is one that you haven't played,** while there's another of that size left (`office.stet`). Finding out which you've played is only tested.
 - **The office never says why.** Until you read the regulations, what it discloses depends only on its clients and the stamps of the forms that you've sent (`disclosure.stet`), and a blank map depends only on the desks' names (`mapping.stet`). The compiler checks that no view calls `Office.at` or `draft_desks` for itself. That `visit.stet`, which holds the office, hands the views nothing more is only tested, by playing two offices side by side. The office is generated in your browser, so it's no secret from a debugger.
-- **A restored game has a card for each of the office's desks, and no others.** It keeps the forms that were saved, and whether you had read the regulations (`casefile.stet`). Saving it is only tested.
+- **A restored game has a card for each of the office's desks, and no others.** It keeps the forms that were saved, and whether you had read the regulations. A save is called intact just when it comes back whole (`casefile.stet`). Saving it, and choosing the message for one that isn't intact, are only tested.
+- **No two departments have the same ink** (`art/stamps.stet`). That they're easy to tell apart was only judged by eye.
 
 This is checked each time an office is generated.
 
@@ -45,15 +46,25 @@ These are only tested. For the first two, the tests try 18 offices, and the slow
 - A game that the first version saved still loads, and two tabs share one game.
 - Your sent forms and your map outlast a crash, and unsent forms outlast a reload or a closed tab.
 - The regulations are only opened when you ask, after winning or giving up.
-- Everything that the page shows. No test listens to the sound.
+- While an office opens, the page shows its title and a notice, and goes on responding. That goes for a link, a reload, a new office, Back and Forward. An office that you leave meanwhile never takes over the page, and hasn't been played. The notice is an ARIA alert, and hasn't been tried with a screen reader.
+- You're never shown one office's clients, stamps or saved game under another's name. The compiler checks that a game shows no plain toast, which would follow you to the next office.
+- You're told when damage to a save has cost you sent forms or your map, and never for a good save. Unsent forms that can't be read are replaced without a word.
+- The large stamp is the form's own, and is clear of its title. A permit's picture shows the form that earned it.
+- At the ending, the corridor scrolls to the goose and her door, at any width from 320, and the page stays put.
+- A muted game makes no sound. The script counts the sounds that start, and doesn't check what they sound like.
+- Everything else that the page shows.
+
+## What the owner has decided
+
+- The office doesn't read names, so a form that you send as yourself earns a client's permit if it has their particulars.
+- Forms that are sent after the third permit are free.
+- The score is your own affair. So there's no server, and no guard against a debugger or a private window.
 
 ## Where the brief was silent
 
 - A desk either objects or waves. A wave leaves no mark, and a desk that's skipped can't wave.
 - You're told which desks there are, and one field that each objecting desk reads.
-- The office doesn't read names, so a form that you send as yourself earns a client's permit if it has their particulars.
 - The generator also removes a desk that forms do reach, if it never changes a stamp.
-- Forms that are sent after the third permit don't count against you.
 - Each tab has its own unsent forms, and a new tab starts with those that were changed last. A crash can undo the last minute of changes to them.
 - With no office in its address, the page goes to the last one that opened. One that you left while it was at lunch doesn't count.
 - Opening an office may fetch the worker's script, so it can fail without a connection. The page then says so, and offers to try again.
@@ -64,6 +75,6 @@ These are only tested. For the first two, the tests try 18 offices, and the slow
 
 ## The code
 
-In site/src, the rules are in `form`, `procedure`, `pruning`, `drafting`, `clients`, `office`, `casefile`, `mapping` and `disclosure`, which have no vars or views. `visit` has a game's state, which `archive` and `drafts` keep in the browser. views/ has the page's parts, and art/ has the drawings.
+In site/src, the rules are in `form`, `procedure`, `pruning`, `drafting`, `clients`, `office`, `casefile`, `mapping` and `disclosure`, which have no vars or views. `visit` opens an office and has its game's state, which `archive` and `drafts` keep in the browser. views/ has the page's parts, and art/ has the drawings.
 
 The page uses Stet's look, data table, sortable list, icons, tabs, menus, dialogs, toasts and tooltips. It leaves two parts that might have fitted. The combobox's MultiSelect could pick a desk's answers, but a small copy of the form shows which of them share a field, and that's what a guess means. The shortcuts widget would have had one command, and Enter already submits a form.
