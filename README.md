@@ -5,6 +5,7 @@ A puzzle about paperwork. You want a permit to keep a goose, and the office send
 - **The form** has eight fields. Fill it in as yourself, or as a client who won't change some answers.
 - **The ledger** lists what you've sent, and can be filtered by stamp. Press a number to copy that form.
 - **Your map** is your guess. Circle what you think each desk acts on, and drag the desks into order. It forecasts the next stamp, and the ledger marks any stamp that it doesn't explain.
+- **The clerk** sells corrections to clients' returned forms, and their fees are added to your score.
 - **The regulations** are shown when you win or give up, and your map is marked against all 6,561 possible forms.
 
 There are three sizes of office, with 999 of each. A link such as `?office=town-12` always gives the same one, and the browser keeps a game for each. An office can take some seconds to generate, so a worker does that while the page says that it's at lunch.
@@ -17,6 +18,20 @@ It's written in Stet, whose pages are experimental. It has only been tried in Ch
     stet test --scripts   # also kills, slows and listens to a real Chromium (needs Python 3)
     slow/every_office.sh  # checks all 2,997 offices, in about five minutes
     stet release          # writes the site to site/dist
+
+## Corrections
+
+- You can buy one for a form that has been sent and returned, and has all the particulars of a client who has no permit yet. A form is corrected once, and looking again is free.
+- The clerk finds that client's nearest acceptable form, which differs in the fewest answers. In a tie he takes the one that's further left, in the topmost field where they differ. He corrects the topmost answer that has to change, and counts the rest.
+- The fee is 6 at a Parish Office, 8 at a Town Hall and 12 at a Ministry. It's halved if your map explains every stamp in your ledger when you buy, and is never more than you were shown.
+- Your score is the number of the form that earned the last permit, plus all fees.
+- After you give up, each client who has no permit is shown with their nearest acceptable form. That starts from the last form that you sent with their particulars, or else from the untouched one.
+
+Three things must always hold.
+
+- A correction never misleads. It leaves the client's particulars alone, and brings the form exactly one answer nearer to approval.
+- Until you read the regulations, the page tells you nothing more of them than your stamps and the corrections that you've paid for.
+- You pay once for each correction, and nothing changes your score after you've won or read the regulations.
 
 ## The rules that it keeps
 
@@ -48,7 +63,7 @@ These are only tested. For the first two, the tests try 18 offices, and the slow
 - The regulations are only opened when you ask, after winning or giving up.
 - While an office opens, the page shows its title and a notice, and goes on responding. That goes for a link, a reload, a new office, Back and Forward. An office that you leave meanwhile never takes over the page, and hasn't been played. The notice is an ARIA alert, and hasn't been tried with a screen reader.
 - You're never shown one office's clients, stamps or saved game under another's name. The compiler checks that a game shows no plain toast, which would follow you to the next office.
-- You're told when damage to a save has cost you sent forms or your map, and never for a good save. Unsent forms that can't be read are replaced without a word.
+- You're told when damage to a save has cost you sent forms or your map, and never for a good save.
 - The large stamp is the form's own, and is clear of its title. A permit's picture shows the form that earned it.
 - At the ending, the corridor scrolls to the goose and her door, at any width from 320, and the page stays put.
 - A muted game makes no sound. The script counts the sounds that start, and doesn't check what they sound like.
@@ -59,6 +74,10 @@ These are only tested. For the first two, the tests try 18 offices, and the slow
 - The office doesn't read names, so a form that you send as yourself earns a client's permit if it has their particulars.
 - Forms that are sent after the third permit are free.
 - The score is your own affair. So there's no server, and no guard against a debugger or a private window.
+- If today's save can't be read but the first version's can, that earlier copy is opened, and the message says so.
+- With no office in its address, the page goes to the last one that opened. One that you left while it was at lunch doesn't count.
+- Opening an office may fetch the worker's script, so it can fail without a connection. The page then says so, and offers to try again.
+- Unsent forms that can't be read are replaced without a word.
 
 ## Where the brief was silent
 
@@ -66,12 +85,10 @@ These are only tested. For the first two, the tests try 18 offices, and the slow
 - You're told which desks there are, and one field that each objecting desk reads.
 - The generator also removes a desk that forms do reach, if it never changes a stamp.
 - Each tab has its own unsent forms, and a new tab starts with those that were changed last. A crash can undo the last minute of changes to them.
-- With no office in its address, the page goes to the last one that opened. One that you left while it was at lunch doesn't count.
-- Opening an office may fetch the worker's script, so it can fail without a connection. The page then says so, and offers to try again.
 - A toast that names a client goes when you leave their office.
 - You've played an office once you've sent it a form, changed its map or given up. If you've played all 999 of a size, a "new" one is any of the others.
 - A saved game that can't be read is started afresh. If it can, but its map has the wrong desks, a desk of the wrong kind, or a wave that isn't of one to three desks, only the map is. You're told which, until you dismiss the message or leave, and again at each visit until a move has saved over the damage.
-- If today's save can't be read but the first version's can, that earlier copy is opened, and the message says so. If a save becomes unreadable while its game is open, the tab saves its own copy over it, and says nothing.
+- If a save becomes unreadable while its game is open, the tab saves its own copy over it, and says nothing.
 
 ## The code
 
