@@ -43,11 +43,18 @@ pub fn new_offices(level: Level, present: Address, played: [Address]) -> List<Ad
 }
 
 // No other file can make or change an Office, so its desks stay fixed for the whole game.
-pub type Office { pub readonly desks: List<Desk>, pub readonly clients: List<Client> }
+pub type Office {
+  pub readonly desks: List<Desk>,
+  pub readonly clients: List<Client>,
+
+  // Listing these takes too long to do for each correction, so it's done as the office opens.
+  pub readonly approved: List<Form>,
+}
   claim are_all_reached(@desks)
   claim are_all_needed(@desks)
   claim @clients.size == 3
   claim every client in @clients { can_be_approved(@desks, client) }
+  claim every form: Form { @approved.has(form) == (stamp(@desks, form) is :approved) }
 
 pub fn Office.at(address: Address) -> Office {
   claim match address.level {
@@ -70,17 +77,17 @@ pub fn Office.at(address: Address) -> Office {
     if desks.size < address.level.fewest_desks() { continue }
 
     clients = propose_clients(edit rng, desks, address.level.odds) else continue
-    if clients.size == 3 and all_have_a_chance(desks, clients) { return Office { desks, clients } }
+    approved = every_form().filter(form => stamp(desks, form) is :approved)
+    if clients.size == 3 and all_have_a_chance(approved, clients) {
+      return Office { desks, clients, approved }
+    }
   }
 }
 
-fn all_have_a_chance(desks: [Desk], clients: [Client]) -> Bool {
-  claim if result {
-    every client in clients { can_be_approved(desks, client) }
-  }
+fn all_have_a_chance(approved: [Form], clients: [Client]) -> Bool {
+  clients.all(client => approved.any(form => form.fits(client.particulars)))
+}
 
-  forms = every_form()
-  clients.all(
-    client => forms.any(form => form.fits(client.particulars) and stamp(desks, form) is :approved)
-  )
+pub fn Office.client_of(self, form: Form) -> Client? {
+  @clients.first_where(client => form.fits(client.particulars))
 }
