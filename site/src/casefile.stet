@@ -1,22 +1,36 @@
-// All that a player has done at one office. Stamps and permits aren't kept here. They're worked out
-// from the forms whenever they're needed, so they can't disagree with the office.
+// All that a player has done at one office. Stamps, permits and what the clerk said aren't kept
+// here. They're worked out from the forms whenever they're needed, so they can't disagree with the
+// office.
 import json { Json }
 import extra/sortable/moves { Move }
+import ./correction { fee }
+import ./drafting { Level }
 import ./form { Answer, Form }
 import ./office { Office }
-import ./mapping { blank_map, is_map_of }
+import ./mapping { blank_map, count_explained, is_map_of }
 import ./procedure { Department, Desk, stamp }
+
+// What was paid to have a form corrected.
+pub data Receipt { form: Form, fee: u8 }
+pub Receipt is Json
 
 // The file is closed when the player reads the real regulations.
 pub type Casefile {
   pub readonly sent: List<Form>,
   pub readonly map: List<Desk>,
   pub readonly is_closed: Bool = false,
+  pub readonly receipts: List<Receipt> = [],
 }
   // No form is counted against the player twice.
   // allow(slow-guard): a game takes dozens of forms, and only 6,561 exist.
   claim every later in 0..@sent.size {
     every earlier in 0..later { @sent[earlier] != @sent[later] }
+  }
+
+  // No correction is paid for twice.
+  // allow(slow-guard): there are fewer of these than forms.
+  claim every later in 0..@receipts.size {
+    every earlier in 0..later { @receipts[earlier].form != @receipts[later].form }
   }
 
   // Nothing that a player does after seeing the answers can change how they're marked.
@@ -30,10 +44,14 @@ pub type Casefile {
     not is_map_of(old @map, old @map) or is_map_of(@map, old @map)
   }
 
+  // Only a purchase changes the receipts, and it only adds to them.
+  claim every method except [buy_correction] { @receipts == old @receipts }
+
 pub Casefile is Json
 
 pub fn Casefile.new(office: Office) -> Casefile {
   claim result.sent.is_empty() and not result.is_closed and is_map_of(result.map, office.desks)
+  claim result.receipts.is_empty()
 
   Casefile { sent: [], map: blank_map(office.desks) }
 }
@@ -45,6 +63,7 @@ pub fn Casefile.restore(text: Str, office: Office) -> Casefile? {
     result is some(file)
       and file.sent == saved.sent
       and file.is_closed == saved.is_closed
+      and file.receipts == saved.receipts
       and file.map
         == if is_map_of(saved.map, office.desks) { saved.map } else { blank_map(office.desks) }
   } else {
@@ -158,9 +177,9 @@ pub fn Casefile.forms_to_win(self, office: Office) -> Int? {
     }
   }
 
-  // The score is the number of the form that won the game.
-  claim if result is some(score) {
-    1 <= score <= @sent.size and @wins_within(office, score) and not @wins_within(office, score - 1)
+  // This is the number of the form that won the game.
+  claim if result is some(count) {
+    1 <= count <= @sent.size and @wins_within(office, count) and not @wins_within(office, count - 1)
   }
 
   var needed = 0
@@ -171,6 +190,39 @@ pub fn Casefile.forms_to_win(self, office: Office) -> Int? {
 
   needed
 }
+
+pub fn Casefile.has_paid_for(self, form: Form) -> Bool {
+  @receipts.any(receipt => receipt.form == form)
+}
+
+pub fn Casefile.can_buy_correction(self, office: Office, form: Form) -> Bool {
+  client = office.client_of(form) else return false
+
+  // While the client has no permit, each form that was sent with their particulars was returned.
+  not @is_closed
+    and @sent.has(form)
+    and not @has_paid_for(form)
+    and @permit(office, client.particulars) is none
+}
+
+// Another tab may have changed the file since the player was shown a fee, so this checks again.
+// It returns whether anything was bought.
+pub fn Casefile.buy_correction(
+  edit self,
+  office: Office,
+  level: Level,
+  form: Form,
+  shown: u8,
+) -> Bool {
+  if not @can_buy_correction(office, form) { return false }
+  due = fee(level, count_explained(@map, office.desks, @sent) == @sent.size)
+  @receipts.push(Receipt { form, fee: min(due, shown) })
+  true
+}
+
+pub fn Casefile.fees(self) -> Int { @receipts.sum(receipt => Int(receipt.fee)) }
+
+pub fn Casefile.score(self, office: Office) -> Int? { try @forms_to_win(office) + @fees() }
 
 // Two offices that have the same clients, and have given the same stamp to each form that was sent.
 pub spec fn Casefile.finds_alike(self, office: Office, other: Office) -> Bool {

@@ -1,5 +1,6 @@
 // What the clerk would change on a form, to bring it nearer to approval.
 import ./clients { Client }
+import ./drafting { Level }
 import ./form { Answer, Field, Form }
 import ./office { Office }
 
@@ -35,4 +36,14 @@ pub fn correct(office: Office, form: Form) -> Correction? {
   client = try office.client_of(form)
   needed = changes(form, nearest_acceptable(office, client, form))
   Correction { change: try needed.first(), others: needed.size - 1 }
+}
+
+// The clerk respects paperwork, and halves his fee for a map that explains every stamp.
+pub table fee(level: Level, is_halved: Bool) -> u8 {
+  :parish   | false => 6
+  :parish   | true  => 3
+  :town     | false => 8
+  :town     | true  => 4
+  :ministry | false => 12
+  :ministry | true  => 6
 }

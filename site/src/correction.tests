@@ -1,4 +1,3 @@
-import ./drafting { Level }
 import ./form { every_form }
 import ./office { Address }
 import ./plain_office { plain_stamp }
