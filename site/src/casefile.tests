@@ -1,4 +1,6 @@
-import ./samples { admirals_form, bakers_form, form_with, sample_office, vicars_form }
+import ./samples {
+  admirals_form, bakers_form, form_with, sample_office, vicars_attempt, vicars_form,
+}
 
 test "the game is won once each client has an approved form" {
   office = sample_office()
@@ -32,8 +34,6 @@ test "a game with forms, guesses and corrections is restored as it was saved" {
   file.close()
   expect Casefile.restore(json.encode(file), office) == file
 }
-
-fn vicars_attempt() -> Form { form_with([:vicar, :wagon, :crown]) }
 
 test "a correction is sold once, for a returned form of a client who's still waiting" {
   office = sample_office()

@@ -1,6 +1,7 @@
 // All that the office lets a player know. The views are given this, and never the office itself.
 import ./casefile { Casefile, stamps_decide_a_permit, stamps_decide_the_score }
 import ./clients { Client }
+import ./correction { Correction, correct }
 import ./form { Form }
 import ./mapping { count_explained }
 import ./office { Office }
@@ -17,8 +18,11 @@ pub type Disclosure {
   pub readonly forms_to_win: Int?,
   pub readonly stamps_explained: Int,
   pub readonly regulations: List<Desk>?,
+  paid_for: List<Form>,
+  corrections: List<Correction?>,
 }
   claim @stamps.size == @sent.size and @permits.size == @applicants.size
+  claim @corrections.size == @paid_for.size
 
 pub fn Disclosure.of(office: Office, file: Casefile) -> Disclosure {
   claim result.sent == file.sent
@@ -29,6 +33,8 @@ pub fn Disclosure.of(office: Office, file: Casefile) -> Disclosure {
   claim result.forms_to_win == file.forms_to_win(office)
   claim result.stamps_explained == count_explained(file.map, office.desks, file.sent)
   claim result.regulations == if file.is_closed { some(office.desks) } else { none }
+  claim result.paid_for == file.receipts.map(receipt => receipt.form)
+  claim result.corrections == file.receipts.map(receipt => correct(office, receipt.form))
 
   applicants = [Client.yourself()] + office.clients
   Disclosure {
@@ -40,6 +46,8 @@ pub fn Disclosure.of(office: Office, file: Casefile) -> Disclosure {
     forms_to_win: file.forms_to_win(office),
     stamps_explained: count_explained(file.map, office.desks, file.sent),
     regulations: if file.is_closed { office.desks } else { none },
+    paid_for: file.receipts.map(receipt => receipt.form),
+    corrections: file.receipts.map(receipt => correct(office, receipt.form)),
   }
 }
 
@@ -52,6 +60,24 @@ pub proof fn a_stamp_costs_a_form(office: Office, file: Casefile, form: Form) {
   claim Disclosure.of(office, file).stamp_of(form)
     == if file.is_closed or file.sent.has(form) { some(stamp(office.desks, form)) } else { none }
 }
+
+pub fn Disclosure.correction_of(self, form: Form) -> Correction? {
+  @corrections[try @paid_for.find(form)]
+}
+
+pub type Offer = for_sale | clients_only
+
+// What the clerk has to say about a returned form that he hasn't corrected, if anything.
+pub fn Disclosure.offer(self, form: Form) -> Offer? {
+  if @regulations is not none or @paid_for.has(form) { return none }
+  if @stamp_of(form) is not some(:returned(_)) { return none }
+
+  at = @applicants[1..].find_where(client => form.fits(client.particulars))
+    else return :clients_only
+  if @permits[at + 1] is none { :for_sale } else { none }
+}
+
+pub fn Disclosure.is_fee_halved(self) -> Bool { @stamps_explained == @sent.size }
 
 // Until the regulations are read, two offices can't be told apart if they have the same clients and
 // have given the same stamps. This covers any field that's added to a Disclosure later.

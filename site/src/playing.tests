@@ -50,3 +50,10 @@ pub fn move_up(tab: BrowserTab, department: Str, places: Int) {
 pub fn win_in_four(tab: BrowserTab) {
   for form in [Form(), vicars_form(), bakers_form(), admirals_form()] { send(tab, form) }
 }
+
+pub fn clerk_says(tab: BrowserTab) -> Text { tab.texts(css(".clerk [role=status]")).join("") }
+
+pub fn buy_correction(tab: BrowserTab, fee: Int) {
+  tab.click("Buy a correction for {fee}")
+  tab.click("Pay {fee}")
+}

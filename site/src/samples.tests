@@ -27,3 +27,6 @@ pub fn sample_office() -> Office { Office.at(Address { level: :parish, number: 2
 pub fn vicars_form() -> Form { form_with([:vicar, :wagon, :crown, :bucket]) }
 pub fn bakers_form() -> Form { form_with([:baker, :castle, :furious, :bathtub]) }
 pub fn admirals_form() -> Form { form_with([:admiral, :castle, :furious, :bucket]) }
+
+// Waterworks returns this form of Canon Bell's, which is one answer from approval.
+pub fn vicars_attempt() -> Form { form_with([:vicar, :wagon, :crown]) }

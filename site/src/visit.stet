@@ -2,8 +2,10 @@
 import tasks
 import worker
 import extra/sortable
+import widgets/dialog
 import widgets/toasts
 import ./archive
+import ./correction
 import ./disclosure { Disclosure }
 import ./drafts { Turn, kept_drafts }
 import ./form { Answer, Form }
@@ -37,6 +39,7 @@ pub helper visit(sealed: SealedOffice) {
   pub live forms_to_win = @known.forms_to_win
   pub live has_notes = @file.map.any(desk => not desk.pattern.is_empty())
   pub live applicants = @known.applicants
+  pub live fee = correction.fee(@address.level, @known.is_fee_halved())
 
   // Each applicant has a form of their own, which starts as the last one that could have been
   // theirs.
@@ -103,6 +106,20 @@ pub helper visit(sealed: SealedOffice) {
     } else {
       @has_just_won = true
     }
+  }
+
+  // The question is asked from here so that it stays up, whatever another tab does to the counter.
+  pub action ask_for_correction() {
+    skip if running
+
+    (returned, shown) = (@form, @fee)
+    detail = "The clerk will correct one answer, and add his fee to your score."
+    is_sure =
+      await dialog.confirm("Buy a correction for {shown}?", detail, "Pay {shown}", "Not now")
+    if not is_sure { return }
+
+    (here, level) = (@office, @address.level)
+    @saved.change(it => _ = it.buy_correction(here, level, returned, shown))
   }
 
   pub fn read_regulations() {

@@ -1,5 +1,6 @@
 // The sentences that the page builds from the game's values.
 import ./casefile { Loss }
+import ./disclosure { Offer }
 import ./form { Answer }
 import ./procedure { Duty, Stamp, Step }
 
@@ -17,6 +18,21 @@ pub fn forecast(stamp: Stamp) -> Text {
 pub fn agreement(explained: Int, sent: Int) -> Text {
   if sent == 0 { return "There are no stamps to check it by yet." }
   "It explains {explained} of {sent.with_noun("stamp", "stamps")}."
+}
+
+pub table offer(made: Offer, is_halved: Bool) -> Str {
+  :clients_only | _     => "The clerk only corrects clients' forms."
+  :for_sale     | false => "The fee is halved if your map explains every stamp."
+  :for_sale     | true  => "Your map explains every stamp, so that's half price."
+}
+
+// This ends the clerk's sentence, which begins "Change Pond to Bathtub, and".
+pub fn remainder(others: Int) -> Text {
+  if others == 0 {
+    "it will be approved"
+  } else {
+    others.with_noun("other answer", "other answers")
+  }
 }
 
 pub fn victory(forms: Int) -> Text { "Three permits in {forms} forms" }

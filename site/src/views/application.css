@@ -28,6 +28,9 @@ h2 { max-width: 60%; }
 .fixed .choice:has(:checked) { border-color: var(--faded-ink); color: var(--ink); background: var(--manila); opacity: 1; }
 .fixed .choice:not(:has(:checked)) { opacity: 0.35; filter: grayscale(1); text-decoration: line-through; }
 
+.choice.struck { text-decoration: line-through 2px var(--red-ink); }
+.choice.inked { border: 2px dashed var(--red-ink); color: var(--red-ink); }
+
 .padlock {
   position: absolute;
   top: -0.25rem;

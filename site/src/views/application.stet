@@ -4,10 +4,12 @@ import icons { Icon }
 import ../art/likeness { Likeness }
 import ../art/props { Pictogram }
 import ../art/stamps { LargeStamp }
+import ../correction { Change }
 import ../form { Answer, Field }
 import ../sound
 import ../visit { visit }
 import ../wording
+import ./clerk { ClerksNote }
 
 pub view Application(game: visit) {
   // The stamp is keyed by this, so that it comes down again on a form that's sent twice.
@@ -15,6 +17,7 @@ pub view Application(game: visit) {
 
   live number = game.file.number_of(game.form)
   live verdict = game.known.stamp_of(game.form)
+  live change = game.known.correction_of(game.form)?.change
 
   fn submit() {
     game.submit()
@@ -34,6 +37,7 @@ pub view Application(game: visit) {
       <Question
         chosen={chosen}
         is_fixed={game.applicant.particulars.has(chosen)}
+        change={@change}
         on.tick={game.tick(value)}
       />
     }
@@ -45,18 +49,25 @@ pub view Application(game: visit) {
           (some(stamp), none) => "This one would be {wording.verdict(stamp)}"
         }
       </p>
-      if not game.file.is_closed { <button class="primary">"Submit form"</button> }
+      if not game.file.is_closed {
+        <button id="submit-form" class="primary">"Submit form"</button>
+      }
     </div>
+    <ClerksNote game={game}/>
   </form>
 }
 
-view Question(chosen: Answer, is_fixed: Bool, on.tick: Answer) {
+view Question(chosen: Answer, is_fixed: Bool, change: Change?, on.tick: Answer) {
   field = chosen.field
 
   <div class="question" class.fixed={is_fixed} role="radiogroup" aria-label={field.label}>
     <span class="caption">{field.label}</span>
     for answer in field.answers() {
-      <label class="choice">
+      <label
+        class="choice"
+        class.struck={change?.from == answer}
+        class.inked={change?.to == answer}
+      >
         <input
           type="radio"
           name="field-{field.name}"
