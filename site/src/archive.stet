@@ -33,7 +33,7 @@ pub helper saved_game(address: Address, office: Office) {
   var saved_over: Loss? = none
   pub live loss = if @damage is none { @saved_over } else { @damage }
 
-  pub fn change(make_change: pure fn(edit Casefile)) {
+  pub fn change<R: Owned>(make_change: pure fn(edit Casefile) -> R) -> R {
     @latest_check.read_again()
     @saved_over = @loss
     @latest.change(make_change)

@@ -1,5 +1,7 @@
 // Steps that the page tests share.
+import json
 import test_tabs { BrowserTab, becomes_true, css, open_tab, role }
+import ./casefile { Casefile }
 import ./form { Form }
 import ./samples { admirals_form, bakers_form, vicars_form }
 
@@ -56,4 +58,11 @@ pub fn clerk_says(tab: BrowserTab) -> Text { tab.texts(css(".clerk [role=status]
 pub fn buy_correction(tab: BrowserTab, fee: Int) {
   tab.click("Buy a correction for {fee}")
   tab.click("Pay {fee}")
+}
+
+// The fees in the saved game at parish-2.
+pub fn fees_paid(tab: BrowserTab) -> List<u8> {
+  saved = tab.stored(:unsent, "casefile-parish-2") else return []
+  file = json.try_decode<Casefile>(saved) else panic("the page saves a game that can be read")
+  file.receipts.map(receipt => receipt.fee)
 }

@@ -119,7 +119,10 @@ pub helper visit(sealed: SealedOffice) {
     if not is_sure { return }
 
     (here, level) = (@office, @address.level)
-    @saved.change(it => _ = it.buy_correction(here, level, returned, shown))
+    is_bought = @saved.change(it => it.buy_correction(here, level, returned, shown))
+    if not is_bought {
+      remark("Your file has changed in another tab, so nothing was charged.", :info)
+    }
   }
 
   pub fn read_regulations() {

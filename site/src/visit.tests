@@ -2,9 +2,12 @@ import json
 import test_tabs { BrowserTab, TabStorageArea, css, wait }
 import ./form { Answer }
 import ./mapping { blank_map }
-import ./playing { move_up, open_game, pencil_in, reload_game, verdict, wait_for_office }
+import ./playing {
+  buy_correction, clerk_says, fees_paid, move_up, send, open_game, pencil_in, reload_game, verdict,
+  wait_for_office,
+}
 import ./procedure { Desk }
-import ./samples { objector, sample_office, vicars_form, waver }
+import ./samples { objector, sample_office, vicars_attempt, vicars_form, waver }
 
 with test_tabs
 
@@ -124,6 +127,28 @@ test "a player is told when only their map is replaced" {
   expect tab.texts(css("[role=tab]:has(.granted) strong")) == ["Yourself", "Canon Bell"]
 }
 
+test "a game from before corrections opens with none, and one that's bought outlasts a damaged map" {
+  set_time_limit(2m)
+  blank = json.encode(blank_map(sample_office().desks))
+  tab = open_with_saved(
+    `{"sent":[{"answers":["vicar","wagon","white","placid","crown","pond","grass","eggs"]}],`
+      + `"map":`
+      + blank
+      + `,"is_closed":false}`,
+    area: each(:unsent, :local),
+  )
+  expect messages(tab) == [] and fees_paid(tab) == []
+  buy_correction(tab, 6)
+
+  saved = tab.stored(:unsent, "casefile-parish-2") else panic("the correction was saved")
+  tab.store(:unsent, "casefile-parish-2", saved.replace(blank, "[]"), is_heard: false)
+  reload_game(tab)
+  expect messages(tab) == [map_message]
+  expect clerk_says(tab) == "Change Pond to Bathtub, and it will be approved."
+  pencil_in(tab, "Hats", ["Crown"])
+  expect fees_paid(tab) == [6]
+}
+
 type Save = absent | good | wrong_map | unreadable
 
 // A save that can be read has one form, and a good map has one guess.
@@ -204,6 +229,8 @@ test "all that a game shows comes back after a crash" {
   set_time_limit(2m)
   tab = open_game("/")
   tab.click("Submit form")
+  send(tab, vicars_attempt())
+  buy_correction(tab, 6)
   move_up(tab, "loopholes", 2)
   tab.type("How far Loopholes waves", "3")
   pencil_in(tab, "Loopholes", ["Eggs"])

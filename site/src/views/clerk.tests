@@ -1,7 +1,8 @@
 import test_tabs { BrowserTab, css }
 import ../form { Form }
 import ../playing {
-  buy_correction, call, clerk_says, fill_in, open_game, pencil_in, reload_game, send, verdict,
+  buy_correction, call, clerk_says, fees_paid, fill_in, open_game, pencil_in, reload_game, send,
+  verdict, wait_for_office,
 }
 import ../samples { form_with, vicars_attempt, vicars_form }
 
@@ -124,4 +125,79 @@ test "a correction can be bought, made and sent by keyboard" {
   expect tab.is_focused("Submit form") and verdict(tab) == "Not yet submitted."
   tab.press("enter")
   expect verdict(tab) == "No. 2: approved!"
+}
+
+const no_charge = "Your file has changed in another tab, so nothing was charged."
+
+test "a correction that's confirmed in two tabs is paid for once" {
+  set_time_limit(2m)
+  first = open_game("/?office=parish-2")
+  send(first, form_with([:admiral]))
+  second = open_game("/?office=parish-2")
+  for tab in [first, second] { tab.click("Buy a correction for 6") }
+  for tab in [first, second] { tab.click("Pay 6") }
+  for tab in [first, second] {
+    expect clerk_says(tab) == "Change Cottage to Castle, and 2 other answers."
+    expect fees_paid(tab) == [6]
+  }
+
+  expect second.is_visible(no_charge) and not first.is_visible(no_charge)
+}
+
+// If `is_heard` is false, the asking tab only learns of the other's move when it comes to save.
+fn meanwhile(tab: BrowserTab, is_heard: Bool, move: fn(BrowserTab)) {
+  other = open_game("/?office=parish-2", browser: "other")
+  other.store(:unsent, "casefile-parish-2", tab.stored(:unsent, "casefile-parish-2"))
+  other.click("Copy form 1")
+  move(other)
+  moved = other.stored(:unsent, "casefile-parish-2")
+  tab.store(:unsent, "casefile-parish-2", moved, is_heard: is_heard)
+}
+
+test "confirming costs nothing if another tab has bought it, won that permit or given up" {
+  set_time_limit(3m)
+  tab = open_game("/?office=parish-2")
+  send(tab, vicars_attempt())
+  tab.click("Buy a correction for 6")
+  move = each("buy", "win", "give up")
+  meanwhile(tab, each(true, false), other => match move {
+    "buy" => buy_correction(other, 6)
+    "win" => send(other, vicars_form())
+    else => {
+      other.click("Give up")
+      other.click("Show me")
+    }
+  })
+
+  tab.click("Pay 6")
+  expect tab.is_visible(no_charge)
+  expect fees_paid(tab) == if move == "buy" { [6] } else { [] }
+  expect clerk_says(tab) == if move == "buy" { to_bathtub } else { "" }
+}
+
+test "if another tab changes the map meanwhile, the lower fee is charged" {
+  set_time_limit(3m)
+  tab = open_game("/?office=parish-2")
+  send(tab, vicars_attempt())
+  shown = each(6, 3)
+  if shown == 3 { pencil_in(tab, "Waterworks", ["Pond"]) }
+  tab.click("Buy a correction for {shown}")
+  meanwhile(tab, each(true, false), other => pencil_in(other, "Waterworks", ["Pond"]))
+  tab.click("Pay {shown}")
+  expect fees_paid(tab) == [3] and clerk_says(tab) == to_bathtub
+}
+
+test "leaving the office while asked to pay buys nothing" {
+  set_time_limit(2m)
+  tab = open_game("/?office=parish-2")
+  send(tab, vicars_attempt())
+  tab.click("Parish Office No. 2")
+  tab.click("New Parish Office (tiresome)")
+  wait_for_office(tab)
+  tab.back()
+  wait_for_office(tab)
+  tab.click("Buy a correction for 6")
+  tab.forward()
+  wait_for_office(tab)
+  expect not tab.is_visible("Pay 6") and fees_paid(tab) == []
 }
