@@ -1,5 +1,5 @@
 // The sentences that the page builds from the game's values.
-import ./casefile { Loss }
+import ./casefile { Casefile, Loss }
 import ./disclosure { Offer }
 import ./form { Answer }
 import ./procedure { Duty, Stamp, Step }
@@ -34,6 +34,10 @@ pub fn remainder(others: Int) -> Text {
     others.with_noun("other answer", "other answers")
   }
 }
+
+fn corrections(file: Casefile) -> Text { file.receipts.size.with_noun("correction", "corrections") }
+
+pub fn account(file: Casefile) -> Text { "{corrections(file)}, fees of {file.fees()}" }
 
 pub fn victory(forms: Int) -> Text { "Three permits in {forms} forms" }
 

@@ -66,6 +66,7 @@ test "the fee is halved once the map explains every stamp" {
   reload_game(tab)
   expect verdict(tab) == "No. 2: returned by Waterworks."
   expect clerk_says(tab) == to_bathtub and buttons(tab) == ["Make the change"]
+  expect tab.texts(css(".fees, .correction")) == ["1 correction, fees of 3", "Pond to Bathtub"]
 }
 
 test "larger offices charge more" {
@@ -138,7 +139,7 @@ test "a correction that's confirmed in two tabs is paid for once" {
   for tab in [first, second] { tab.click("Pay 6") }
   for tab in [first, second] {
     expect clerk_says(tab) == "Change Cottage to Castle, and 2 other answers."
-    expect fees_paid(tab) == [6]
+    expect tab.texts(css(".fees")) == ["1 correction, fees of 6"]
   }
 
   expect second.is_visible(no_charge) and not first.is_visible(no_charge)

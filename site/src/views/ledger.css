@@ -1,7 +1,8 @@
 .ledger { display: flex; flex-direction: column; }
 .ledger > header { align-items: center; }
 .ledger > header > :global(button) { height: 1.5rem; min-height: 0; font-size: 0.85rem; }
-.total { margin-right: auto; }
+.tally { display: flex; flex: 1; flex-wrap: wrap; gap: 0 0.6rem; }
+.fees { color: var(--red-ink); white-space: normal; }
 
 .entries { min-height: 0; max-height: 24rem; margin: 0; padding: 0; border: 0; border-radius: 0; background: none; }
 
@@ -24,6 +25,11 @@
 
 .answer { display: inline-grid; padding: 0.12rem; border-radius: 5px; vertical-align: middle; }
 .answer.differs { background: #eedcab; }
+.answer.corrected { position: relative; }
+.answer.corrected::after { content: ""; position: absolute; inset: 50% 0 auto; border-top: 2px solid var(--red-ink); rotate: -35deg; }
+
+/* It wraps to the width of the stamps, and never widens their column. */
+.correction { display: block; width: 0; min-width: 100%; margin-top: 0.1rem; color: var(--ink); font-size: 0.8rem; line-height: 1.1; white-space: normal; }
 
 .check { display: inline-grid; padding: 0.1rem; border-radius: 50%; color: var(--green-ink); vertical-align: middle; }
 .check.disagrees { color: var(--bright-paper); background: var(--red-ink); }

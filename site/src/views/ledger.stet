@@ -7,7 +7,9 @@ import ../art/stamps { SmallStamp }
 import ../form { Field, Form }
 import ../procedure { Stamp, stamp }
 import ../visit { visit }
+import ../wording
 import ./guidance { Guidance }
+import ./red_ink { Replacement }
 
 // These are what the table sorts and filters by. The cells look up the rest by the form's number.
 data Entry { number: Int, stamp: Text }
@@ -43,7 +45,12 @@ pub view Ledger(game: visit) {
     } else {
       <header>
         <h2>"Ledger"</h2>
-        <span class="caption total">"{@entries.size.with_noun("form", "forms")} sent"</span>
+        <div class="tally">
+          <span class="caption total">"{@entries.size.with_noun("form", "forms")} sent"</span>
+          if not game.file.receipts.is_empty() {
+            <span class="caption fees">{wording.account(game.file)}</span>
+          }
+        </div>
         <data_table.Filter table={@table} field="stamp"/>
       </header>
       <data_table.Table table={@table} label="Forms sent" cards={false} class="entries">
@@ -61,11 +68,14 @@ pub view Ledger(game: visit) {
 }
 
 view Cell(game: visit, number: Int, form: Form, given: Stamp, column: Str) {
+  correction = game.known.correction_of(form)
+
   if Field.from_name(column) is some(field) {
     answer = form.answer(field)
     <span
       class="answer"
       class.differs={not game.form.has(answer)}
+      class.corrected={correction?.change.from == answer}
       role="img"
       aria-label={answer.label}
       data-tip={answer.label}
@@ -83,6 +93,12 @@ view Cell(game: visit, number: Int, form: Form, given: Stamp, column: Str) {
     </button>
   } else if column == "stamp" {
     <SmallStamp stamp={given}/>
+    if correction is some(bought) {
+      <small class="correction">
+        <Replacement change={bought.change}/>
+        if bought.others > 0 { ", and {bought.others} more" }
+      </small>
+    }
   } else if game.has_notes {
     <MapCheck guessed={stamp(game.file.map, form)} given={given}/>
   }
