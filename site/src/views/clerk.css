@@ -1,6 +1,19 @@
-/* It comes and goes below the counter, so that neither the answers nor Submit move. */
-.clerk { display: flex; flex-wrap: wrap; align-items: center; gap: 0.3rem 0.75rem; outline: none; }
-.clerk:has(small, button) { margin: 0.5rem 0 -0.5rem; padding-top: 0.35rem; border-top: 1px dashed var(--faded-ink); }
-p { flex: 1 1 10rem; margin: 0; line-height: 1.2; }
+/* It keeps its height while it's empty, or Submit could slide under a pointer that's on its button. */
+.clerk {
+  display: flex;
+  align-items: center;
+  gap: 0.75rem;
+  min-height: 3rem;
+  margin: 0.5rem 0 -0.6rem;
+  border-top: 1px dashed var(--faded-ink);
+  outline: none;
+}
+
+p { flex: 1; margin: 0; line-height: 1.2; }
 small { display: block; color: var(--faded-ink); font-size: 0.85rem; font-style: italic; }
 button { flex: none; border: 1.5px solid; color: var(--red-ink); background: var(--bright-paper); }
+
+@media (max-width: 440px) {
+  .clerk { min-height: 4.2rem; }
+  button { width: 8.2rem; height: auto; padding: 0.3rem; line-height: 1.2; white-space: normal; }
+}

@@ -30,6 +30,8 @@ pub view ClerksNote(game: visit) {
       <button type="button" aria-describedby="clerk-says" on.click={press()}>
         if @correction is none { "Buy a correction for {game.fee}" } else { "Make the change" }
       </button>
+    } else if @offer is none {
+      <span class="caption">"For office use only"</span>
     }
   </div>
 }

@@ -1,4 +1,4 @@
-import test_tabs { BrowserTab, css }
+import test_tabs { BrowserTab, css, wait }
 import ../form { Form }
 import ../playing {
   buy_correction, call, clerk_says, fees_paid, fill_in, open_game, pencil_in, reload_game, send,
@@ -201,4 +201,28 @@ test "leaving the office while asked to pay buys nothing" {
   tab.forward()
   wait_for_office(tab)
   expect not tab.is_visible("Pay 6") and fees_paid(tab) == []
+}
+
+test "the form stays the same size, whatever the clerk has to say" {
+  set_time_limit(2m)
+  tab = open_game("/?office=parish-2")
+  tab.resize(each(320, 441, 1366), 680)
+  height = tab.bounding_box(css(".application")).height
+  send(tab, Form())
+  expect tab.bounding_box(css(".application")).height == height
+  send(tab, vicars_attempt())
+  expect tab.bounding_box(css(".application")).height == height
+  buy_correction(tab, 6)
+  expect tab.bounding_box(css(".application")).height == height
+}
+
+test "a double click on Make the change doesn't send the form" {
+  tab = open_game("/?office=parish-2")
+  tab.resize(1366, 680)
+  send(tab, vicars_attempt())
+  buy_correction(tab, 6)
+  tab.scroll_by(css(".application"), 0.0, 500.0)
+  wait(1s)
+  tab.double_click("Make the change")
+  expect verdict(tab) == "Not yet submitted."
 }
