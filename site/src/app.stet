@@ -88,10 +88,10 @@ view Game(office: SealedOffice) {
 view Counter(game: visit.visit) {
   <main>
     <Applicants game={game}/>
-    if game.forms_to_win is some(forms) and not game.is_celebrating {
+    if wording.victory(game.known, game.file) is some(victory) and not game.is_celebrating {
       <p class="paper won">
         <span>
-          <strong>"{wording.victory(forms)}. "</strong>
+          <strong>"{victory} "</strong>
           "Any more are free, if you want to perfect your map."
         </span>
         <button class="primary" on.click={game.read_regulations()}>"Read the regulations"</button>

@@ -118,6 +118,7 @@ test "the notes can be read again" {
   tab.click("Submit form")
   tab.click("How to play")
   expect tab.is_visible("Notes for Applicants")
+  expect tab.has_text(css("dialog li:last-child"), "buy a correction")
   tab.click("Understood")
   expect not tab.is_visible("Notes for Applicants")
 }

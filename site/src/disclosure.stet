@@ -16,6 +16,7 @@ pub type Disclosure {
   pub readonly permits: List<Form?>,
   pub readonly clients_served: Int,
   pub readonly forms_to_win: Int?,
+  pub readonly score: Int?,
   pub readonly stamps_explained: Int,
   pub readonly regulations: List<Desk>?,
   paid_for: List<Form>,
@@ -31,6 +32,7 @@ pub fn Disclosure.of(office: Office, file: Casefile) -> Disclosure {
   claim result.permits == result.applicants.map(client => file.permit(office, client.particulars))
   claim result.clients_served == file.permit_count(office)
   claim result.forms_to_win == file.forms_to_win(office)
+  claim result.score == file.score(office)
   claim result.stamps_explained == count_explained(file.map, office.desks, file.sent)
   claim result.regulations == if file.is_closed { some(office.desks) } else { none }
   claim result.paid_for == file.receipts.map(receipt => receipt.form)
@@ -44,6 +46,7 @@ pub fn Disclosure.of(office: Office, file: Casefile) -> Disclosure {
     permits: applicants.map(client => file.permit(office, client.particulars)),
     clients_served: file.permit_count(office),
     forms_to_win: file.forms_to_win(office),
+    score: file.score(office),
     stamps_explained: count_explained(file.map, office.desks, file.sent),
     regulations: if file.is_closed { office.desks } else { none },
     paid_for: file.receipts.map(receipt => receipt.form),

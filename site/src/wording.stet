@@ -1,6 +1,6 @@
 // The sentences that the page builds from the game's values.
 import ./casefile { Casefile, Loss }
-import ./disclosure { Offer }
+import ./disclosure { Disclosure, Offer }
 import ./form { Answer }
 import ./procedure { Duty, Stamp, Step }
 
@@ -39,10 +39,17 @@ fn corrections(file: Casefile) -> Text { file.receipts.size.with_noun("correctio
 
 pub fn account(file: Casefile) -> Text { "{corrections(file)}, fees of {file.fees()}" }
 
-pub fn victory(forms: Int) -> Text { "Three permits in {forms} forms" }
+// This is none until the game is won. As a heading, a win with no corrections has no full stop.
+pub fn victory(known: Disclosure, file: Casefile, is_heading: Bool = false) -> Text? {
+  won = "Three permits in {try known.forms_to_win} forms"
+  if file.receipts.is_empty() { return if is_heading { won } else { "{won}." } }
+  "{won}, with {corrections(file)}. Score: {try known.score}."
+}
 
-pub fn defeat(permits: Int, forms: Int) -> Text {
-  "You gave up with {permits.with_noun("permit", "permits")} out of 3, after {forms.with_noun("form", "forms")}"
+pub fn defeat(permits: Int, file: Casefile) -> Text {
+  forms = file.sent.size.with_noun("form", "forms")
+  spent = if file.receipts.is_empty() { forms } else { "{forms} and {corrections(file)}" }
+  "You gave up with {permits.with_noun("permit", "permits")} out of 3, after {spent}."
 }
 
 pub fn accuracy(explained: Int, possible: Int) -> Text {

@@ -24,6 +24,10 @@ pub view Guidance() {
         <strong>"Serve your clients. "</strong>
         "Each has answers that they won't change. All can be approved, but the last two will have to be waved past something."
       </li>
+      <li>
+        <strong>"If you're stuck, buy a correction. "</strong>
+        "On a client's returned form, the clerk changes one answer towards approval, and counts the rest. His fee is added to your score: 6 forms at a Parish Office, 8 at a Town Hall and 12 at a Ministry. It's halved if your map explains every stamp."
+      </li>
     </ol>
   </div>
 }

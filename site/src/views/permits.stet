@@ -6,14 +6,14 @@ import ../visit { visit }
 import ../wording
 
 pub view Celebration(game: visit) {
-  forms = game.forms_to_win else return
+  victory = wording.victory(game.known, game.file, is_heading: true) else return
 
   <dialog.Dialog
     class="paper celebration"
     aria-label="All permits granted"
     on.close={game.stop_celebrating()}
   >
-    <h2 tabindex="-1" autofocus>{wording.victory(forms)}</h2>
+    <h2 tabindex="-1" autofocus>{victory}</h2>
     <p>"The office regrets that it has run out of objections."</p>
     <Permits game={game}/>
     <footer>

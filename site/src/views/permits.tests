@@ -1,7 +1,7 @@
 import test_tabs { BrowserTab, css }
 import ../form { Answer, Form }
-import ../playing { open_game, send, win_in_four }
-import ../samples { admirals_form, bakers_form, vicars_form }
+import ../playing { buy_correction, call, clerk_says, open_game, send, verdict, win_in_four }
+import ../samples { admirals_form, bakers_form, form_with, vicars_attempt, vicars_form }
 
 with test_tabs
 
@@ -79,4 +79,46 @@ test "a winner isn't offered their map once another tab has read the regulations
   open_game("/").click("Read the regulations")
   expect not tab.is_visible("Finish my map first")
   expect tab.texts(css(".outcome")) == ["Three permits in 4 forms."]
+}
+
+fn follow_correction(tab: BrowserTab, sentence: Str) {
+  buy_correction(tab, 6)
+  expect clerk_says(tab) == sentence
+  tab.click("Make the change")
+  tab.click("Submit form")
+}
+
+test "a win with corrections gives the score, wherever it's announced" {
+  set_time_limit(3m)
+  tab = open_game("/?office=parish-2")
+  send(tab, vicars_attempt())
+  follow_correction(tab, "Change Pond to Bathtub, and it will be approved.")
+  call(tab, "Miss Leaven")
+  send(tab, form_with([:furious]))
+  follow_correction(tab, "Change Cottage to Castle, and 1 other answer.")
+  expect verdict(tab) == "No. 4: returned by Waterworks."
+  follow_correction(tab, "Change Pond to Bathtub, and it will be approved.")
+  call(tab, "Adm. Keel")
+  send(tab, admirals_form())
+
+  victory = "Three permits in 6 forms, with 3 corrections. Score: 24."
+  expect tab.texts(css(".celebration h2")) == [victory]
+  tab.click("Finish my map first")
+  send(tab, form_with([:admiral]))
+  expect verdict(tab) == "No. 7: returned by Trades." and tab.count(css(".clerk button")) == 0
+  expect tab.texts(css(".won strong")) == [victory]
+  tab.click("Read the regulations")
+  expect tab.texts(css(".outcome")) == [victory]
+}
+
+test "a win with no corrections says nothing of them" {
+  set_time_limit(2m)
+  tab = open_game("/?office=parish-2")
+  for form in [vicars_attempt(), vicars_form()] { send(tab, form) }
+  tab.click("Copy form 1")
+  expect tab.count(css(".clerk button")) == 0
+  for form in [bakers_form(), admirals_form()] { send(tab, form) }
+  expect tab.texts(css(".celebration h2")) == ["Three permits in 4 forms"]
+  tab.click("Finish my map first")
+  expect tab.texts(css(".won strong")) == ["Three permits in 4 forms."]
 }

@@ -14,18 +14,15 @@ import ./permits { Permits }
 pub view Regulations(game: visit, desks: List<Desk>) {
   live forms = every_form()
   live explained = count_explained(game.file.map, desks, @forms)
-  live outcome = if game.forms_to_win is some(count) {
-    wording.victory(count)
-  } else {
-    wording.defeat(game.known.clients_served, game.file.sent.size)
-  }
+  live outcome =
+    wording.victory(game.known, game.file) else wording.defeat(game.known.clients_served, game.file)
 
   <section class="paper regulations" aria-label="The regulations">
     <header>
       <h2 tabindex="-1" autofocus>"The Regulations"</h2>
       <span class="caption">"Not for the public"</span>
     </header>
-    <p class="outcome">"{@outcome}."</p>
+    <p class="outcome">{@outcome}</p>
     if game.has_notes {
       <p class="accuracy">{wording.accuracy(@explained, @forms.size)}</p>
     }

@@ -3,7 +3,8 @@ import ../form { every_form }
 import ../office { Address, Office }
 import ../procedure { Department, stamp }
 import ../playing {
-  fill_in, call, move_up, open_game, pencil_in, reload_game, send, verdict, win_in_four,
+  buy_correction, clerk_says, fill_in, call, move_up, open_game, pencil_in, reload_game, send,
+  verdict, win_in_four,
 }
 import ../samples { form_with, vicars_form }
 
@@ -185,4 +186,17 @@ test "no two doors of a corridor share a color" {
   })
 
   expect Set.of(colors).size == 11
+}
+
+test "giving up counts the corrections" {
+  set_time_limit(2m)
+  tab = open_game("/?office=parish-2")
+  for form in [vicars_form(), form_with([:wagon, :furious, :bucket, :music])] { send(tab, form) }
+  expect verdict(tab) == "No. 2: returned by Conduct."
+  buy_correction(tab, 6)
+  expect clerk_says(tab) == "Change Wagon to Castle, and it will be approved."
+  tab.click("Give up")
+  tab.click("Show me")
+  outcome = "You gave up with 1 permit out of 3, after 2 forms and 1 correction."
+  expect tab.texts(css(".outcome")) == [outcome]
 }
