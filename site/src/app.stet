@@ -106,8 +106,11 @@ view Counter(game: visit.visit) {
 }
 
 view Debrief(game: visit.visit, desks: List<Desk>) {
+  // The corridor is keyed by this, so that each client's goose sets out from the first door.
+  var walk = 0
+
   <main class="debrief">
-    <Regulations game={game} desks={desks}/>
+    <Regulations game={game} desks={desks} walk={@walk}/>
     <div class="form-panel">
       <Application game={game}/>
       <div class="paper onward">
@@ -119,6 +122,6 @@ view Debrief(game: visit.visit, desks: List<Desk>) {
         }
       </div>
     </div>
-    <SmallPrint game={game} desks={desks}/>
+    <SmallPrint game={game} desks={desks} on.try_out={@walk += 1}/>
   </main>
 }

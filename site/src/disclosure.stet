@@ -1,11 +1,27 @@
 // All that the office lets a player know. The views are given this, and never the office itself.
 import ./casefile { Casefile, stamps_decide_a_permit, stamps_decide_the_score }
 import ./clients { Client }
-import ./correction { Correction, correct }
+import ./correction { Change, Correction, changes, correct, nearest_acceptable }
 import ./form { Form }
 import ./mapping { count_explained }
 import ./office { Office }
 import ./procedure { Desk, Stamp, stamp }
+
+// An acceptable form for a client, and how it differs from the player's last attempt.
+pub data Remedy { name: Text, form: Form, changes: List<Change> }
+
+fn remedy(office: Office, file: Casefile, client: Client) -> Remedy {
+  require office.clients.has(client)
+
+  attempt = file.sent.last_where(form => form.fits(client.particulars)) else client.form(Form())
+  form = nearest_acceptable(office, client, attempt)
+  Remedy { name: client.name, form, changes: changes(attempt, form) }
+}
+
+fn remedies(office: Office, file: Casefile) -> List<Remedy> {
+  waiting = office.clients.filter(client => file.permit(office, client.particulars) is none)
+  waiting.map(client => remedy(office, file, client))
+}
 
 pub type Disclosure {
   sent: List<Form>,
@@ -19,6 +35,7 @@ pub type Disclosure {
   pub readonly score: Int?,
   pub readonly stamps_explained: Int,
   pub readonly regulations: List<Desk>?,
+  pub readonly remedies: List<Remedy>,
   paid_for: List<Form>,
   corrections: List<Correction?>,
 }
@@ -35,6 +52,7 @@ pub fn Disclosure.of(office: Office, file: Casefile) -> Disclosure {
   claim result.score == file.score(office)
   claim result.stamps_explained == count_explained(file.map, office.desks, file.sent)
   claim result.regulations == if file.is_closed { some(office.desks) } else { none }
+  claim result.remedies == if file.is_closed { remedies(office, file) } else { [] }
   claim result.paid_for == file.receipts.map(receipt => receipt.form)
   claim result.corrections == file.receipts.map(receipt => correct(office, receipt.form))
 
@@ -49,6 +67,7 @@ pub fn Disclosure.of(office: Office, file: Casefile) -> Disclosure {
     score: file.score(office),
     stamps_explained: count_explained(file.map, office.desks, file.sent),
     regulations: if file.is_closed { office.desks } else { none },
+    remedies: if file.is_closed { remedies(office, file) } else { [] },
     paid_for: file.receipts.map(receipt => receipt.form),
     corrections: file.receipts.map(receipt => correct(office, receipt.form)),
   }

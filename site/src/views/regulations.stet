@@ -10,8 +10,9 @@ import ../visit { visit }
 import ../wording
 import ./pattern { Pattern }
 import ./permits { Permits }
+import ./remedies { Remedies }
 
-pub view Regulations(game: visit, desks: List<Desk>) {
+pub view Regulations(game: visit, desks: List<Desk>, walk: Int) {
   live forms = every_form()
   live explained = count_explained(game.file.map, desks, @forms)
   live outcome =
@@ -26,14 +27,15 @@ pub view Regulations(game: visit, desks: List<Desk>) {
     if game.has_notes {
       <p class="accuracy">{wording.accuracy(@explained, @forms.size)}</p>
     }
-    <Corridor desks={desks} form={game.form}/>
+    <Corridor key={walk} desks={desks} form={game.form}/>
     <p class="hint">"Change any answer on the form to see how far she gets."</p>
   </section>
 }
 
 // This is a sheet of its own so that, on a phone, the form can come straight after the corridor.
-pub view SmallPrint(game: visit, desks: List<Desk>) {
+pub view SmallPrint(game: visit, desks: List<Desk>, on.try_out) {
   <section class="paper" aria-label="The small print">
+    <Remedies game={game} on.try_out={on.try_out()}/>
     <Comparison desks={desks} map={game.file.map}/>
     <Permits game={game}/>
   </section>

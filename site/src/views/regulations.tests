@@ -1,12 +1,12 @@
 import test_tabs { BrowserTab, css, role, wait }
-import ../form { every_form }
+import ../form { Form, every_form }
 import ../office { Address, Office }
 import ../procedure { Department, stamp }
 import ../playing {
   buy_correction, clerk_says, fill_in, call, move_up, open_game, pencil_in, reload_game, send,
   verdict, win_in_four,
 }
-import ../samples { form_with, vicars_form }
+import ../samples { form_with, vicars_attempt, vicars_form }
 
 with test_tabs
 
@@ -87,7 +87,7 @@ test "a winner can send more forms for free, and then read the regulations" {
   send(tab, form_with([:music]))
   tab.click("Read the regulations")
   expect tab.texts(css(".outcome")) == ["Three permits in 4 forms."]
-  expect tab.count(css(".permit")) == 3
+  expect tab.count(css(".permit")) == 3 and tab.count(css(".remedy")) == 0
 }
 
 // Seven doors are 137 apart, from 104 to 926, and the goose stands 66 short of one.
@@ -188,15 +188,66 @@ test "no two doors of a corridor share a color" {
   expect Set.of(colors).size == 11
 }
 
-test "giving up counts the corrections" {
+test "giving up counts the corrections, and shows what each waiting client should have sent" {
   set_time_limit(2m)
   tab = open_game("/?office=parish-2")
   for form in [vicars_form(), form_with([:wagon, :furious, :bucket, :music])] { send(tab, form) }
   expect verdict(tab) == "No. 2: returned by Conduct."
   buy_correction(tab, 6)
   expect clerk_says(tab) == "Change Wagon to Castle, and it will be approved."
+  expect tab.count(css(".remedy")) == 0
   tab.click("Give up")
   tab.click("Show me")
   outcome = "You gave up with 1 permit out of 3, after 2 forms and 1 correction."
   expect tab.texts(css(".outcome")) == [outcome]
+  expect tab.texts(css(".remedy h3"))
+    == ["What Miss Leaven should have sent", "What Adm. Keel should have sent"]
+  expect remedy(tab, 1) == "Baker, Wagon to Castle, White, Furious, Bonnet, Bucket, Grass, Music"
+  expect remedy(tab, 2)
+    == "Admiral, Cottage to Castle, White, Placid to Furious, Bonnet, Pond to Bathtub, Grass, Eggs"
+  expect tab.texts(css(".remedy ins")) == ["Castle", "Castle", "Furious", "Bathtub"]
+
+  saved = tab.stored(:unsent, "casefile-parish-2")
+  tab.click("Put Adm. Keel's form on the counter")
+  wait(3s)
+  expect verdict(tab) == "This one would be approved!" and shows_goose_at(tab, "Permits")
+  expect tab.texts(css(".choice:has(:checked)")).join(" ")
+    == "Admiral Castle White Furious Bonnet Bathtub Grass Eggs"
+  expect tab.texts(css(".outcome, .permit strong")) == [outcome, "Canon Bell"]
+  expect tab.stored(:unsent, "casefile-parish-2") == saved
+}
+
+fn remedy(tab: BrowserTab, place: Int) -> Text {
+  tab.texts(css(".remedy:nth-of-type({place}) li")).join(", ")
+}
+
+test "a client's form at the ending starts from the last that was sent with their particulars" {
+  set_time_limit(2m)
+  tab = open_game("/?office=parish-2")
+  for form in [vicars_attempt().amended([:slate]), vicars_attempt().amended([:sentry]), Form()] {
+    send(tab, form)
+  }
+
+  tab.click("Give up")
+  tab.click("Show me")
+  expect tab.count(css(".remedy")) == 3
+  expect remedy(tab, 1)
+    == "Vicar, Wagon, White, Placid, Crown, Pond to Bathtub, Grass, Sentry to Eggs"
+}
+
+test "on a phone, each client's goose can be watched along the whole corridor" {
+  set_time_limit(2m)
+  tab = open_game("/?office=parish-2")
+  tab.resize(320, 568)
+  tab.click("Give up")
+  tab.click("Show me")
+  expect not tab.overflows_horizontally(css("html, .remedy"))
+  for name in ["Miss Leaven", "Canon Bell"] {
+    tab.press_in("Put {name}'s form on the counter", "enter")
+    expect tab.attribute(css(".walker"), "style") == "translate: 38px 106px;"
+    wait(3s)
+    corridor = tab.bounding_box(css(".regulations figure"))
+    expect -1.0 <= corridor.y and corridor.y + corridor.height <= 569.0
+    expect shows_goose_at(tab, "Permits")
+  }
 }
