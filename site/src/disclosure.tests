@@ -1,7 +1,7 @@
 import test_tabs { BrowserTab, css }
 import ./form { every_form }
 import ./office { Address }
-import ./playing { fill_in, open_game, pencil_in, send }
+import ./playing { fill_in, open_game, pencil_in, send, verdict }
 
 with test_tabs
 
@@ -12,9 +12,12 @@ fn anonymous_screen(tab: BrowserTab, address: Address) -> Text {
   "{screen}\n{tab.count(css(".papers *"))} elements"
 }
 
+fn is_a_clients(office: Office, form: Form) -> Bool {
+  office.clients.any(client => form.fits(client.particulars))
+}
+
 fn wins_a_permit(office: Office, form: Form) -> Bool {
-  stamp(office.desks, form) is :approved
-    and office.clients.any(client => form.fits(client.particulars))
+  stamp(office.desks, form) is :approved and is_a_clients(office, form)
 }
 
 // These two have desks with the same names, in another order and with other regulations.
@@ -32,15 +35,19 @@ test "two offices look alike for as long as they have given the same stamps" {
     pencil_in(tab, "Precedents", ["Eggs"])
   }
 
-  // Each stamp that the two can agree on is earned once.
+  // Each stamp that the two can agree on is earned, with and without the offer of a correction.
+  // Their clients differ, which is no secret, so a form has to be a client's at both or at neither.
   alike = every_form().filter(form => {
     stamp(office.desks, form) == stamp(other.desks, form)
+      and is_a_clients(office, form) == is_a_clients(other, form)
       and not wins_a_permit(office, form)
       and not wins_a_permit(other, form)
   })
 
-  to_send = Map.of(alike, form => (stamp(office.desks, form).title(), form))
-  expect to_send.size >= 4 and to_send.has("Approved")
+  to_send =
+    Map.of(alike, form => ((stamp(office.desks, form).title(), is_a_clients(office, form)), form))
+  expect to_send.count((kind, _) => not kind.1) >= 4 and to_send.has(("Approved", false))
+  expect to_send.any((kind, _) => kind.1)
   for _, form in to_send {
     for tab in tabs { send(tab, form) }
     expect anonymous_screen(tabs[0], here) == anonymous_screen(tabs[1], there)
@@ -55,6 +62,7 @@ test "two offices look alike for as long as they have given the same stamps" {
 
   for tab in tabs { tab.click("Submit form") }
   expect anonymous_screen(tabs[0], here) != anonymous_screen(tabs[1], there)
+  expect verdict(tabs[0]) != verdict(tabs[1])
 
   // Even now, what's saved has only the player's own forms and guesses.
   saved = tabs[0].stored(:unsent, "casefile-parish-4")
