@@ -3,7 +3,7 @@
 // office.
 import json { Json }
 import extra/sortable/moves { Move }
-import ./correction { fee }
+import ./correction { correct, fee }
 import ./drafting { Level }
 import ./form { Answer, Form }
 import ./office { Office }
@@ -196,6 +196,18 @@ pub fn Casefile.has_paid_for(self, form: Form) -> Bool {
 }
 
 pub fn Casefile.can_buy_correction(self, office: Office, form: Form) -> Bool {
+  claim result
+    == (not @is_closed
+      and @sent.has(form)
+      and stamp(office.desks, form) is not :approved
+      and (every receipt in @receipts { receipt.form != form })
+      and any client in office.clients {
+        form.has_all(client.particulars) and @permit(office, client.particulars) is none
+      })
+
+  // Nobody pays and then gets nothing.
+  claim if result { correct(office, form) is not none }
+
   client = office.client_of(form) else return false
 
   // While the client has no permit, each form that was sent with their particulars was returned.
@@ -214,6 +226,21 @@ pub fn Casefile.buy_correction(
   form: Form,
   shown: u8,
 ) -> Bool {
+  spec is_halved = every sent in old @sent { stamp(old @map, sent) == stamp(office.desks, sent) }
+  claim result == old @can_buy_correction(office, form)
+  claim @receipts
+    == if result {
+      old @receipts + [Receipt { form, fee: min(fee(level, is_halved), shown) }]
+    } else {
+      old @receipts
+    }
+
+  claim @sent == old @sent and @map == old @map and @is_closed == old @is_closed
+
+  // Nobody is charged more than they were shown, or once they've won.
+  claim old @fees() <= @fees() <= old @fees() + shown
+  claim if old @forms_to_win(office) is not none { identical(self, old self) }
+
   if not @can_buy_correction(office, form) { return false }
   due = fee(level, count_explained(@map, office.desks, @sent) == @sent.size)
   @receipts.push(Receipt { form, fee: min(due, shown) })
@@ -222,7 +249,21 @@ pub fn Casefile.buy_correction(
 
 pub fn Casefile.fees(self) -> Int { @receipts.sum(receipt => Int(receipt.fee)) }
 
-pub fn Casefile.score(self, office: Office) -> Int? { try @forms_to_win(office) + @fees() }
+pub fn Casefile.score(self, office: Office) -> Int? {
+  claim (result is none) == (@forms_to_win(office) is none)
+  claim if @forms_to_win(office) is some(forms) {
+    result == some(forms + @receipts.sum(receipt => Int(receipt.fee)))
+  }
+
+  try @forms_to_win(office) + @fees()
+}
+
+// After a win nothing can be bought, so all that a move can do is to add forms or change the map.
+pub proof fn a_winners_score_is_final(won: Casefile, later: Casefile, office: Office) {
+  require won.score(office) is not none, later.receipts == won.receipts
+  require later.sent.size >= won.sent.size and later.sent[..won.sent.size] == won.sent
+  claim later.score(office) == won.score(office)
+}
 
 // Two offices that have the same clients, and have given the same stamp to each form that was sent.
 pub spec fn Casefile.finds_alike(self, office: Office, other: Office) -> Bool {
@@ -244,4 +285,5 @@ pub proof fn stamps_decide_the_score(file: Casefile, office: Office, other: Offi
   require file.finds_alike(office, other)
   claim file.permit_count(office) == file.permit_count(other)
   claim file.forms_to_win(office) == file.forms_to_win(other)
+  claim file.score(office) == file.score(other)
 }

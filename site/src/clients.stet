@@ -39,6 +39,18 @@ pub spec fn can_be_approved(desks: [Desk], client: Client) -> Bool {
   }
 }
 
+pub spec fn have_different_occupations(clients: [Client]) -> Bool {
+  every later in 0..clients.size {
+    every earlier in 0..later {
+      any one in clients[earlier].particulars {
+        any other in clients[later].particulars {
+          one.field is :occupation and other.field is :occupation and one != other
+        }
+      }
+    }
+  }
+}
+
 table names(occupation: Answer) -> List<Text> {
   :baker => ["Mrs Crumb", "Mr Bunyard", "Miss Leaven", "Mr Cobb", "Mrs Eccles"]
   :vicar => ["Rev. Pew", "Rev. Tithe", "Canon Bell", "Rev. Vesper", "Dean Lent"]
@@ -72,13 +84,16 @@ fn Approvals.draw_cases(
   extras: Size,
 ) -> List<List<Answer>> {
   claim every case in result { are_in_different_fields(case) }
+  claim if occupation.field is :occupation {
+    every case in result { case.has(occupation) }
+  }
 
   forms = @all.filter(form => form.has(occupation))
   rng.sample(forms, cases_drawn).map(form => draw_case(edit rng, form, extras))
 }
 
 fn draw_case(edit rng: Rng, form: Form, extras: Size) -> List<Answer> {
-  claim are_in_different_fields(result)
+  claim are_in_different_fields(result) and result.has(form.answer(:occupation))
 
   case = [form.answer(:occupation)] + rng.sample(form.answers[1..], extras)
   case.sorted_by(answer => Int(answer))
@@ -87,9 +102,15 @@ fn draw_case(edit rng: Rng, form: Form, extras: Size) -> List<Answer> {
 // Proposes a baker, a vicar and an admiral, so that no one form can serve two of them. The first
 // can get a permit without being waved past anything, and the other two can't.
 pub fn propose_clients(edit rng: Rng, desks: [Desk], odds: Int) -> List<Client>? {
+  claim if result is some(clients) { have_different_occupations(clients) }
+
   approvals = Approvals.of(desks)
   var clients = List<Client>()
-  for turn, occupation in rng.sample(Field.occupation.answers(), 3) {
+  occupations = rng.sample(Field.occupation.answers(), 3)
+  for turn, occupation in occupations {
+    invariant clients.size == turn
+    invariant every at in 0..turn { clients[at].particulars.has(occupations[at]) }
+
     extras = if turn == 2 { 3 } else { 2 }
     var cases = approvals.draw_cases(edit rng, occupation, extras)
     cases.retain(case => approvals.need_wave(case) == (turn > 0) and not is_giveaway(desks, case))

@@ -1,4 +1,4 @@
-import ./form { every_form }
+import ./form { Field }
 import ./office { Address }
 import ./plain_office { plain_stamp }
 import ./samples { form_with, sample_office, vicars_form }

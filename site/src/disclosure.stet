@@ -1,7 +1,7 @@
 // All that the office lets a player know. The views are given this, and never the office itself.
 import ./casefile { Casefile, stamps_decide_a_permit, stamps_decide_the_score }
 import ./clients { Client }
-import ./correction { Change, Correction, changes, correct, nearest_acceptable }
+import ./correction { Change, Correction, changes, correct, is_acceptable, nearest_acceptable }
 import ./form { Form }
 import ./mapping { count_explained }
 import ./office { Office }
@@ -12,6 +12,7 @@ pub data Remedy { name: Text, form: Form, changes: List<Change> }
 
 fn remedy(office: Office, file: Casefile, client: Client) -> Remedy {
   require office.clients.has(client)
+  claim result.name == client.name and is_acceptable(office, client, result.form)
 
   attempt = file.sent.last_where(form => form.fits(client.particulars)) else client.form(Form())
   form = nearest_acceptable(office, client, attempt)
@@ -87,6 +88,11 @@ pub fn Disclosure.correction_of(self, form: Form) -> Correction? {
   @corrections[try @paid_for.find(form)]
 }
 
+pub proof fn a_correction_costs_a_fee(office: Office, file: Casefile, form: Form) {
+  claim Disclosure.of(office, file).correction_of(form)
+    == if file.has_paid_for(form) { correct(office, form) } else { none }
+}
+
 pub type Offer = for_sale | clients_only
 
 // What the clerk has to say about a returned form that he hasn't corrected, if anything.
@@ -99,12 +105,22 @@ pub fn Disclosure.offer(self, form: Form) -> Offer? {
   if @permits[at + 1] is none { :for_sale } else { none }
 }
 
+pub proof fn the_clerk_offers_what_he_sells(office: Office, file: Casefile, form: Form) {
+  claim (Disclosure.of(office, file).offer(form) is some(:for_sale))
+    == file.can_buy_correction(office, form)
+}
+
 pub fn Disclosure.is_fee_halved(self) -> Bool { @stamps_explained == @sent.size }
 
-// Until the regulations are read, two offices can't be told apart if they have the same clients and
-// have given the same stamps. This covers any field that's added to a Disclosure later.
+// Until the regulations are read, two offices can't be told apart if they have the same clients,
+// have given the same stamps, and have sold the same corrections. This covers any field that's
+// added to a Disclosure later.
 pub proof fn the_office_never_says_why(office: Office, other: Office, file: Casefile) {
   require not file.is_closed, file.finds_alike(office, other)
+  require every receipt in file.receipts {
+    correct(office, receipt.form) == correct(other, receipt.form)
+  }
+
   claim Disclosure.of(office, file) == Disclosure.of(other, file)
 
   stamps_decide_the_score(file, office, other)

@@ -1,7 +1,7 @@
 // An office is one puzzle: a secret list of desks, and three clients. Its address decides all of
 // it.
 import random
-import ./clients { Client, can_be_approved, propose_clients }
+import ./clients { Client, can_be_approved, have_different_occupations, propose_clients }
 import ./drafting { Level, draft_desks }
 import ./form { Form, every_form }
 import ./procedure { Desk, stamp }
@@ -54,6 +54,7 @@ pub type Office {
   claim are_all_needed(@desks)
   claim @clients.size == 3
   claim every client in @clients { can_be_approved(@desks, client) }
+  claim have_different_occupations(@clients)
   claim every form: Form { @approved.has(form) == (stamp(@desks, form) is :approved) }
 
 pub fn Office.at(address: Address) -> Office {
@@ -85,9 +86,19 @@ pub fn Office.at(address: Address) -> Office {
 }
 
 fn all_have_a_chance(approved: [Form], clients: [Client]) -> Bool {
+  claim if result {
+    every client in clients {
+      any form in approved { form.has_all(client.particulars) }
+    }
+  }
+
   clients.all(client => approved.any(form => form.fits(client.particulars)))
 }
 
 pub fn Office.client_of(self, form: Form) -> Client? {
+  // No form serves two clients, so there's no doubt whose it is.
+  claim if result is some(client) { @clients.has(client) }
+  claim every client in @clients { form.has_all(client.particulars) == (result == some(client)) }
+
   @clients.first_where(client => form.fits(client.particulars))
 }

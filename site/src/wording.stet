@@ -42,7 +42,10 @@ pub fn account(file: Casefile) -> Text { "{corrections(file)}, fees of {file.fee
 // This is none until the game is won. As a heading, a win with no corrections has no full stop.
 pub fn victory(known: Disclosure, file: Casefile, is_heading: Bool = false) -> Text? {
   won = "Three permits in {try known.forms_to_win} forms"
-  if file.receipts.is_empty() { return if is_heading { won } else { "{won}." } }
+  if file.receipts.is_empty() {
+    return if is_heading { won } else { "{won}." }
+  }
+
   "{won}, with {corrections(file)}. Score: {try known.score}."
 }
 

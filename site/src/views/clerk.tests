@@ -32,6 +32,7 @@ test "a client's returned form can be corrected, and the changed form still has 
   tab.click("Buy a correction for 6")
   tab.click("Not now")
   expect (tab.screen(), tab.stored(:unsent, "casefile-parish-2")) == before
+  expect tab.count(css("del, ins, .struck, .inked, .corrected")) == 0
 
   buy_correction(tab, 6)
   expect clerk_says(tab) == to_bathtub
