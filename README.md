@@ -41,13 +41,16 @@ These are proved, for calls that return. The proofs are about the rules' values,
 - **A form's route says what happened at each desk:** whether the form was passed, waved on or returned there, or skipped it (`procedure.stet`).
 - **Every desk can be reached, and matters.** For each desk of an office, some form gets there and is returned or waved on by it, and some form's stamp would change without it. The generator removes desks until that's so, which always ends and changes no form's stamp (`pruning.stet`).
 - **An office is the right size.** A Parish Office has 6 desks, a Town Hall 8 or 9, and a Ministry 10 or 11. Each returns the untouched form (`office.stet`).
-- **A client has at most one fixed answer to a field, and their form keeps them all.** Any form that has those answers can be theirs (`clients.stet`). That the page sends that form, and shows the padlocks, is only tested.
-- **A client's permit is the first approved form that you sent with all their particulars.** You've won just when all three have one, and your score is the number of the form that earned the last (`casefile.stet`).
-- **No form is counted twice, and no move loses a form or a card.** Once you've read the regulations, no move changes your sent forms or your map (`casefile.stet`).
+- **A client has at most one fixed answer to a field, and their form keeps them all.** Any form that has those answers can be theirs (`clients.stet`), and no form is two clients' (`office.stet`). That the page sends that form, and shows the padlocks, is only tested.
+- **A client's permit is the first approved form that you sent with all their particulars.** You've won just when all three have one, and your score is the number of the form that earned the last, plus your fees (`casefile.stet`).
+- **No form is counted twice, and no move loses a form or a card.** Once you've read the regulations, no move changes your sent forms, your map or your fees (`casefile.stet`).
+- **A correction never misleads.** Each returned form of a client's has one, which is the topmost change towards their nearest acceptable form, with ties settled as above. It keeps their particulars, and leaves exactly as many answers to change as it says, so following corrections ends in approval (`correction.stet`). Its wording, and that "Make the change" makes that change, are only tested.
+- **You pay once for a correction, and only for one that's on offer.** The fee is halved just when your map explains every stamp, except that it's never more than the fee that you confirmed. No move changes a fee, and once you've won, none changes your score (`casefile.stet`). The amounts, that the page asks first and passes on the fee that it showed, and what two tabs do, are only tested.
+- **A form that's suggested at the ending is acceptable for its client** (`disclosure.stet`). Which clients are shown, and which form each starts from, are only tested.
 - **Circling an answer changes that one guess, and no other** (`mapping.stet`). That the page passes on your circles, and where a dragged card lands, are only tested.
 - **A new office is one that you haven't played,** while there's another of that size left (`office.stet`). Finding out which you've played is only tested.
-- **The office never says why.** Until you read the regulations, what it discloses depends only on its clients and the stamps of the forms that you've sent (`disclosure.stet`), and a blank map depends only on the desks' names (`mapping.stet`). The compiler checks that no view calls `Office.at` or `draft_desks` for itself. That `visit.stet`, which holds the office, hands the views nothing more is only tested, by playing two offices side by side. The office is generated in your browser, so it's no secret from a debugger.
-- **A restored game has a card for each of the office's desks, and no others.** It keeps the forms that were saved, and whether you had read the regulations. A save is called intact just when it comes back whole (`casefile.stet`). Saving it, and choosing the message for one that isn't intact, are only tested.
+- **The office never says why.** Until you read the regulations, what it discloses depends only on its clients, the stamps of the forms that you've sent, and the corrections that you've paid for (`disclosure.stet`), and a blank map depends only on the desks' names (`mapping.stet`). The compiler checks that no view calls `Office.at` or `draft_desks` for itself. That `visit.stet`, which holds the office, hands the views nothing more is only tested, by playing two offices side by side. The office is generated in your browser, so it's no secret from a debugger.
+- **A restored game has a card for each of the office's desks, and no others.** It keeps the forms and the corrections that were saved, their fees, and whether you had read the regulations. A save is called intact just when it comes back whole (`casefile.stet`). Saving it, and choosing the message for one that isn't intact, are only tested.
 - **No two departments have the same ink** (`art/stamps.stet`). That they're easy to tell apart was only judged by eye.
 
 This is checked each time an office is generated.
@@ -56,16 +59,17 @@ This is checked each time an office is generated.
 
 These are only tested. For the first two, the tests try 18 offices, and the slow script tries them all.
 
-- The generator's search ends, and its offices are as the notes describe them. No two desks share a name, a desk reads one or two fields, an objecting desk reads its own, a wave passes one to three desks, and just the last two clients need one. No form serves two clients.
+- The generator's search ends, and its offices are as the notes describe them. No two desks share a name, a desk reads one or two fields, an objecting desk reads its own, a wave passes one to three desks, and just the last two clients need one.
 - An address always gives the same office, down to its regulations and its clients' names and particulars. Links and saved games rely on that, so each is compared with a fingerprint of what was first published. That's done in native code, and the page tests read back parish-2 and town-12 from the page's JavaScript.
-- A game that the first version saved still loads, and two tabs share one game.
-- Your sent forms and your map outlast a crash, and unsent forms outlast a reload or a closed tab.
+- A game that an earlier version saved still loads, with no corrections, and two tabs share one game.
+- Your sent forms, your corrections and your map outlast a crash, and unsent forms outlast a reload or a closed tab.
 - The regulations are only opened when you ask, after winning or giving up.
 - While an office opens, the page shows its title and a notice, and goes on responding. That goes for a link, a reload, a new office, Back and Forward. An office that you leave meanwhile never takes over the page, and hasn't been played. The notice is an ARIA alert, and hasn't been tried with a screen reader.
 - You're never shown one office's clients, stamps or saved game under another's name. The compiler checks that a game shows no plain toast, which would follow you to the next office.
 - You're told when damage to a save has cost you sent forms or your map, and never for a good save.
 - The large stamp is the form's own, and is clear of its title. A permit's picture shows the form that earned it.
-- At the ending, the corridor scrolls to the goose and her door, at any width from 320, and the page stays put.
+- At the ending, the corridor scrolls to the goose and her door, at any width from 320, and the page stays put. Only putting a client's form on the counter moves the page, to bring the corridor into sight.
+- A correction can be bought and made by keyboard, and read from 320 pixels wide. The clerk's words are in an ARIA status, which hasn't been tried with a screen reader.
 - A muted game makes no sound. The script counts the sounds that start, and doesn't check what they sound like.
 - Everything else that the page shows.
 
@@ -81,6 +85,10 @@ These are only tested. For the first two, the tests try 18 offices, and the slow
 
 ## Where the brief was silent
 
+- If another tab changes the fee while you're being asked, you pay the lower of the two. If it leaves nothing to buy, a toast says that nothing was charged.
+- If "Make the change" gives a form that you've already sent, it shows its old number and stamp, like any other.
+- A correction that you've bought stays on its form after that client's permit, and at the ending.
+- A tab that's still running the version before corrections drops them from the save at its next move. Their fees go with them.
 - A desk either objects or waves. A wave leaves no mark, and a desk that's skipped can't wave.
 - You're told which desks there are, and one field that each objecting desk reads.
 - The generator also removes a desk that forms do reach, if it never changes a stamp.
@@ -92,6 +100,6 @@ These are only tested. For the first two, the tests try 18 offices, and the slow
 
 ## The code
 
-In site/src, the rules are in `form`, `procedure`, `pruning`, `drafting`, `clients`, `office`, `casefile`, `mapping` and `disclosure`, which have no vars or views. `visit` opens an office and has its game's state, which `archive` and `drafts` keep in the browser. views/ has the page's parts, and art/ has the drawings.
+In site/src, the rules are in `form`, `procedure`, `pruning`, `drafting`, `clients`, `office`, `correction`, `casefile`, `mapping` and `disclosure`, which have no vars or views. `visit` opens an office and has its game's state, which `archive` and `drafts` keep in the browser. views/ has the page's parts, and art/ has the drawings.
 
 The page uses Stet's look, data table, sortable list, icons, tabs, menus, dialogs, toasts and tooltips. It leaves two parts that might have fitted. The combobox's MultiSelect could pick a desk's answers, but a small copy of the form shows which of them share a field, and that's what a guess means. The shortcuts widget would have had one command, and Enter already submits a form.
