@@ -7,6 +7,7 @@ A puzzle about paperwork. You want a permit to keep a goose, and the office send
 - **Your map** is your guess. Circle what you think each desk acts on, and drag the desks into order. It forecasts the next stamp, and the ledger marks any stamp that it doesn't explain.
 - **The clerk** sells corrections to clients' returned forms, and their fees are added to your score.
 - **The regulations** are shown when you win or give up, and your map is marked against all 6,561 possible forms.
+- **Pending applications,** in the office menu, lists the games that you've left half done.
 
 There are three sizes of office, with 999 of each. A link such as `?office=town-12` always gives the same one, and the browser keeps a game for each. An office can take some seconds to generate, so a worker does that while the page says that it's at lunch.
 
@@ -25,6 +26,7 @@ It's written in Stet, whose pages are experimental. It has only been tried in Ch
 - The clerk finds that client's nearest acceptable form, which differs in the fewest answers. In a tie he takes the one that's further left, in the topmost field where they differ. He corrects the topmost answer that has to change, and counts the rest.
 - The fee is 6 at a Parish Office, 8 at a Town Hall and 12 at a Ministry. It's halved if your map explains every stamp in your ledger when you buy, and is never more than you were shown.
 - Your score is the number of the form that earned the last permit, plus all fees.
+- Whenever Submit is in sight, so is the clerk's offer or correction.
 - After you give up, each client who has no permit is shown with their nearest acceptable form. That starts from the last form that you sent with their particulars, or else from the untouched one.
 
 Three things must always hold.
@@ -32,6 +34,18 @@ Three things must always hold.
 - A correction never misleads. It leaves the client's particulars alone, and brings the form exactly one answer nearer to approval.
 - Until you read the regulations, the page tells you nothing more of them than your stamps and the corrections that you've paid for.
 - You pay once for each correction, and nothing changes your score after you've won or read the regulations.
+
+## Pending applications
+
+- The list has each office that you've played and whose regulations you haven't read, apart from the one that you're at. Parish Offices come first, then Town Halls, then Ministries, each by number. Pressing a line takes you there.
+- A line counts the forms that its office would open with, from today's save or else the first version's. A game that can't be read at all is left out. The list never waits for an office to open.
+- "Throw out" asks you to confirm, and then takes that office off the list, in every tab, until you next make a move there.
+- If you go back to an office that you threw out, it starts afresh. But if you had won there or bought a correction, its game is as you left it. Starting again would change a winner's score, or have you pay twice, and those rules come first.
+
+Two things must always hold.
+
+- The list never leaves out a pending game that can be read and that you haven't thrown out, and each count is that office's own.
+- Throwing out one office leaves every other as it was.
 
 ## The rules that it keeps
 
@@ -82,13 +96,15 @@ These are only tested. For the first two, the tests try 18 offices, and the slow
 - With no office in its address, the page goes to the last one that opened. One that you left while it was at lunch doesn't count.
 - Opening an office may fetch the worker's script, so it can fail without a connection. The page then says so, and offers to try again.
 - Unsent forms that can't be read are replaced without a word.
-
-## Where the brief was silent
-
 - If another tab changes the fee while you're being asked, you pay the lower of the two. If it leaves nothing to buy, a toast says that nothing was charged.
 - If "Make the change" gives a form that you've already sent, it shows its old number and stamp, like any other.
 - A correction that you've bought stays on its form after that client's permit, and at the ending.
 - A tab that's still running the version before corrections drops them from the save at its next move. Their fees go with them.
+
+## Where the brief was silent
+
+- An office that you threw out still counts as played, so a "new" one is never that one while there's another.
+- If another tab reads an office's regulations while you're being asked about throwing it out, its game is kept.
 - A desk either objects or waves. A wave leaves no mark, and a desk that's skipped can't wave.
 - You're told which desks there are, and one field that each objecting desk reads.
 - The generator also removes a desk that forms do reach, if it never changes a stamp.
