@@ -3,11 +3,14 @@
 import storage
 import ./casefile { Casefile, Loss }
 import ./office { Address, Office }
+import ./pending { Saves }
 
-const key_prefix = "casefile-"
+pub const key_prefix = "casefile-"
+
+fn key_of(address: Address) -> Text { "{key_prefix}{address.code()}" }
 
 pub helper saved_game(address: Address, office: Office) {
-  live name = "{key_prefix}{address.code()}"
+  live name = key_of(address)
   live earlier = storage.slot(@name, Casefile(office), from_text: Casefile.restore(_, office))
 
   live latest =
@@ -43,4 +46,15 @@ pub helper saved_game(address: Address, office: Office) {
 pub fn played_offices() -> List<Address> {
   keys = Storage.keys(:unsent) + Storage.keys(:local)
   keys.filter_map(key => Address.parse(try key.strip_prefix(key_prefix)))
+}
+
+fn saves_of(address: Address) -> Saves {
+  key = key_of(address)
+  Saves { latest: Storage.get(:unsent, key), earlier: Storage.get(:local, key) }
+}
+
+pub fn all_saves() -> Map<Address, Saves> {
+  var found = Map<Address, Saves>()
+  for address in played_offices() { found[address] = saves_of(address) }
+  found
 }

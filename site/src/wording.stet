@@ -2,6 +2,7 @@
 import ./casefile { Casefile, Loss }
 import ./disclosure { Disclosure, Offer }
 import ./form { Answer }
+import ./pending { PendingGame }
 import ./procedure { Duty, Stamp, Step }
 
 pub fn verdict(stamp: Stamp) -> Text {
@@ -61,6 +62,11 @@ pub fn accuracy(explained: Int, possible: Int) -> Text {
   }
 
   "Your map gives the right stamp for {explained.with_commas()} of the {possible.with_commas()} possible forms."
+}
+
+pub fn pending(game: PendingGame) -> Text {
+  forms = if game.forms_sent == 0 { "no forms" } else { game.forms_sent.with_noun("form", "forms") }
+  "{game.address.title()}, {forms} sent"
 }
 
 pub table loss(lost: Loss) -> Str {

@@ -11,6 +11,7 @@ import ../office { Address, new_offices }
 import ../sound
 import ../visit { visit }
 import ./guidance { Guidance }
+import ./pending_list { PendingList }
 
 table difficulty(level: Level) -> Str {
   :parish   => "tiresome"
@@ -24,6 +25,7 @@ pub view Banner(children: view()) {
 
 pub view Masthead(game: visit) {
   var shows_help = false
+  var shows_pending = false
 
   fn give_up() {
     detail = "You'll see the secret regulations, and this office will take no more forms."
@@ -42,6 +44,7 @@ pub view Masthead(game: visit) {
             "New {level.title} ({difficulty(level)})"
           </menus.MenuItem>
         }
+        <menus.MenuItem on.click={@shows_pending = true}>"Pending applications"</menus.MenuItem>
         <menus.MenuItem on.click={copy_link()}>"Copy a link to this office"</menus.MenuItem>
       </menus.Menu>
       <button class="tool" aria-label="How to play" on.click={@shows_help = true}>
@@ -61,6 +64,7 @@ pub view Masthead(game: visit) {
       </button>
     </nav>
   </Banner>
+  if @shows_pending { <PendingList present={game.address} on.close={@shows_pending = false}/> }
   if @shows_help {
     <dialog.Dialog class="paper" aria-label="Notes for applicants" on.close={@shows_help = false}>
       <h2 tabindex="-1" autofocus>"Notes for Applicants"</h2>
