@@ -20,6 +20,9 @@ pub type Casefile {
   pub readonly map: List<Desk>,
   pub readonly is_closed: Bool = false,
   pub readonly receipts: List<Receipt> = [],
+
+  // Only a save has this mark. What it means depends on the office, so `restore` acts on it.
+  pub readonly is_thrown_out: Bool = false,
 }
   // No form is counted against the player twice.
   // allow(slow-guard): a game takes dozens of forms, and only 6,561 exist.
@@ -51,37 +54,50 @@ pub Casefile is Json
 
 pub fn Casefile.new(office: Office) -> Casefile {
   claim result.sent.is_empty() and not result.is_closed and is_map_of(result.map, office.desks)
-  claim result.receipts.is_empty()
+  claim result.receipts.is_empty() and not result.is_thrown_out
 
   Casefile { sent: [], map: blank_map(office.desks) }
 }
 
+// A game that was thrown out is forgotten, unless starting again could change a final score or sell
+// the same correction twice.
+fn Casefile.starts_afresh(self, office: Office) -> Bool {
+  claim result
+    == (@is_thrown_out and not @is_closed and @receipts.is_empty() and @score(office) is none)
+
+  @is_thrown_out and not @is_closed and @receipts.is_empty() and @forms_to_win(office) is none
+}
+
 // A saved map of the wrong desks is replaced by a blank one. The rest of the game is still good.
 pub fn Casefile.restore(text: Str, office: Office) -> Casefile? {
-  claim if result is some(file) { is_map_of(file.map, office.desks) }
-  claim if json.try_decode<Casefile>(text) is some(saved) {
-    result is some(file)
+  claim if result is some(file) { is_map_of(file.map, office.desks) and not file.is_thrown_out }
+  claim match json.try_decode<Casefile>(text) {
+    none => result is none
+    some(saved) if saved.starts_afresh(office) => result == some(Casefile(office))
+    some(saved) => result is some(file)
       and file.sent == saved.sent
       and file.is_closed == saved.is_closed
       and file.receipts == saved.receipts
       and file.map
         == if is_map_of(saved.map, office.desks) { saved.map } else { blank_map(office.desks) }
-  } else {
-    result is none
   }
 
   var file = try json.try_decode<Casefile>(text)
+  if file.starts_afresh(office) { return Casefile(office) }
+  file.is_thrown_out = false
   if not is_map_of(file.map, office.desks) { file.map = blank_map(office.desks) }
   file
 }
 
-// Whether `restore` gives back all that was saved, or none if it gives nothing.
+// Whether `restore` gives back all that it was meant to keep, or none if it gives nothing.
 pub fn Casefile.is_intact(text: Str, office: Office) -> Bool? {
-  claim result
-    == Casefile.restore(text, office).map(file => json.try_decode<Casefile>(text) == file)
+  claim result == Casefile.restore(text, office).map(
+    file => json.try_decode<Casefile>(text) is some(saved)
+      and (saved.starts_afresh(office) or Casefile { ..saved, is_thrown_out: false } == file)
+  )
 
   saved = try json.try_decode<Casefile>(text)
-  is_map_of(saved.map, office.desks)
+  saved.starts_afresh(office) or is_map_of(saved.map, office.desks)
 }
 
 // What a damaged save has cost: the map, the moves since an earlier copy, or everything.
@@ -99,6 +115,13 @@ pub fn Casefile.close(edit self) {
   claim @is_closed and @sent == old @sent and @map == old @map
 
   @is_closed = true
+}
+
+pub fn Casefile.throw_out(edit self) {
+  claim @is_closed or @is_thrown_out
+  claim @sent == old @sent and @map == old @map and @is_closed == old @is_closed
+
+  if not @is_closed { @is_thrown_out = true }
 }
 
 pub fn Casefile.mark_answer(edit self, department: Department, answer: Answer, is_marked: Bool) {

@@ -81,3 +81,22 @@ test "the score is the winning form's number plus the fees, and then stays as it
   expect not file.buy_correction(office, :parish, form_with([:admiral]), 6)
   expect file.score(office) == 10
 }
+
+test "a game that's thrown out starts afresh, unless it was won, finished or had a correction" {
+  office = sample_office()
+  var file = Casefile(office)
+  for form in [vicars_attempt(), bakers_form(), admirals_form()] { file.submit(form) }
+  file.mark_answer(:hats, :crown, true)
+  last_move = each("none", "win", "give up", "buy")
+  match last_move {
+    "win" => file.submit(vicars_form())
+    "give up" => file.close()
+    "buy" => expect file.buy_correction(office, :parish, vicars_attempt(), 6)
+    else => {}
+  }
+
+  expected = if last_move == "none" { Casefile(office) } else { copy file }
+  file.throw_out()
+  expect Casefile.restore(json.encode(file), office) == expected
+  expect Casefile.is_intact(json.encode(file), office) == true
+}

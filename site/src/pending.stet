@@ -18,7 +18,8 @@ pub fn pending_games(archive: Map<Address, Saves>, present: Address) -> List<Pen
   for address, saves in archive {
     if address == present { continue }
     file = saves.file() else continue
-    if not file.is_closed { games.push(PendingGame { address, forms_sent: file.sent.size }) }
+    if file.is_closed or file.is_thrown_out { continue }
+    games.push(PendingGame { address, forms_sent: file.sent.size })
   }
 
   games.sort_by(game => (Int(game.address.level), game.address.number))
