@@ -1,7 +1,9 @@
 // Where the browser keeps each office's game. That's the :unsent area, which outlasts a crash.
 // Browsers may also hold games in :local, and each of those is carried over at its next change.
+import json
 import storage
 import ./casefile { Casefile, Loss }
+import ./drafts
 import ./office { Address, Office }
 import ./pending { Saves }
 
@@ -57,4 +59,18 @@ pub fn all_saves() -> Map<Address, Saves> {
   var found = Map<Address, Saves>()
   for address in played_offices() { found[address] = saves_of(address) }
   found
+}
+
+// The save is marked, and not removed, since only its office can say whether the game was won.
+// Returns false if the browser wouldn't store the mark.
+pub fn throw_out(address: Address) -> Bool {
+  // Another tab may have finished the game since it was listed.
+  var file = saves_of(address).file() else return true
+  if file.is_closed { return true }
+
+  file.throw_out()
+  if not Storage.set(:unsent, key_of(address), json.encode(file)) { return false }
+  _ = Storage.set(:local, key_of(address), none)
+  drafts.forget(address)
+  true
 }

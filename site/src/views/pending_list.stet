@@ -14,8 +14,31 @@ pub view PendingList(present: Address, on.close) {
   live other_tabs =
     storage.watch(archive.key_prefix, on.outside_change: @games = read_list(present))
 
+  var refused: Address? = none
+
+  action ask_to_throw_out(address: Address) {
+    skip if running
+
+    question = "Throw out {address.title()}?"
+    detail = "Your forms and map there will be gone. If you've won there or bought a correction, the office keeps them on file, off this list."
+    if not await dialog.confirm(question, detail, "Throw it out", "Keep it", is_destructive: true) {
+      return
+    }
+
+    place = @games.find_where(game => game.address == address) else 0
+    @refused = if archive.throw_out(address) { none } else { address }
+    @games = read_list(present)
+
+    // The focus would go with the line, so it's given to the one that takes its place.
+    if @games.is_empty() {
+      Window.focus("pending-heading")
+    } else {
+      Window.focus_match(".pending .resume", min(place, @games.size - 1))
+    }
+  }
+
   <dialog.Dialog class="paper pending" aria-label="Pending applications" on.close={on.close()}>
-    <h2 tabindex="-1" autofocus>"Pending Applications"</h2>
+    <h2 id="pending-heading" tabindex="-1" autofocus>"Pending Applications"</h2>
     if @games.is_empty() {
       <p>"Nothing is pending elsewhere."</p>
     } else {
@@ -25,9 +48,19 @@ pub view PendingList(present: Address, on.close) {
             <button class="resume" on.click={router.push("?office={game.address.code()}")}>
               {wording.pending(game)}
             </button>
+            <button
+              class="discard"
+              aria-label="Throw out {game.address.title()}"
+              on.click={ask_to_throw_out(game.address)}
+            >
+              "Throw out"
+            </button>
           </li>
         }
       </ul>
+    }
+    if @refused is some(address) {
+      <p role="alert">"{address.title()} is still here, because the browser wouldn't save."</p>
     }
     <footer><button class="primary" on.click={on.close()}>"Close"</button></footer>
   </dialog.Dialog>

@@ -1,8 +1,11 @@
 import json
-import test_tabs { BrowserTab, css }
+import test_tabs { BrowserTab, TabStorageArea, css, role }
 import ../form { Form }
-import ../playing { open_game, pencil_in, send, verdict, wait_for_office }
-import ../samples { admirals_form, bakers_form, form_with, vicars_form }
+import ../playing {
+  buy_correction, clerk_says, fees_paid, open_game, pencil_in, reload_game, send, verdict,
+  wait_for_office,
+}
+import ../samples { admirals_form, bakers_form, form_with, vicars_attempt, vicars_form }
 
 with test_tabs
 
@@ -26,7 +29,7 @@ fn open_list(tab: BrowserTab) {
 }
 
 // What the open list says, which is its lines or else that there are none.
-fn lines(tab: BrowserTab) -> List<Text> { tab.texts(css(".pending .resume, .pending > p")) }
+fn lines(tab: BrowserTab) -> List<Text> { tab.texts(css(".pending .resume, .pending > h2 + p")) }
 
 fn listed(tab: BrowserTab) -> List<Text> {
   open_list(tab)
@@ -150,4 +153,166 @@ test "a key that no office would open isn't listed" {
   }
 
   expect listed(tab) == ["Parish Office No. 2, 1 form sent"]
+}
+
+fn throw_out(tab: BrowserTab, title: Str) {
+  open_list(tab)
+  tab.click("Throw out {title}")
+  tab.click("Throw it out")
+  tab.click("Close")
+}
+
+// Everything that's stored, apart from what has this office's code in its key.
+fn stored_apart_from(tab: BrowserTab, code: Str) -> List<(Text, Text?)> {
+  areas: List<TabStorageArea> = [:unsent, :local, :session]
+  areas.flat_map(area => {
+    keys = tab.stored_keys(area).filter(key => not key.ends_with("-{code}"))
+    keys.map(key => (key, tab.stored(area, key)))
+  })
+}
+
+test "a game is thrown out once that's confirmed, for good, and no other is touched" {
+  set_time_limit(3m)
+  tab = open_game("/?office=parish-2")
+  send_untouched_at(tab, ["parish-9", "town-12", "ministry-99"])
+  go_to(tab, "parish-2")
+  (parish, ministry) = ("Parish Office No. 9, 1 form sent", "Ministry No. 99, 1 form sent")
+  open_list(tab)
+  tab.click("Throw out Town Hall No. 12")
+  tab.click("Keep it")
+  expect lines(tab) == [parish, "Town Hall No. 12, 1 form sent", ministry]
+
+  second = open_game("/?office=parish-2")
+  open_list(second)
+  others = stored_apart_from(tab, "town-12")
+  tab.click("Throw out Town Hall No. 12")
+  tab.click("Throw it out")
+  expect lines(tab) == [parish, ministry] and lines(second) == [parish, ministry]
+  expect stored_apart_from(tab, "town-12") == others
+  reload_game(tab)
+  expect listed(tab) == [parish, ministry]
+
+  resume(tab, ministry)
+  expect tab.texts(css(".total")) == ["1 form sent"] and verdict(tab) == "No. 1: returned by Hats."
+  throw_out(tab, "Parish Office No. 9")
+  expect listed(tab) == [nothing]
+}
+
+test "an office that was thrown out starts afresh, and is listed again after a move" {
+  set_time_limit(3m)
+  tab = open_game("/?office=parish-2")
+  tab.click("Cake")
+  tab.store(:local, "casefile-parish-2", save_of([Form(), vicars_form()]), is_heard: false)
+  today: Text? = each(none, some(save_of([Form()], map: "[]")), some("damaged"))
+  go_to(tab, "parish-4")
+  tab.store(:unsent, "casefile-parish-2", today, is_heard: false)
+  throw_out(tab, "Parish Office No. 2")
+  expect listed(tab) == [nothing] and tab.stored(:local, "casefile-parish-2") is none
+
+  go_to(tab, "parish-2")
+  expect tab.count(css(".ledger .copy, .toast")) == 0 and tab.is_checked("Grass")
+  other = open_game("/?office=parish-4")
+  expect listed(other) == [nothing]
+  send(tab, form_with([:vicar]))
+  expect verdict(tab) == "No. 1: returned by Waterworks."
+  expect listed(other) == ["Parish Office No. 2, 1 form sent"]
+}
+
+test "a tab that has the game open doesn't bring it back, whether or not it hears" {
+  set_time_limit(3m)
+  tab = open_game("/?office=parish-2")
+  for form in [Form(), vicars_form()] { send(tab, form) }
+  is_heard = each(true, false)
+  other = open_game("/?office=parish-4", browser: if is_heard { "tab" } else { "other" })
+  other.store(:unsent, "casefile-parish-2", tab.stored(:unsent, "casefile-parish-2"))
+  throw_out(other, "Parish Office No. 2")
+  if is_heard {
+    expect tab.count(css(".ledger .copy")) == 0 and listed(other) == [nothing]
+  } else {
+    marked = other.stored(:unsent, "casefile-parish-2")
+    tab.store(:unsent, "casefile-parish-2", marked, is_heard: false)
+  }
+
+  send(tab, form_with([:vicar]))
+  expect verdict(tab) == "No. 1: returned by Waterworks."
+    and tab.count(css(".toast[data-kind=warning]")) == 0
+}
+
+test "throwing out changes no winner's score, and sells no correction twice" {
+  set_time_limit(3m)
+  tab = open_game("/?office=parish-2")
+  send(tab, vicars_attempt())
+  has_won = each(true, false)
+  if has_won {
+    for form in [vicars_form(), bakers_form(), admirals_form()] { send(tab, form) }
+  } else {
+    buy_correction(tab, 6)
+  }
+
+  go_to(tab, "parish-4")
+  throw_out(tab, "Parish Office No. 2")
+  go_to(tab, "parish-2")
+  if has_won {
+    expect tab.texts(css(".won strong")) == ["Three permits in 4 forms."]
+  } else {
+    tab.click("Copy form 1")
+    expect clerk_says(tab) == "Change Pond to Bathtub, and it will be approved."
+    expect fees_paid(tab) == [6]
+  }
+
+  other = open_game("/?office=parish-4")
+  expect listed(other) == [nothing]
+  send(tab, Form())
+  expect listed(other) == ["Parish Office No. 2, {if has_won { 5 } else { 2 }} forms sent"]
+}
+
+test "a game that another tab finishes while the question is up is kept" {
+  tab = open_game("/?office=parish-4")
+  tab.store(:unsent, "casefile-parish-2", save_of([Form()]))
+  open_list(tab)
+  tab.click("Throw out Parish Office No. 2")
+  finished = save_of([Form()], is_closed: true)
+  tab.store(:unsent, "casefile-parish-2", finished, is_heard: each(true, false))
+  tab.click("Throw it out")
+  expect lines(tab) == [nothing] and tab.stored(:unsent, "casefile-parish-2") == finished
+}
+
+test "leaving the office while asked throws nothing out" {
+  set_time_limit(2m)
+  tab = open_game("/?office=parish-2")
+  tab.click("Submit form")
+  send_untouched_at(tab, ["parish-4"])
+  resume(tab, "Parish Office No. 2, 1 form sent")
+  open_list(tab)
+  tab.click("Throw out Parish Office No. 4")
+  tab.back()
+  wait_for_office(tab)
+  expect tab.count(css("dialog")) == 0 and tab.texts(css(".total")) == ["1 form sent"]
+}
+
+test "if the browser won't save, the game stays and the list says so" {
+  tab = open_game("/?office=parish-4")
+  tab.store(:local, "casefile-parish-2", save_of([Form()]))
+  tab.set_storage_full(true)
+  open_list(tab)
+  tab.click("Throw out Parish Office No. 2")
+  tab.click("Throw it out")
+  expect lines(tab) == ["Parish Office No. 2, 1 form sent"]
+  expect tab.texts(css(".pending [role=alert]"))
+    == ["Parish Office No. 2 is still here, because the browser wouldn't save."]
+}
+
+test "a new office isn't one that was thrown out" {
+  set_time_limit(2m)
+  tab = open_game("/?office=parish-2")
+  for number in 3..=999 {
+    save = save_of([], is_closed: number != 421)
+    tab.store(:local, "casefile-parish-{number}", save, is_heard: false)
+  }
+
+  throw_out(tab, "Parish Office No. 421")
+  expect tab.stored_keys(:unsent).has("casefile-parish-421")
+  tab.click("Parish Office No. 2")
+  tab.click("New Parish Office (tiresome)")
+  expect tab.address() == "/?office=parish-1"
 }
