@@ -1,5 +1,6 @@
 /* Only the lines scroll, so the heading and Close stay in sight. */
 .pending[open] { display: flex; flex-direction: column; }
+h2 { padding-bottom: 0.5rem; }
 h2:focus { outline: none; }
 ul { margin-bottom: 0; padding: 0; overflow-y: auto; list-style: none; }
 li { display: flex; align-items: center; gap: 0.5rem; margin: 0; padding: 0.25rem; border-bottom: 1px solid var(--ruling); }

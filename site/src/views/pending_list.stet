@@ -2,6 +2,7 @@
 import router
 import storage
 import widgets/dialog
+import widgets/list_keys
 import ../archive
 import ../office { Address }
 import ../pending { PendingGame, pending_games }
@@ -37,14 +38,24 @@ pub view PendingList(present: Address, on.close) {
     }
   }
 
+  // Tab takes two presses to a line, and there may be hundreds.
+  fn move_focus(event: KeyEvent, from: Size?) {
+    move = list_keys.move_for(event.key, :column) else return
+    to = list_keys.item_after(move, from, @games.size, :wrap, _ => true) else return
+    event.prevent_default()
+    Window.focus_match(".pending .resume", to)
+  }
+
   <dialog.Dialog class="paper pending" aria-label="Pending applications" on.close={on.close()}>
-    <h2 id="pending-heading" tabindex="-1" autofocus>"Pending Applications"</h2>
+    <h2 id="pending-heading" tabindex="-1" autofocus on.keydown={move_focus(event, none)}>
+      "Pending Applications"
+    </h2>
     if @games.is_empty() {
       <p>"Nothing is pending elsewhere."</p>
     } else {
       <ul>
-        for game in @games key game.address.code() {
-          <li>
+        for place, game in @games key game.address.code() {
+          <li on.keydown={move_focus(event, place)}>
             <button class="resume" on.click={router.push("?office={game.address.code()}")}>
               {wording.pending(game)}
             </button>

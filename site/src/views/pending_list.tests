@@ -1,6 +1,6 @@
 import json
-import test_tabs { BrowserTab, TabStorageArea, css, role }
-import ../form { Form }
+import test_tabs { BrowserTab, TabStorageArea, css }
+import ../form { Form, every_form }
 import ../playing {
   buy_correction, clerk_says, fees_paid, open_game, pencil_in, reload_game, send, verdict,
   wait_for_office,
@@ -315,4 +315,51 @@ test "a new office isn't one that was thrown out" {
   tab.click("Parish Office No. 2")
   tab.click("New Parish Office (tiresome)")
   expect tab.address() == "/?office=parish-1"
+}
+
+fn press_all(tab: BrowserTab, keys: [Str]) {
+  for key in keys { tab.press(key) }
+}
+
+test "300 long games fit a phone, and can be thrown out and resumed by keyboard" {
+  set_time_limit(3m)
+  tab = open_game("/?office=town-12")
+  tab.resize(320, 700)
+  save = save_of(every_form()[..40])
+  for number in 1..=300 {
+    tab.store(:unsent, "casefile-parish-{number}", save, is_heard: false)
+  }
+
+  tab.press_in(css(".masthead .office"), "enter")
+  press_all(tab, ["p", "enter"])
+  expect lines(tab) == List.filled_by(300, at => "Parish Office No. {at + 1}, 40 forms sent")
+  expect not tab.overflows_horizontally(css("html, .pending, .pending ul, .pending button"))
+  for box in tab.bounding_boxes(css(".pending, .pending h2, .pending footer")) {
+    expect box.x >= 0.0 and box.x + box.width <= 320.0
+    expect box.y >= 0.0 and box.y + box.height <= 700.0
+  }
+
+  press_all(tab, ["down", "down", "tab", "enter", "escape"])
+  expect tab.is_focused("Throw out Parish Office No. 2") and lines(tab).size == 300
+  press_all(tab, ["enter", "tab", "enter"])
+  expect tab.is_focused("Parish Office No. 3, 40 forms sent") and lines(tab).size == 299
+
+  tab.press("end")
+  last = tab.bounding_box("Parish Office No. 300, 40 forms sent")
+  expect last.y + last.height <= tab.bounding_box(css(".pending footer")).y
+  tab.press("enter")
+  wait_for_office(tab)
+  expect tab.texts(css(".office, .total")) == ["Parish Office No. 300", "40 forms sent"]
+}
+
+test "the focus stays in the list as its last lines go, and then returns to the menu" {
+  tab = open_game("/?office=parish-4")
+  for number in [2, 3] { tab.store(:unsent, "casefile-parish-{number}", save_of([])) }
+  tab.press_in(css(".masthead .office"), "enter")
+  press_all(tab, ["p", "enter", "tab", "tab", "tab", "tab", "enter", "tab", "enter"])
+  expect tab.is_focused("Parish Office No. 2, no forms sent")
+  press_all(tab, ["tab", "enter", "tab", "enter"])
+  expect lines(tab) == [nothing] and tab.is_focused(css(".pending h2"))
+  press_all(tab, ["down", "escape"])
+  expect lines(tab) == [] and tab.is_focused(css(".masthead .office"))
 }
