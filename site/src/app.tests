@@ -182,7 +182,7 @@ test "no answer runs into its neighbor, on the form or on a card, at any width" 
 
 test "the whole form shows on a small laptop" {
   tab = open_game("/")
-  tab.resize(1366, 680)
+  tab.resize(1366, each(650, 680, 721))
   last_row = tab.bounding_box(role(:radio, "Music"))
   expect last_row.y + last_row.height <= tab.bounding_box(css(".counter")).y
 }

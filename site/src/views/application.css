@@ -43,22 +43,35 @@ h2 { max-width: 60%; }
   font-size: 0.62rem;
 }
 
-/* The button and the verdict stay in sight in a window that's shorter than the form. */
-.counter:has(button) { position: sticky; bottom: 0; }
+/* The button, the verdict and the clerk stay in sight in a window that's shorter than the form. */
+.foot { margin-bottom: -0.6rem; background: var(--paper); }
+.foot:has(#submit-form) { position: sticky; bottom: 0; margin-top: -100vh; }
+
+/* The two margins cancel out. They let the foot rise above the top of the form, where it would
+   otherwise stop, with Submit in a very short window and the clerk below it. */
+.question:has(+ .foot #submit-form) { margin-bottom: 100vh; }
 
 .counter {
   display: flex;
   align-items: center;
   justify-content: space-between;
   gap: 0.75rem;
-  margin-bottom: -0.5rem;
   padding-block: 0.5rem;
   border-top: 1.5px solid var(--ink);
-  background: var(--paper);
 }
 
 .counter button { flex: none; height: 2.6rem; padding-inline: 1.2rem; font-size: 1.05rem; }
 .verdict { margin: 0; font: 0.82rem/1.25 var(--typewriter); }
 
-/* An answer that gets the focus is scrolled clear of the counter. */
-.choice input { scroll-margin-bottom: 4.5rem; }
+/* An answer that gets the focus is scrolled clear of the foot. */
+.choice input { scroll-margin-bottom: 8.5rem; }
+
+/* The whole form still fits a small laptop's window, with the clerk below it. */
+@media (min-width: 921px) and (max-height: 720px) {
+  .attachment { margin-bottom: 0.1rem; }
+  .plea { min-height: 2.6em; padding-bottom: 0.1rem; }
+  .choice :global(.pictogram) { width: 1.35rem; height: 1.35rem; }
+  .counter { padding-block: 0.25rem; }
+  .counter button { height: 2.2rem; }
+  .choice input { scroll-margin-bottom: 6rem; }
+}

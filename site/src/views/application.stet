@@ -41,19 +41,21 @@ pub view Application(game: visit) {
         on.tick={game.tick(value)}
       />
     }
-    <div class="counter">
-      <p class="verdict" role="status">
-        match (@verdict, @number) {
-          (none, _) => "Not yet submitted."
-          (some(stamp), some(number)) => "No. {number}: {wording.verdict(stamp)}"
-          (some(stamp), none) => "This one would be {wording.verdict(stamp)}"
+    <div class="foot">
+      <div class="counter">
+        <p class="verdict" role="status">
+          match (@verdict, @number) {
+            (none, _) => "Not yet submitted."
+            (some(stamp), some(number)) => "No. {number}: {wording.verdict(stamp)}"
+            (some(stamp), none) => "This one would be {wording.verdict(stamp)}"
+          }
+        </p>
+        if not game.file.is_closed {
+          <button id="submit-form" class="primary">"Submit form"</button>
         }
-      </p>
-      if not game.file.is_closed {
-        <button id="submit-form" class="primary">"Submit form"</button>
-      }
+      </div>
+      <ClerksNote game={game}/>
     </div>
-    <ClerksNote game={game}/>
   </form>
 }
 

@@ -4,7 +4,6 @@
   align-items: center;
   gap: 0.75rem;
   min-height: 3rem;
-  margin: 0.5rem 0 -0.6rem;
   border-top: 1px dashed var(--faded-ink);
   outline: none;
 }

@@ -1,5 +1,5 @@
-import test_tabs { BrowserTab, css, wait }
-import ../form { Form }
+import test_tabs { BrowserTab, css, role, wait }
+import ../form { Field, Form }
 import ../playing {
   buy_correction, call, clerk_says, fees_paid, fill_in, open_game, pencil_in, reload_game, send,
   verdict, wait_for_office,
@@ -226,4 +226,72 @@ test "a double click on Make the change doesn't send the form" {
   wait(1s)
   tab.double_click("Make the change")
   expect verdict(tab) == "Not yet submitted."
+}
+
+fn is_in_window(tab: BrowserTab, target: Str, height: Int) -> Bool {
+  box = tab.bounding_box(target)
+  box.y >= 0.0 and box.y + box.height <= F64(height)
+}
+
+fn scroll_page(tab: BrowserTab, distance: F64) {
+  tab.scroll_by(css("html"), 0.0, distance)
+  wait(1s)
+}
+
+test "the clerk's offer and correction are in sight with no more scrolling" {
+  set_time_limit(2m)
+  (width, height) = each((1366, 650), (320, 700))
+  tab = open_game("/?office=parish-2")
+  tab.resize(width, height)
+  send(tab, vicars_attempt())
+  expect is_in_window(tab, "Buy a correction for 6", height)
+  buy_correction(tab, 6)
+  expect clerk_says(tab) == to_bathtub
+  expect is_in_window(tab, css(".clerk [role=status]"), height)
+  expect is_in_window(tab, "Make the change", height)
+}
+
+test "wherever the page is scrolled to, the clerk is in sight if Submit is" {
+  set_time_limit(3m)
+  tab = open_game("/?office=parish-2")
+  send(tab, vicars_attempt())
+  for (width, height) in [(1366, 650), (1000, 650), (320, 700), (667, 280)] {
+    tab.resize(width, height)
+    scroll_page(tab, -5000.0)
+    expect is_in_window(tab, "Submit form", height)
+    for _ in 0..12 {
+      expect is_in_window(tab, css(".clerk"), height)
+        or not is_in_window(tab, "Submit form", height)
+      scroll_page(tab, 90.0)
+    }
+  }
+}
+
+fn is_clear_of_foot(tab: BrowserTab, label: Str) -> Bool {
+  box = tab.bounding_box(role(:radio, label))
+  box.y >= 0.0 and box.y + box.height <= tab.bounding_box(css(".foot")).y
+}
+
+test "the clerk hides no answer from the keyboard or the pointer" {
+  set_time_limit(3m)
+  (width, height) = each((1366, 650), (1366, 560), (1000, 650), (320, 700))
+  tab = open_game("/?office=parish-2")
+  tab.resize(width, height)
+  send(tab, vicars_attempt())
+  buy_correction(tab, 6)
+  scroll_page(tab, -5000.0)
+  tab.focus("Vicar")
+  for answer in vicars_attempt().answers {
+    expect tab.is_focused(answer.label) and is_clear_of_foot(tab, answer.label)
+    tab.press("tab")
+  }
+
+  scroll_page(tab, -5000.0)
+  for field in Field.all {
+    label = field.answers()[2].label
+    if not is_clear_of_foot(tab, label) { scroll_page(tab, 120.0) }
+    expect is_clear_of_foot(tab, label)
+    tab.click(label)
+    expect tab.is_checked(label)
+  }
 }
