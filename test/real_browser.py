@@ -91,6 +91,14 @@ class Browser:
         box = self.evaluate(f"document.querySelector({selector!r}).getBoundingClientRect().toJSON()")
         return self.call("Page.captureScreenshot", clip={**box, "scale": 1})["data"]
 
+    def open_pending_list(self):
+        self.click(".office")
+        self.click("[role=menuitem]:nth-of-type(4)")
+        self.wait_for(".pending")
+
+    def pending_lines(self):
+        return self.evaluate("[...document.querySelectorAll('.pending .resume')].map(it => it.textContent)")
+
     def kill(self):
         os.killpg(self.process.pid, signal.SIGKILL)
         self.process.communicate()
@@ -115,6 +123,20 @@ COUNT_SOUNDS = """
             sounds_started++;
             return start.apply(this, given);
         };
+    }
+"""
+
+
+# Copies the one game that's saved to other offices, with as many different forms as it's asked for.
+COPY_GAME = """
+    function copy_game(codes, count) {
+        const key = Object.keys(localStorage).find(key => key.endsWith("casefile-parish-2"));
+        const game = JSON.parse(localStorage[key]);
+        const fields = [...document.querySelectorAll(".application .question")].map(row =>
+            [...row.querySelectorAll(".choice")].map(it => it.textContent.toLowerCase().replace(" ", "_")));
+        game.sent = Array.from({length: count}, (_, number) =>
+            ({answers: fields.map((answers, at) => answers[Math.floor(number / 3 ** (7 - at)) % 3])}));
+        for (const code of codes) localStorage[key.replace("parish-2", code)] = JSON.stringify(game);
     }
 """
 
@@ -155,6 +177,31 @@ class RealBrowser(unittest.TestCase):
         with self.browser_until_killed() as browser:
             browser.wait_for("[aria-label='Copy form 1']")
             browser.wait_for(".desk-hats .pattern")
+
+    def test_a_crash_does_not_bring_back_a_game_that_was_thrown_out(self):
+        with self.browser_until_killed(script=COPY_GAME) as browser:
+            browser.click(".counter button")
+            browser.evaluate("copy_game(['town-1', 'town-2'], 1)")
+            time.sleep(7)  # As above, the games reach the disk, and the next write doesn't.
+            browser.open_pending_list()
+            browser.click("[aria-label='Throw out Town Hall No. 1']")
+            browser.click(".confirm .danger")
+            time.sleep(10)
+
+        with self.browser_until_killed() as browser:
+            browser.open_pending_list()
+            time.sleep(2)  # What a crash took comes back a moment after the page opens.
+            self.assertEqual(browser.pending_lines(), ["Town Hall No. 2, 1 form sent"])
+
+    def test_a_list_of_300_long_games_opens_within_two_seconds(self):
+        with self.browser_until_killed(script=COPY_GAME) as browser:
+            browser.click(".counter button")
+            browser.evaluate(f"copy_game({[f'town-{number}' for number in range(1, 301)]}, 40)")
+            started = time.monotonic()
+            browser.open_pending_list()
+            lines = browser.pending_lines()
+            self.assertLess(time.monotonic() - started, 2)
+            self.assertEqual(lines, [f"Town Hall No. {number}, 40 forms sent" for number in range(1, 301)])
 
     def test_high_contrast_shows_each_state_that_has_no_words(self):
         vicar = ".application .choice:nth-of-type(2)"
