@@ -64,6 +64,11 @@ pub fn all_saves() -> Map<Address, Saves> {
 // The save is marked, and not removed, since only its office can say whether the game was won.
 // Returns false if the browser wouldn't store the mark.
 pub fn throw_out(address: Address) -> Bool {
+  // No other office is touched, since no two have the same code.
+  claim before Storage.set(_, key, _) {
+    key == "casefile-{address.code()}" or key == "drafts-{address.code()}"
+  }
+
   // Another tab may have finished the game since it was listed.
   var file = saves_of(address).file() else return true
   if file.is_closed { return true }

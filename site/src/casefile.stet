@@ -288,6 +288,17 @@ pub proof fn a_winners_score_is_final(won: Casefile, later: Casefile, office: Of
   claim later.score(office) == won.score(office)
 }
 
+// Whether or not a game was thrown out, coming back to it never gives a winner another score, or a
+// correction to pay for again.
+pub proof fn coming_back_keeps_the_score_and_fees(text: Str, office: Office) {
+  claim if json.try_decode<Casefile>(text) is some(saved) {
+    Casefile.restore(text, office) is some(file)
+      and file.receipts == saved.receipts
+      and file.is_closed == saved.is_closed
+      and file.score(office) == saved.score(office)
+  }
+}
+
 // Two offices that have the same clients, and have given the same stamp to each form that was sent.
 pub spec fn Casefile.finds_alike(self, office: Office, other: Office) -> Bool {
   office.clients == other.clients

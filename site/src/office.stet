@@ -22,6 +22,10 @@ pub fn Address.parse(code: Str) -> Address? {
   Address { level: try Level.from_name(level), number: try OfficeNumber.of(try number.to_int()) }
 }
 
+pub proof fn a_code_names_one_office(address: Address) {
+  claim Address.parse(address.code()) == some(address)
+}
+
 // The offices that a player may be sent to, when they ask for a new one.
 pub fn new_offices(level: Level, present: Address, played: [Address]) -> List<Address> {
   claim not result.is_empty()

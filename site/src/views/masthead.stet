@@ -64,7 +64,9 @@ pub view Masthead(game: visit) {
       </button>
     </nav>
   </Banner>
-  if @shows_pending { <PendingList present={game.address} on.close={@shows_pending = false}/> }
+  if @shows_pending {
+    <PendingList present={game.address} on.close={@shows_pending = false}/>
+  }
   if @shows_help {
     <dialog.Dialog class="paper" aria-label="Notes for applicants" on.close={@shows_help = false}>
       <h2 tabindex="-1" autofocus>"Notes for Applicants"</h2>
