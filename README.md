@@ -37,10 +37,10 @@ Three things must always hold.
 
 ## Pending applications
 
-- The list has each office that you've played and whose regulations you haven't read, apart from the one that you're at. Parish Offices come first, then Town Halls, then Ministries, each by number. Pressing a line takes you there.
+- The list has each office that you've played and whose regulations you haven't read, apart from the one that you're at. Parish Offices come first, then Town Halls, then Ministries, each by number. Pressing a line takes you there. The arrows, Home and End move among the lines.
 - A line counts the forms that its office would open with, from today's save or else the first version's. A game that can't be read at all is left out. The list never waits for an office to open.
 - "Throw out" asks you to confirm, and then takes that office off the list, in every tab, until you next make a move there.
-- If you go back to an office that you threw out, it starts afresh. But if you had won there or bought a correction, its game is as you left it. Starting again would change a winner's score, or have you pay twice, and those rules come first.
+- If you go back to an office that you threw out, it starts afresh. But if you had won there or bought a correction, your sent forms, your map and your corrections are as you left them. Starting again would change a winner's score, or have you pay twice, and those rules come first.
 
 Two things must always hold.
 
@@ -64,7 +64,10 @@ These are proved, for calls that return. The proofs are about the rules' values,
 - **Circling an answer changes that one guess, and no other** (`mapping.stet`). That the page passes on your circles, and where a dragged card lands, are only tested.
 - **A new office is one that you haven't played,** while there's another of that size left (`office.stet`). Finding out which you've played is only tested.
 - **The office never says why.** Until you read the regulations, what it discloses depends only on its clients, the stamps of the forms that you've sent, and the corrections that you've paid for (`disclosure.stet`), and a blank map depends only on the desks' names (`mapping.stet`). The compiler checks that no view calls `Office.at` or `draft_desks` for itself. That `visit.stet`, which holds the office, hands the views nothing more is only tested, by playing two offices side by side. The office is generated in your browser, so it's no secret from a debugger.
-- **A restored game has a card for each of the office's desks, and no others.** It keeps the forms and the corrections that were saved, their fees, and whether you had read the regulations. A save is called intact just when it comes back whole (`casefile.stet`). Saving it, and choosing the message for one that isn't intact, are only tested.
+- **A restored game has a card for each of the office's desks, and no others.** Unless you threw it out, it keeps the forms and the corrections that were saved, their fees, and whether you had read the regulations. A save is called intact just when all that should be kept comes back (`casefile.stet`). Saving it, and choosing the message for one that isn't intact, are only tested.
+- **Of the saves that it's given, the list has every pending game and nothing else,** once each and in order. Each count is that of the forms that its office would restore from those saves (`pending.stet`). Fetching the saves from the browser, that an office tries them in the same order, and the lines' wording, are only tested.
+- **Throwing out writes only to that office's own save and unsent forms** (`archive.stet`), and no two offices are stored under the same name (`office.stet`). It only happens after you've said yes to a question (`app.stet`). That the question names that office, and that the game is then marked and stays off the list, are only tested.
+- **A save that's marked as thrown out starts afresh,** just when you hadn't won, bought a correction or read the regulations. So coming back to it never changes a score or a fee (`casefile.stet`).
 - **No two departments have the same ink** (`art/stamps.stet`). That they're easy to tell apart was only judged by eye.
 
 This is checked each time an office is generated.
@@ -84,6 +87,9 @@ These are only tested. For the first two, the tests try 18 offices, and the slow
 - The large stamp is the form's own, and is clear of its title. A permit's picture shows the form that earned it.
 - At the ending, the corridor scrolls to the goose and her door, at any width from 320, and the page stays put. Only putting a client's form on the counter moves the page, to bring the corridor into sight.
 - A correction can be bought and made by keyboard, and read from 320 pixels wide. The clerk's words are in an ARIA status, which hasn't been tried with a screen reader.
+- The clerk is in sight whenever Submit is, in windows from 280 pixels high, and hides no answer from the keyboard or the pointer.
+- The pending list keeps up with other tabs, and works by keyboard and from 320 pixels wide. With 300 games of 40 forms, it opens within two seconds.
+- A game that's thrown out stays so through a reload or a crash, and a tab that has it open doesn't bring it back. If the browser won't save, the game stays and the list says so.
 - A muted game makes no sound. The script counts the sounds that start, and doesn't check what they sound like.
 - Everything else that the page shows.
 
@@ -105,6 +111,7 @@ These are only tested. For the first two, the tests try 18 offices, and the slow
 
 - An office that you threw out still counts as played, so a "new" one is never that one while there's another.
 - If another tab reads an office's regulations while you're being asked about throwing it out, its game is kept.
+- Throwing out marks a save and doesn't erase it, since only the office can say whether you had won. So it frees almost no storage. A tab that's still running the version before the list ignores the mark, and brings the game back at its next move.
 - A desk either objects or waves. A wave leaves no mark, and a desk that's skipped can't wave.
 - You're told which desks there are, and one field that each objecting desk reads.
 - The generator also removes a desk that forms do reach, if it never changes a stamp.
@@ -116,6 +123,6 @@ These are only tested. For the first two, the tests try 18 offices, and the slow
 
 ## The code
 
-In site/src, the rules are in `form`, `procedure`, `pruning`, `drafting`, `clients`, `office`, `correction`, `casefile`, `mapping` and `disclosure`, which have no vars or views. `visit` opens an office and has its game's state, which `archive` and `drafts` keep in the browser. views/ has the page's parts, and art/ has the drawings.
+In site/src, the rules are in `form`, `procedure`, `pruning`, `drafting`, `clients`, `office`, `correction`, `casefile`, `mapping`, `disclosure` and `pending`, which have no vars or views. `visit` opens an office and has its game's state, which `archive` and `drafts` keep in the browser. views/ has the page's parts, and art/ has the drawings.
 
-The page uses Stet's look, data table, sortable list, icons, tabs, menus, dialogs, toasts and tooltips. It leaves two parts that might have fitted. The combobox's MultiSelect could pick a desk's answers, but a small copy of the form shows which of them share a field, and that's what a guess means. The shortcuts widget would have had one command, and Enter already submits a form.
+The page uses Stet's look, data table, sortable list, icons, tabs, menus, dialogs, toasts and tooltips. It leaves two parts that might have fitted. The combobox's MultiSelect could pick a desk's answers, but a small copy of the form shows which of them share a field, and that's what a guess means. The shortcuts widget would have had one command, and Enter already submits a form. The pending list isn't a data table, since each line is one sentence and their order is fixed. Its keys are those of the list_keys widget.
