@@ -162,12 +162,18 @@ class RealBrowser(unittest.TestCase):
         finally:
             browser.kill()
 
-    def test_a_crash_loses_no_forms_or_guesses(self):
+    def test_a_crash_loses_no_forms_or_guesses_and_brings_back_no_game(self):
         with self.browser_until_killed() as browser:
             # Chromium writes local storage to disk five seconds after its first change, and then
             # about once a minute. So these moves are made just after that first write.
             browser.wait_for(".verdict")
+            for code in ["town-1", "town-2"]:
+                browser.evaluate(f"localStorage['casefile-{code}'] = JSON.stringify({{sent: [], map: []}})")
             time.sleep(7)
+            browser.open_pending_list()
+            browser.click("[aria-label='Throw out Town Hall No. 1']")
+            browser.click(".confirm .danger")
+            browser.click(".pending footer button")
             browser.click(".counter button")
             browser.click("[aria-label='Notes on Hats']")
             browser.click(".guess-sheet input")
@@ -177,21 +183,8 @@ class RealBrowser(unittest.TestCase):
         with self.browser_until_killed() as browser:
             browser.wait_for("[aria-label='Copy form 1']")
             browser.wait_for(".desk-hats .pattern")
-
-    def test_a_crash_does_not_bring_back_a_game_that_was_thrown_out(self):
-        with self.browser_until_killed(script=COPY_GAME) as browser:
-            browser.click(".counter button")
-            browser.evaluate("copy_game(['town-1', 'town-2'], 1)")
-            time.sleep(7)  # As above, the games reach the disk, and the next write doesn't.
             browser.open_pending_list()
-            browser.click("[aria-label='Throw out Town Hall No. 1']")
-            browser.click(".confirm .danger")
-            time.sleep(10)
-
-        with self.browser_until_killed() as browser:
-            browser.open_pending_list()
-            time.sleep(2)  # What a crash took comes back a moment after the page opens.
-            self.assertEqual(browser.pending_lines(), ["Town Hall No. 2, 1 form sent"])
+            self.assertEqual(browser.pending_lines(), ["Town Hall No. 2, no forms sent"])
 
     def test_a_list_of_300_long_games_opens_within_two_seconds(self):
         with self.browser_until_killed(script=COPY_GAME) as browser:
