@@ -49,25 +49,31 @@ Two things must always hold.
 
 ## The rules that it keeps
 
-These are proved, for calls that return. The proofs are about the rules' values, and none says what a view draws.
+The rules in this first list are proved, apart from the parts that say otherwise. They all share three gaps, which are only tested:
 
-- **Identical forms get identical stamps.** A stamp depends only on the form and the office's fixed list of desks. It's that of the first desk that objects and that the form wasn't waved past, and the form is approved just when there's no such desk (`procedure.stet`).
+- that the page draws what the rules say, and passes on what you press;
+- that your game is saved and read back from the browser, and stays right across tabs and crashes;
+- that the page finishes each job, without hanging or stopping on an error.
+
+Here are the rules.
+
+- **Identical forms get identical stamps.** A stamp depends only on the form and the office's fixed list of desks. It comes from the first desk that objects, among those that the form wasn't waved past. If there's none, the form is approved (`procedure.stet`).
 - **A form's route says what happened at each desk:** whether the form was passed, waved on or returned there, or skipped it (`procedure.stet`).
-- **Every desk can be reached, and matters.** For each desk of an office, some form gets there and is returned or waved on by it, and some form's stamp would change without it. The generator removes desks until that's so, which always ends and changes no form's stamp (`pruning.stet`).
+- **Every desk can be reached, and matters.** Each desk returns or waves on some form, and some form's stamp would change without it. The generator removes desks until that's so, which always ends and changes no form's stamp (`pruning.stet`).
 - **An office is the right size.** A Parish Office has 6 desks, a Town Hall 8 or 9, and a Ministry 10 or 11. Each returns the untouched form (`office.stet`).
-- **A client has at most one fixed answer to a field, and their form keeps them all.** Any form that has those answers can be theirs (`clients.stet`), and no form is two clients' (`office.stet`). That the page sends that form, and shows the padlocks, is only tested.
-- **A client's permit is the first approved form that you sent with all their particulars.** You've won just when all three have one, and your score is the number of the form that earned the last, plus your fees (`casefile.stet`).
-- **No form is counted twice, and no move loses a form or a card.** Once you've read the regulations, no move changes your sent forms, your map or your fees (`casefile.stet`).
-- **A correction never misleads.** Each returned form of a client's has one, which is the topmost change towards their nearest acceptable form, with ties settled as above. It keeps their particulars, and leaves exactly as many answers to change as it says, so following corrections ends in approval (`correction.stet`). Its wording, and that "Make the change" makes that change, are only tested.
-- **You pay once for a correction, and only for one that's on offer.** The fee is halved just when your map explains every stamp, except that it's never more than the fee that you confirmed. No move changes a fee, and once you've won, none changes your score (`casefile.stet`). The amounts, that the page asks first and passes on the fee that it showed, and what two tabs do, are only tested.
-- **A form that's suggested at the ending is acceptable for its client** (`disclosure.stet`). Which clients are shown, and which form each starts from, are only tested.
-- **Circling an answer changes that one guess, and no other** (`mapping.stet`). That the page passes on your circles, and where a dragged card lands, are only tested.
+- **A client's form keeps all their particulars,** which are the answers that they won't change. Those never clash, and every other answer is yours to choose (`clients.stet`). No form suits two clients (`office.stet`).
+- **A client's permit is the first approved form that you sent with all their particulars.** You've won once all three have one, and not before. Your score is the number of the form that earned the last, plus your fees (`casefile.stet`).
+- **No form is counted twice, and no move loses a sent form or a desk's card.** Once you've read the regulations, no move changes your sent forms, your map or your fees (`casefile.stet`). Throwing out isn't a move, and can cost you both forms and map.
+- **Circling an answer changes that one guess, and no other** (`mapping.stet`). That a dragged card lands where you drop it, and leaves your circles alone, isn't proved.
+- **A correction never misleads.** The clerk can correct any returned form that has a client's particulars, and picks the change described under Corrections. It keeps those particulars, and leaves exactly as many answers to change as he says. So following his corrections ends in approval (`correction.stet`).
+- **You pay once for a correction, and only for one that's on offer.** The fee is halved if your map explains every stamp, and is never more than the fee that you agreed to. No move changes a fee that you've paid, or your score once you've won (`casefile.stet`). The amounts, and that you're asked first, are only tested.
+- **A form that's suggested at the ending would earn its client a permit** (`disclosure.stet`). Which clients are shown, that the form is the nearest to your last attempt, and which of its answers are marked as changed, are only tested.
+- **The office never says why.** Until you read the regulations, all that it tells you comes from its clients, your stamps, the corrections that you've paid for (`disclosure.stet`), and the desks' names (`mapping.stet`). The compiler checks that only `visit.stet` generates an office. That this file lets nothing more out is only tested, by playing two offices side by side. The office is generated in your browser, so it's no secret from a debugger.
 - **A new office is one that you haven't played,** while there's another of that size left (`office.stet`). Finding out which you've played is only tested.
-- **The office never says why.** Until you read the regulations, what it discloses depends only on its clients, the stamps of the forms that you've sent, and the corrections that you've paid for (`disclosure.stet`), and a blank map depends only on the desks' names (`mapping.stet`). The compiler checks that no view calls `Office.at` or `draft_desks` for itself. That `visit.stet`, which holds the office, hands the views nothing more is only tested, by playing two offices side by side. The office is generated in your browser, so it's no secret from a debugger.
-- **A restored game has a card for each of the office's desks, and no others.** Unless you threw it out, it keeps the forms and the corrections that were saved, their fees, and whether you had read the regulations. A save is called intact just when all that should be kept comes back (`casefile.stet`). Saving it, and choosing the message for one that isn't intact, are only tested.
-- **Of the saves that it's given, the list has every pending game and nothing else,** once each and in order. Each count is that of the forms that its office would restore from those saves (`pending.stet`). Fetching the saves from the browser, that an office tries them in the same order, and the lines' wording, are only tested.
-- **Throwing out writes only to that office's own save and unsent forms** (`archive.stet`), and no two offices are stored under the same name (`office.stet`). It only happens after you've said yes to a question (`app.stet`). That the question names that office, and that the game is then marked and stays off the list, are only tested.
-- **A save that's marked as thrown out starts afresh,** just when you hadn't won, bought a correction or read the regulations. So coming back to it never changes a score or a fee (`casefile.stet`).
+- **If a save can be read, its game opens as it was saved,** with the same forms, corrections, fees and map, and with its regulations read or unread. There are two exceptions. A map that doesn't fit the office's desks is replaced by a blank one, and a game that you threw out may start afresh (`casefile.stet`). That a good save can be read, and that you're told about a damaged one, are only tested.
+- **The pending list has every pending game among the saves that were found, and nothing else,** once each and in order. Each count is the number of forms that its office would open with (`pending.stet`). Finding the saves, and that an office also prefers today's save to the first version's, are only tested.
+- **Throwing out an office changes no other** (`archive.stet`, `office.stet`), and nothing is thrown out until you've said yes to a question (`app.stet`). That it's the office you chose, and only that one, and that it then stays off the list, are only tested.
+- **A game that you threw out starts afresh,** unless you had won, bought a correction or read the regulations. So coming back to it never changes a score or a fee (`casefile.stet`). That "Throw out" stores the whole game with its mark, fees and all, is only tested.
 - **No two departments have the same ink** (`art/stamps.stet`). That they're easy to tell apart was only judged by eye.
 
 This is checked each time an office is generated.
