@@ -2,7 +2,7 @@ import json
 import test_tabs { BrowserTab, TabStorageArea, css }
 import ../form { Form, every_form }
 import ../playing {
-  buy_correction, clerk_says, fees_paid, open_game, pencil_in, reload_game, send, verdict,
+  buy_correction, clerk_says, fees_paid, fill_in, open_game, pencil_in, reload_game, send, verdict,
   wait_for_office,
 }
 import ../samples { admirals_form, bakers_form, form_with, vicars_attempt, vicars_form }
@@ -196,6 +196,69 @@ test "a game is thrown out once that's confirmed, for good, and no other is touc
   expect tab.texts(css(".total")) == ["1 form sent"] and verdict(tab) == "No. 1: returned by Hats."
   throw_out(tab, "Parish Office No. 9")
   expect listed(tab) == [nothing]
+}
+
+test "a game that's thrown out is kept whole, and is won with the score that it earned" {
+  set_time_limit(3m)
+  tab = open_game("/?office=parish-2")
+  for form in [Form(), vicars_attempt(), vicars_form(), bakers_form()] { send(tab, form) }
+  pencil_in(tab, "Hats", ["Crown"])
+  other = open_game("/?office=town-12")
+  throw_out(other, "Parish Office No. 2")
+  expect listed(other) == [nothing]
+
+  for is_reloaded in [false, true] {
+    if is_reloaded { reload_game(tab) }
+    expect tab.texts(css(".total, .map .pattern")) == ["4 forms sent", "Crown"]
+    expect tab.texts(css("[role=tab]:has(.granted) strong"))
+      == ["Yourself", "Canon Bell", "Miss Leaven"]
+    expect tab.count(css(".toast[data-kind=warning]")) == 0
+  }
+
+  fill_in(tab, vicars_form())
+  expect verdict(tab) == "No. 3: approved!" and listed(other) == [nothing]
+  send(tab, admirals_form())
+  expect tab.texts(css(".celebration h2")) == ["Three permits in 5 forms"]
+  expect listed(other) == ["Parish Office No. 2, 5 forms sent"]
+}
+
+test "throwing out keeps the unsent form, and a visit with no move doesn't list the game again" {
+  set_time_limit(2m)
+  tab = open_game("/?office=parish-2")
+  send(tab, form_with([:cake]))
+  tab.click("Vicar")
+  go_to(tab, "town-12")
+  throw_out(tab, "Parish Office No. 2")
+  tab.back()
+  wait_for_office(tab)
+  for shown in [tab, open_game("/?office=parish-2")] {
+    expect shown.texts(css(".total")) == ["1 form sent"]
+    expect shown.is_checked("Vicar") and shown.is_checked("Cake")
+  }
+
+  go_to(tab, "town-12")
+  expect listed(tab) == [nothing]
+}
+
+// This is written out, since it's what browsers hold already.
+test "a game that an earlier version threw out is off the list, and opens with its form" {
+  tab = open_game("/?office=town-12")
+  sent = `[{"answers":["baker","cottage","white","placid","bonnet","pond","cake","eggs"]}]`
+  rest = `"is_closed":false,"receipts":[],"is_thrown_out":true`
+  tab.store(:unsent, "casefile-parish-2", "\{\"sent\":{sent},\"map\":{parish_cards},{rest}}")
+  expect listed(tab) == [nothing]
+  go_to(tab, "parish-2")
+  expect verdict(tab) == "No. 1: returned by Trades." and tab.count(css(".toast")) == 0
+}
+
+test "the question says that the game is kept, and that its link still opens it" {
+  tab = open_game("/?office=town-12")
+  tab.store(:unsent, "casefile-parish-2", save_of([Form()]))
+  open_list(tab)
+  tab.click("Throw out Parish Office No. 2")
+  expect tab.texts(css(".confirm p")) == [
+    "It leaves this list until your next move there. Your game is kept, and its link still opens it.",
+  ]
 }
 
 test "an office that was thrown out starts afresh, and is listed again after a move" {
