@@ -1,6 +1,7 @@
 // Where the browser keeps each office's game. That's the :unsent area, which outlasts a crash.
 // Browsers may also hold games in :local, and each of those is carried over at its next change.
 import json
+import page { StorageArea }
 import storage
 import ./casefile { Casefile, Loss }
 import ./drafts
@@ -55,6 +56,10 @@ fn saves_of(address: Address) -> Saves {
   Saves { latest: Storage.get(:unsent, key), earlier: Storage.get(:local, key) }
 }
 
+spec fn after_writing(saves: Saves, area: StorageArea, text: Text) -> Saves {
+  if area is :unsent { Saves { ..saves, latest: text } } else { Saves { ..saves, earlier: text } }
+}
+
 pub fn all_saves() -> Map<Address, Saves> {
   var found = Map<Address, Saves>()
   for address in played_offices() { found[address] = saves_of(address) }
@@ -64,9 +69,14 @@ pub fn all_saves() -> Map<Address, Saves> {
 // The save is marked, and not removed, since only its office can say whether the game was won.
 // Returns false if the browser wouldn't store the mark.
 pub fn throw_out(address: Address) -> Bool {
-  // No other office is touched, since no two have the same code.
-  claim before Storage.set(_, key, _) {
-    key == "casefile-{address.code()}" or key == "drafts-{address.code()}"
+  // No unsent form is touched. Nor is another office, since no two have the same code.
+  claim before Storage.set(_, key, _) { key == "casefile-{address.code()}" }
+
+  // The office opens with just the game that it would have opened with.
+  claim before Storage.set(area, _, text) {
+    text is some(written) and last saves_of(address) returned saves and every office: Office {
+      after_writing(saves, area, written).restored(office) == saves.restored(office)
+    }
   }
 
   // Another tab may have finished the game since it was listed.

@@ -73,7 +73,6 @@ pub fn Casefile.restore(text: Str, office: Office) -> Casefile? {
   claim if result is some(file) { is_map_of(file.map, office.desks) and not file.is_thrown_out }
   claim match json.try_decode<Casefile>(text) {
     none => result is none
-    some(saved) if saved.starts_afresh(office) => result == some(Casefile(office))
     some(saved) => result is some(file)
       and file.sent == saved.sent
       and file.is_closed == saved.is_closed
@@ -89,11 +88,11 @@ pub fn Casefile.restore(text: Str, office: Office) -> Casefile? {
   file
 }
 
-// Whether `restore` gives back all that it was meant to keep, or none if it gives nothing.
+// Whether `restore` gives back the whole game that was saved, or none if it gives nothing.
 pub fn Casefile.is_intact(text: Str, office: Office) -> Bool? {
   claim result == Casefile.restore(text, office).map(
     file => json.try_decode<Casefile>(text) is some(saved)
-      and (saved.starts_afresh(office) or Casefile { ..saved, is_thrown_out: false } == file)
+      and Casefile { ..saved, is_thrown_out: false } == file
   )
 
   saved = try json.try_decode<Casefile>(text)

@@ -10,7 +10,7 @@ pub data Saves { latest: Text?, earlier: Text? }
 pub fn Saves.file(self) -> Casefile? { decode(@latest) else decode(@earlier) }
 
 // What archive.saved_game opens the office with, or none if it has to start a new file.
-spec fn Saves.restored(self, office: Office) -> Casefile? {
+pub spec fn Saves.restored(self, office: Office) -> Casefile? {
   if @latest is some(text) and Casefile.restore(text, office) is some(file) { return file }
   Casefile.restore(try @earlier, office)
 }
@@ -18,7 +18,7 @@ spec fn Saves.restored(self, office: Office) -> Casefile? {
 // The list reads a save without its office, and still finds what the office would.
 pub proof fn the_list_reads_what_the_office_would(saves: Saves, office: Office) {
   claim (saves.file() is none) == (saves.restored(office) is none)
-  claim if saves.file() is some(file) and not file.is_thrown_out {
+  claim if saves.file() is some(file) {
     saves.restored(office) is some(opened)
       and opened.sent == file.sent
       and opened.is_closed == file.is_closed
