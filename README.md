@@ -40,12 +40,13 @@ Three things must always hold.
 - The list has each office that you've played and whose regulations you haven't read, apart from the one that you're at. Parish Offices come first, then Town Halls, then Ministries, each by number. Pressing a line takes you there. The arrows, Home and End move among the lines.
 - A line counts the forms that its office would open with, from today's save or else the first version's. A game that can't be read at all is left out. The list never waits for an office to open.
 - "Throw out" asks you to confirm, and then takes that office off the list, in every tab, until you next make a move there.
-- If you go back to an office that you threw out, it starts afresh. But if you had won there or bought a correction, your sent forms, your map and your corrections are as you left them. Starting again would change a winner's score, or have you pay twice, and those rules come first.
+- A game that you throw out is kept whole, won or not, and so are its unsent forms. Its link still opens it, and a tab that has it open carries on. A move is sending a form, changing the map, buying a correction or reading the regulations. Ticking an answer isn't one.
 
-Two things must always hold.
+Three things must always hold.
 
 - The list never leaves out a pending game that can be read and that you haven't thrown out, and each count is that office's own.
 - Throwing out one office leaves every other as it was.
+- Throwing out loses nothing from a game, and never changes its score.
 
 ## The rules that it keeps
 
@@ -63,17 +64,17 @@ Here are the rules.
 - **An office is the right size.** A Parish Office has 6 desks, a Town Hall 8 or 9, and a Ministry 10 or 11. Each returns the untouched form (`office.stet`).
 - **A client's form keeps all their particulars,** which are the answers that they won't change. Those never clash, and every other answer is yours to choose (`clients.stet`). No form suits two clients (`office.stet`).
 - **A client's permit is the first approved form that you sent with all their particulars.** You've won once all three have one, and not before. Your score is the number of the form that earned the last, plus your fees (`casefile.stet`).
-- **No form is counted twice, and no move loses a sent form or a desk's card.** Once you've read the regulations, no move changes your sent forms, your map or your fees (`casefile.stet`). Throwing out isn't a move, and can cost you both forms and map.
+- **No form is counted twice, and no move loses a sent form or a desk's card.** Once you've read the regulations, no move changes your sent forms, your map or your fees (`casefile.stet`).
 - **Circling an answer changes that one guess, and no other** (`mapping.stet`). That a dragged card lands where you drop it, and leaves your circles alone, isn't proved.
 - **A correction never misleads.** The clerk can correct any returned form that has a client's particulars, and picks the change described under Corrections. It keeps those particulars, and leaves exactly as many answers to change as he says. So following his corrections ends in approval (`correction.stet`).
 - **You pay once for a correction, and only for one that's on offer.** The fee is halved if your map explains every stamp, and is never more than the fee that you agreed to. No move changes a fee that you've paid, or your score once you've won (`casefile.stet`). The amounts, and that you're asked first, are only tested.
 - **A form that's suggested at the ending would earn its client a permit** (`disclosure.stet`). Which clients are shown, that the form is the nearest to your last attempt, and which of its answers are marked as changed, are only tested.
 - **The office never says why.** Until you read the regulations, all that it tells you comes from its clients, your stamps, the corrections that you've paid for (`disclosure.stet`), and the desks' names (`mapping.stet`). The compiler checks that only `visit.stet` generates an office. That this file lets nothing more out is only tested, by playing two offices side by side. The office is generated in your browser, so it's no secret from a debugger.
 - **A new office is one that you haven't played,** while there's another of that size left (`office.stet`). Finding out which you've played is only tested.
-- **If a save can be read, its game opens as it was saved,** with the same forms, corrections, fees and map, and with its regulations read or unread. There are two exceptions. A map that doesn't fit the office's desks is replaced by a blank one, and a game that you threw out may start afresh (`casefile.stet`). That a good save can be read, and that you're told about a damaged one, are only tested.
+- **If a save can be read, its game opens as it was saved,** with the same forms, corrections, fees and map, and with its regulations read or unread. That goes for one that you threw out too. The one exception is a map that doesn't fit the office's desks, which is replaced by a blank one (`casefile.stet`). That a good save can be read, and that you're told about a damaged one, are only tested.
 - **The pending list has every pending game among the saves that were found, and nothing else,** once each and in order. Each count is the number of forms that its office would open with (`pending.stet`). Finding the saves, and that an office also prefers today's save to the first version's, are only tested.
 - **Throwing out an office changes no other** (`archive.stet`, `office.stet`), and nothing is thrown out until you've said yes to a question (`app.stet`). That it's the office you chose, and only that one, and that it then stays off the list, are only tested.
-- **A game that you threw out starts afresh,** unless you had won, bought a correction or read the regulations. So coming back to it never changes a score or a fee (`casefile.stet`). That "Throw out" stores the whole game with its mark, fees and all, is only tested.
+- **Throwing out loses nothing.** All that it stores is that office's own game, marked, with the same forms, corrections, fees and map. It removes nothing, and touches no unsent form (`archive.stet`). So coming back never changes a score or a fee (`casefile.stet`).
 - **No two departments have the same ink** (`art/stamps.stet`). That they're easy to tell apart was only judged by eye.
 
 This is checked each time an office is generated.
@@ -95,7 +96,7 @@ These are only tested. For the first two, the tests try 18 offices, and the slow
 - A correction can be bought and made by keyboard, and read from 320 pixels wide. The clerk's words are in an ARIA status, which hasn't been tried with a screen reader.
 - The clerk is in sight whenever Submit is, in windows from 280 pixels high, and hides no answer from the keyboard or the pointer.
 - The pending list keeps up with other tabs, and works by keyboard and from 320 pixels wide. With 300 games of 40 forms, it opens within two seconds.
-- A game that's thrown out stays so through a reload or a crash, and a tab that has it open doesn't bring it back. If the browser won't save, the game stays and the list says so.
+- A game that's thrown out stays so through a reload or a crash, and a tab that has it open doesn't list it again without a move. If the browser won't save, the game stays and the list says so.
 - A muted game makes no sound. The script counts the sounds that start, and doesn't check what they sound like.
 - Everything else that the page shows.
 
@@ -111,13 +112,13 @@ These are only tested. For the first two, the tests try 18 offices, and the slow
 - If another tab changes the fee while you're being asked, you pay the lower of the two. If it leaves nothing to buy, a toast says that nothing was charged.
 - If "Make the change" gives a form that you've already sent, it shows its old number and stamp, like any other.
 - A correction that you've bought stays on its form after that client's permit, and at the ending.
+- An office that you threw out still counts as played, so a "new" one is never that one while there's another.
+- Throwing out needn't make room in storage, and there needn't be a menu while an office is at lunch.
 - A tab that's still running the version before corrections drops them from the save at its next move. Their fees go with them.
 
 ## Where the brief was silent
 
-- An office that you threw out still counts as played, so a "new" one is never that one while there's another.
-- If another tab reads an office's regulations while you're being asked about throwing it out, its game is kept.
-- Throwing out marks a save and doesn't erase it, since only the office can say whether you had won. So it frees almost no storage. A tab that's still running the version before the list ignores the mark, and brings the game back at its next move.
+- If you throw out a game that opens from an earlier copy, you're still told of the damage when you go back. A crash within a minute can put such a game back on the list.
 - A desk either objects or waves. A wave leaves no mark, and a desk that's skipped can't wave.
 - You're told which desks there are, and one field that each objecting desk reads.
 - The generator also removes a desk that forms do reach, if it never changes a stamp.

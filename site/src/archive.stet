@@ -4,7 +4,6 @@ import json
 import page { StorageArea }
 import storage
 import ./casefile { Casefile, Loss }
-import ./drafts
 import ./office { Address, Office }
 import ./pending { Saves }
 
@@ -56,36 +55,61 @@ fn saves_of(address: Address) -> Saves {
   Saves { latest: Storage.get(:unsent, key), earlier: Storage.get(:local, key) }
 }
 
-spec fn after_writing(saves: Saves, area: StorageArea, text: Text) -> Saves {
-  if area is :unsent { Saves { ..saves, latest: text } } else { Saves { ..saves, earlier: text } }
-}
-
 pub fn all_saves() -> Map<Address, Saves> {
   var found = Map<Address, Saves>()
   for address in played_offices() { found[address] = saves_of(address) }
   found
 }
 
-// The save is marked, and not removed, since only its office can say whether the game was won.
+// A save to store in place of one of an office's two.
+data Rewrite { area: StorageArea, text: Text }
+
+spec fn Rewrite.applied_to(self, saves: Saves) -> Saves {
+  if @area is :unsent {
+    Saves { ..saves, latest: @text }
+  } else {
+    Saves { ..saves, earlier: @text }
+  }
+}
+
+// Gives none if there's no game to throw out. Another tab may have finished it since it was listed.
+fn mark_as_thrown_out(saves: Saves) -> Rewrite? {
+  claim (result is not none) == (saves.file() is some(file) and not file.is_closed)
+
+  // The game is marked, and is otherwise just as it was.
+  claim if result is some(rewrite) and saves.file() is some(game) {
+    if rewrite.applied_to(saves).file() returns found {
+      found is some(kept)
+        and kept.is_thrown_out
+        and kept.sent == game.sent
+        and kept.map == game.map
+        and kept.receipts == game.receipts
+        and kept.is_closed == game.is_closed
+    }
+  }
+
+  var file = try saves.file()
+  if file.is_closed { return none }
+  file.throw_out()
+
+  // A save that can't be read is left for its office to report, so the earlier copy is marked.
+  area: StorageArea = if saves.is_latest_unreadable() { :local } else { :unsent }
+  Rewrite { area, text: json.encode(file) }
+}
+
 // Returns false if the browser wouldn't store the mark.
 pub fn throw_out(address: Address) -> Bool {
   // No unsent form is touched. Nor is another office, since no two have the same code.
   claim before Storage.set(_, key, _) { key == "casefile-{address.code()}" }
 
-  // The office opens with just the game that it would have opened with.
+  // Nothing is removed, and all that's stored is this office's own game, with its mark.
   claim before Storage.set(area, _, text) {
-    text is some(written) and last saves_of(address) returned saves and every office: Office {
-      after_writing(saves, area, written).restored(office) == saves.restored(office)
-    }
+    last saves_of(address) returned saves
+      and last mark_as_thrown_out(saves) returned some(rewrite)
+      and area == rewrite.area
+      and text == rewrite.text
   }
 
-  // Another tab may have finished the game since it was listed.
-  var file = saves_of(address).file() else return true
-  if file.is_closed { return true }
-
-  file.throw_out()
-  if not Storage.set(:unsent, key_of(address), json.encode(file)) { return false }
-  _ = Storage.set(:local, key_of(address), none)
-  drafts.forget(address)
-  true
+  rewrite = mark_as_thrown_out(saves_of(address)) else return true
+  Storage.set(rewrite.area, key_of(address), rewrite.text)
 }

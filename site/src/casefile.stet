@@ -21,7 +21,7 @@ pub type Casefile {
   pub readonly is_closed: Bool = false,
   pub readonly receipts: List<Receipt> = [],
 
-  // Only a save has this mark. What it means depends on the office, so `restore` acts on it.
+  // This keeps a save off the pending list. `restore` clears it, so the next move saves without it.
   pub readonly is_thrown_out: Bool = false,
 }
   // No form is counted against the player twice.
@@ -59,15 +59,6 @@ pub fn Casefile.new(office: Office) -> Casefile {
   Casefile { sent: [], map: blank_map(office.desks) }
 }
 
-// A game that was thrown out is forgotten, unless starting again could change a final score or sell
-// the same correction twice.
-fn Casefile.starts_afresh(self, office: Office) -> Bool {
-  claim result
-    == (@is_thrown_out and not @is_closed and @receipts.is_empty() and @score(office) is none)
-
-  @is_thrown_out and not @is_closed and @receipts.is_empty() and @forms_to_win(office) is none
-}
-
 // A saved map of the wrong desks is replaced by a blank one. The rest of the game is still good.
 pub fn Casefile.restore(text: Str, office: Office) -> Casefile? {
   claim if result is some(file) { is_map_of(file.map, office.desks) and not file.is_thrown_out }
@@ -82,7 +73,6 @@ pub fn Casefile.restore(text: Str, office: Office) -> Casefile? {
   }
 
   var file = try json.try_decode<Casefile>(text)
-  if file.starts_afresh(office) { return Casefile(office) }
   file.is_thrown_out = false
   if not is_map_of(file.map, office.desks) { file.map = blank_map(office.desks) }
   file
@@ -96,7 +86,7 @@ pub fn Casefile.is_intact(text: Str, office: Office) -> Bool? {
   )
 
   saved = try json.try_decode<Casefile>(text)
-  saved.starts_afresh(office) or is_map_of(saved.map, office.desks)
+  is_map_of(saved.map, office.desks)
 }
 
 // What a damaged save has cost: the map, the moves since an earlier copy, or everything.

@@ -82,7 +82,7 @@ test "the score is the winning form's number plus the fees, and then stays as it
   expect file.score(office) == 10
 }
 
-test "a game that's thrown out starts afresh, unless it was won, finished or had a correction" {
+test "a game that's thrown out is restored whole, however far it had got" {
   office = sample_office()
   var file = Casefile(office)
   for form in [vicars_attempt(), bakers_form(), admirals_form()] { file.submit(form) }
@@ -95,7 +95,7 @@ test "a game that's thrown out starts afresh, unless it was won, finished or had
     else => {}
   }
 
-  expected = if last_move == "none" { Casefile(office) } else { copy file }
+  expected = copy file
   file.throw_out()
   expect Casefile.restore(json.encode(file), office) == expected
   expect Casefile.is_intact(json.encode(file), office) == true

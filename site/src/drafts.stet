@@ -10,12 +10,10 @@ pub type Turn = Int where 0 <= it <= 3
 pub data Drafts { called: Turn, forms: List<Form> } where forms.size == 4
 pub Drafts is Json
 
-fn key_of(address: Address) -> Text { "drafts-{address.code()}" }
-
 // Each tab has drafts of its own, so that a form never changes under the hand that's about to send
 // it. A new tab starts with those that were changed last.
 pub helper kept_drafts(address: Address, first_forms: List<Form>) {
-  live name = key_of(address)
+  live name = "drafts-{address.code()}"
   live untouched = Drafts { called: 0, forms: first_forms }
 
   // If storage is full, the player is told when they send a form, and not at every tick.
@@ -29,9 +27,4 @@ pub helper kept_drafts(address: Address, first_forms: List<Form>) {
     @in_tab.set(@value)
     @in_browser.set(@value)
   }
-}
-
-pub fn forget(address: Address) {
-  _ = Storage.set(:session, key_of(address), none)
-  _ = Storage.set(:local, key_of(address), none)
 }

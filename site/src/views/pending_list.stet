@@ -21,7 +21,7 @@ pub view PendingList(present: Address, on.close) {
     skip if running
 
     question = "Throw out {address.title()}?"
-    detail = "Your forms and map there will be gone. If you've won there or bought a correction, the office keeps them on file, off this list."
+    detail = "It leaves this list until your next move there. Your game is kept, and its link still opens it."
     if not await dialog.confirm(question, detail, "Throw it out", "Keep it", is_destructive: true) {
       return
     }

@@ -261,27 +261,33 @@ test "the question says that the game is kept, and that its link still opens it"
   ]
 }
 
-test "an office that was thrown out starts afresh, and is listed again after a move" {
+test "whichever save is thrown out, its office opens as it would have, and a move lists it again" {
   set_time_limit(3m)
   tab = open_game("/?office=parish-2")
   tab.click("Cake")
   tab.store(:local, "casefile-parish-2", save_of([Form(), vicars_form()]), is_heard: false)
-  today: Text? = each(none, some(save_of([Form()], map: "[]")), some("damaged"))
+  cases: List<(Text?, Int, Int)> = [
+    (none, 2, 0),
+    (save_of([Form()], map: "[]"), 1, 1),
+    ("damaged", 2, 1),
+  ]
+  (today, forms, messages) = each(cases)
   go_to(tab, "parish-4")
   tab.store(:unsent, "casefile-parish-2", today, is_heard: false)
   throw_out(tab, "Parish Office No. 2")
-  expect listed(tab) == [nothing] and tab.stored(:local, "casefile-parish-2") is none
+  expect listed(tab) == [nothing] and tab.stored(:local, "casefile-parish-2") is not none
 
   go_to(tab, "parish-2")
-  expect tab.count(css(".ledger .copy, .toast")) == 0 and tab.is_checked("Grass")
+  expect tab.count(css(".ledger .copy")) == forms and tab.is_checked("Cake")
+  expect tab.count(css(".toast")) == messages
   other = open_game("/?office=parish-4")
   expect listed(other) == [nothing]
   send(tab, form_with([:vicar]))
-  expect verdict(tab) == "No. 1: returned by Waterworks."
-  expect listed(other) == ["Parish Office No. 2, 1 form sent"]
+  expect verdict(tab) == "No. {forms + 1}: returned by Waterworks."
+  expect listed(other) == ["Parish Office No. 2, {forms + 1} forms sent"]
 }
 
-test "a tab that has the game open doesn't bring it back, whether or not it hears" {
+test "a tab that has the game open keeps it, and lists it again by a move, whether or not it hears" {
   set_time_limit(3m)
   tab = open_game("/?office=parish-2")
   for form in [Form(), vicars_form()] { send(tab, form) }
@@ -290,15 +296,17 @@ test "a tab that has the game open doesn't bring it back, whether or not it hear
   other.store(:unsent, "casefile-parish-2", tab.stored(:unsent, "casefile-parish-2"))
   throw_out(other, "Parish Office No. 2")
   if is_heard {
-    expect tab.count(css(".ledger .copy")) == 0 and listed(other) == [nothing]
+    expect tab.count(css(".ledger .copy")) == 2 and listed(other) == [nothing]
   } else {
     marked = other.stored(:unsent, "casefile-parish-2")
     tab.store(:unsent, "casefile-parish-2", marked, is_heard: false)
   }
 
   send(tab, form_with([:vicar]))
-  expect verdict(tab) == "No. 1: returned by Waterworks."
+  expect verdict(tab) == "No. 3: returned by Waterworks."
     and tab.count(css(".toast[data-kind=warning]")) == 0
+  go_to(tab, "parish-4")
+  expect listed(tab) == ["Parish Office No. 2, 3 forms sent"]
 }
 
 test "throwing out changes no winner's score, and sells no correction twice" {
