@@ -1,7 +1,7 @@
 import random
 import test_tabs { BrowserTab, css }
 import ./form { Answer, Form }
-import ./playing { call, open_game, reload_game, wait_for_office }
+import ./playing { call, go_to, open_game, reload_game, wait_for_office }
 
 with test_tabs
 
@@ -28,15 +28,19 @@ fn ticked(tab: BrowserTab) -> List<Answer> {
   Answer.all.filter(answer => labels.has(answer.label))
 }
 
+fn called(tab: BrowserTab) -> Text {
+  tab.texts(css(".applicants [aria-selected=true] strong")).join("")
+}
+
 // Who is at the counter, and then what each applicant's form says.
 fn all_forms(tab: BrowserTab) -> (Text, List<List<Answer>>) {
-  called = tab.texts(css(".applicants [aria-selected=true] strong")).join("")
+  at_counter = called(tab)
   forms = names.map(name => {
     call(tab, name)
     ticked(tab)
   })
 
-  (called, forms)
+  (at_counter, forms)
 }
 
 // The forms are read in a twin that stays put, since reading them might itself save them.
@@ -76,12 +80,47 @@ test "each of two tabs keeps its own form through a reload" {
   expect ticked(second) == Form().amended([:vicar]).answers
 }
 
+fn leave_and_go_back(tab: BrowserTab) {
+  go_to(tab, "town-12")
+  tab.back()
+  wait_for_office(tab)
+}
+
+test "a tab keeps the form and applicant that it started with, though it never changed them" {
+  set_time_limit(2m)
+  first = open_game("/?office=parish-2")
+  for label in ["Vicar", "Cake"] { first.click(label) }
+  second = open_game("/?office=parish-2")
+  started_with = Form().amended([:vicar, :cake]).answers
+  expect ticked(second) == started_with
+
+  first.click("Admiral")
+  reload_game(second)
+  expect ticked(second) == started_with
+  expect ticked(open_game("/?office=parish-2")) == Form().amended([:admiral, :cake]).answers
+
+  call(first, "Miss Leaven")
+  leave_and_go_back(second)
+  expect called(second) == "Yourself" and ticked(second) == started_with
+}
+
+test "a tab keeps the untouched form that it started with" {
+  set_time_limit(2m)
+  (first, second) = (open_game("/?office=parish-2"), open_game("/?office=parish-2"))
+  first.click("Vicar")
+  reload_game(second)
+  expect ticked(second) == Form().answers
+  expect ticked(open_game("/?office=parish-2")) == Form().amended([:vicar]).answers
+  leave_and_go_back(second)
+  expect ticked(second) == Form().answers
+}
+
 test "saved drafts that can't be read give way to the last form that was sent" {
   tab = open_game("/")
   tab.click("Cake")
   tab.click("Submit form")
-  (called, count) = each((4, 4), (3, 3))
-  damaged = "\{\"called\":{called},\"forms\":{json.encode(List.filled(count, Form()))}}"
+  (turn, count) = each((4, 4), (3, 3))
+  damaged = "\{\"called\":{turn},\"forms\":{json.encode(List.filled(count, Form()))}}"
   tab.store(:session, "drafts-parish-2", damaged)
   tab.store(:local, "drafts-parish-2", damaged)
   reload_game(tab)

@@ -21,6 +21,11 @@ pub fn reload_game(tab: BrowserTab) {
   wait_for_office(tab)
 }
 
+pub fn go_to(tab: BrowserTab, code: Str) {
+  tab.visit("/?office={code}")
+  wait_for_office(tab)
+}
+
 pub fn fill_in(tab: BrowserTab, form: Form) {
   for answer in form.answers {
     if not tab.is_checked(answer.label) { tab.click(answer.label) }

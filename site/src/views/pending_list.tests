@@ -2,7 +2,7 @@ import json
 import test_tabs { BrowserTab, TabStorageArea, css }
 import ../form { Form, every_form }
 import ../playing {
-  buy_correction, clerk_says, fees_paid, fill_in, open_game, pencil_in, reload_game, send, verdict,
+  buy_correction, clerk_says, fees_paid, fill_in, go_to, open_game, pencil_in, reload_game, send, verdict,
   wait_for_office,
 }
 import ../samples { admirals_form, bakers_form, form_with, vicars_attempt, vicars_form }
@@ -10,11 +10,6 @@ import ../samples { admirals_form, bakers_form, form_with, vicars_attempt, vicar
 with test_tabs
 
 const nothing = "Nothing is pending elsewhere."
-
-fn go_to(tab: BrowserTab, code: Str) {
-  tab.visit("/?office={code}")
-  wait_for_office(tab)
-}
 
 fn send_untouched_at(tab: BrowserTab, codes: [Str]) {
   for code in codes {
