@@ -1,7 +1,7 @@
 import random
 import test_tabs { BrowserTab, css }
 import ./form { Answer, Form }
-import ./playing { call, go_to, open_game, reload_game, wait_for_office }
+import ./playing { call, go_to, open_game, reload_game, throw_out, wait_for_office }
 
 with test_tabs
 
@@ -113,6 +113,65 @@ test "a tab keeps the untouched form that it started with" {
   expect ticked(open_game("/?office=parish-2")) == Form().amended([:vicar]).answers
   leave_and_go_back(second)
   expect ticked(second) == Form().answers
+}
+
+// What a tab has shown: who is at its counter, and the form of each applicant who has been there.
+data Seen { called: Text, forms: Map<Text, List<Answer>> = Map() }
+
+fn Seen.note(edit self, tab: BrowserTab) {
+  @called = called(tab)
+  @forms[@called] = ticked(tab)
+}
+
+fn Seen.is_kept_by(self, tab: BrowserTab) -> Bool {
+  called(tab) == @called and ticked(tab) == (@forms.get(@called) else ticked(tab))
+}
+
+test "whatever is done in three tabs, a form or an applicant only changes where it's pressed" {
+  set_time_limit(3m)
+  var rng = random.new(each(0..4))
+  var tabs = List.filled_by(3, _ => open_game("/?office=parish-2"))
+  var last_changed = Seen { called: "Yourself" }
+  last_changed.note(tabs[0])
+  var seen = List.filled(3, last_changed)
+  tabs[0].click("Mute")
+
+  for _ in 0..24 {
+    at = rng.below(3)
+    tab = tabs[at]
+    match rng.below(8) {
+      0 | 1 => {
+        label = Answer.all[rng.below(Answer.all.size)].label
+        if tab.is_disabled(label) or tab.is_checked(label) { continue }
+        tab.click(label)
+        seen[at].note(tab)
+        last_changed = seen[at]
+      }
+      2 => {
+        others = names.filter(name => name != seen[at].called)
+        seen[at].called = others[rng.below(others.size)]
+        call(tab, seen[at].called)
+        expect seen[at].is_kept_by(tab)
+        seen[at].note(tab)
+        last_changed = seen[at]
+      }
+      3 | 4 => reload_game(tab)
+      5 => leave_and_go_back(tab)
+      6 => {
+        tab.click("Submit form")
+        go_to(tab, "parish-4")
+        throw_out(tab, "Parish Office No. 2")
+        go_to(tab, "parish-2")
+      }
+      else => {
+        tab.close()
+        tabs[at] = open_game("/?office=parish-2")
+        seen[at] = last_changed
+      }
+    }
+
+    for index, open in tabs { expect seen[index].is_kept_by(open) }
+  }
 }
 
 test "saved drafts that can't be read give way to the last form that was sent" {

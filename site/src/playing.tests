@@ -71,3 +71,15 @@ pub fn fees_paid(tab: BrowserTab) -> List<u8> {
   file = json.try_decode<Casefile>(saved) else panic("the page saves a game that can be read")
   file.receipts.map(receipt => receipt.fee)
 }
+
+pub fn open_list(tab: BrowserTab) {
+  tab.click(css(".masthead .office"))
+  tab.click("Pending applications")
+}
+
+pub fn throw_out(tab: BrowserTab, title: Str) {
+  open_list(tab)
+  tab.click("Throw out {title}")
+  tab.click("Throw it out")
+  tab.click("Close")
+}

@@ -2,7 +2,7 @@ import json
 import test_tabs { BrowserTab, TabStorageArea, css }
 import ../form { Form, every_form }
 import ../playing {
-  buy_correction, clerk_says, fees_paid, fill_in, go_to, open_game, pencil_in, reload_game, send, verdict,
+  buy_correction, clerk_says, fees_paid, fill_in, go_to, open_game, open_list, pencil_in, throw_out, reload_game, send, verdict,
   wait_for_office,
 }
 import ../samples { admirals_form, bakers_form, form_with, vicars_attempt, vicars_form }
@@ -16,11 +16,6 @@ fn send_untouched_at(tab: BrowserTab, codes: [Str]) {
     go_to(tab, code)
     tab.click("Submit form")
   }
-}
-
-fn open_list(tab: BrowserTab) {
-  tab.click(css(".masthead .office"))
-  tab.click("Pending applications")
 }
 
 // What the open list says, which is its lines or else that there are none.
@@ -148,13 +143,6 @@ test "a key that no office would open isn't listed" {
   }
 
   expect listed(tab) == ["Parish Office No. 2, 1 form sent"]
-}
-
-fn throw_out(tab: BrowserTab, title: Str) {
-  open_list(tab)
-  tab.click("Throw out {title}")
-  tab.click("Throw it out")
-  tab.click("Close")
 }
 
 // Everything that's stored, apart from what has this office's code in its key.
