@@ -48,6 +48,14 @@ Three things must always hold.
 - Throwing out one office leaves every other as it was.
 - Throwing out loses nothing from a game, and never changes its score.
 
+## Saving
+
+- A tab that opens an office for the first time starts with the unsent forms and the applicant that were changed last, in any tab. From then on they're its own, through a reload or Back, whether or not you change them there. A crash can undo the last minute of changes to them.
+
+One thing must always hold.
+
+- One tab never changes another's unsent forms.
+
 ## The rules that it keeps
 
 The rules in this first list are proved, apart from the parts that say otherwise. They all share three gaps, which are only tested:
@@ -86,7 +94,7 @@ These are only tested. For the first two, the tests try 18 offices, and the slow
 - The generator's search ends, and its offices are as the notes describe them. No two desks share a name, a desk reads one or two fields, an objecting desk reads its own, a wave passes one to three desks, and just the last two clients need one.
 - An address always gives the same office, down to its regulations and its clients' names and particulars. Links and saved games rely on that, so each is compared with a fingerprint of what was first published. That's done in native code, and the page tests read back parish-2 and town-12 from the page's JavaScript.
 - A game that an earlier version saved still loads, with no corrections, and two tabs share one game.
-- Your sent forms, your corrections and your map outlast a crash, and unsent forms outlast a reload or a closed tab.
+- Your sent forms, your corrections and your map outlast a crash, and unsent forms outlast a reload or a closed tab. One tab never changes another's.
 - The regulations are only opened when you ask, after winning or giving up.
 - While an office opens, the page shows its title and a notice, and goes on responding. That goes for a link, a reload, a new office, Back and Forward. An office that you leave meanwhile never takes over the page, and hasn't been played. The notice is an ARIA alert, and hasn't been tried with a screen reader.
 - You're never shown one office's clients, stamps or saved game under another's name. The compiler checks that a game shows no plain toast, which would follow you to the next office.
@@ -122,7 +130,7 @@ These are only tested. For the first two, the tests try 18 offices, and the slow
 - A desk either objects or waves. A wave leaves no mark, and a desk that's skipped can't wave.
 - You're told which desks there are, and one field that each objecting desk reads.
 - The generator also removes a desk that forms do reach, if it never changes a stamp.
-- Each tab has its own unsent forms, and a new tab starts with those that were changed last. A crash can undo the last minute of changes to them.
+- When another tab reads the regulations, this one goes to the ending too, which has no clients, and shows your own form.
 - A toast that names a client goes when you leave their office.
 - You've played an office once you've sent it a form, changed its map or given up. If you've played all 999 of a size, a "new" one is any of the others.
 - A saved game that can't be read is started afresh. If it can, but its map has the wrong desks, a desk of the wrong kind, or a wave that isn't of one to three desks, only the map is. You're told which, until you dismiss the message or leave, and again at each visit until a move has saved over the damage.

@@ -22,6 +22,9 @@ pub helper kept_drafts(address: Address, first_forms: List<Form>) {
 
   pub var value = @in_tab.found else @in_browser.value
 
+  // Once a tab has shown these they're its own, whether or not they're changed here.
+  task keep_in_tab { @in_tab.set(@value) }
+
   pub fn change(make_change: pure fn(edit Drafts)) {
     make_change(edit @value)
     @in_tab.set(@value)

@@ -1,7 +1,9 @@
 import random
 import test_tabs { BrowserTab, css }
+import ./casefile { Casefile }
 import ./form { Answer, Form }
 import ./playing { call, go_to, open_game, reload_game, throw_out, wait_for_office }
+import ./samples { sample_office }
 
 with test_tabs
 
@@ -134,7 +136,7 @@ test "whatever is done in three tabs, a form or an applicant only changes where 
   var last_changed = Seen { called: "Yourself" }
   last_changed.note(tabs[0])
   var seen = List.filled(3, last_changed)
-  tabs[0].click("Mute")
+  pending = json.encode(Casefile(sample_office()))
 
   for _ in 0..24 {
     at = rng.below(3)
@@ -158,8 +160,8 @@ test "whatever is done in three tabs, a form or an applicant only changes where 
       3 | 4 => reload_game(tab)
       5 => leave_and_go_back(tab)
       6 => {
-        tab.click("Submit form")
         go_to(tab, "parish-4")
+        tab.store(:unsent, "casefile-parish-2", pending)
         throw_out(tab, "Parish Office No. 2")
         go_to(tab, "parish-2")
       }
