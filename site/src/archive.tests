@@ -1,7 +1,10 @@
+import random
 import test_tabs { BrowserTab, css, wait }
-import ./form { Form }
-import ./playing { open_game, pencil_in, reload_game, send, verdict }
-import ./samples { form_with }
+import ./form { Answer, Form, every_form }
+import ./playing {
+  buy_correction, go_to, move_up, open_game, pencil_in, reload_game, send, verdict, wait_for_office,
+}
+import ./samples { form_with, vicars_attempt }
 
 with test_tabs
 
@@ -60,4 +63,63 @@ test "a form that isn't saved yet outlasts another tab's move, or its throwing t
   send(tab, form_with([:castle]))
   reload_game(tab)
   expect tab.texts(css(".total")) == ["{number + 1} forms sent"]
+}
+
+type Play = send | circle | wave | drag | buy | give_up
+
+// Each step changes the game in a way that no other does.
+fn play(tab: BrowserTab, kind: Play, step: Int) {
+  match kind {
+    :send => send(tab, every_form()[step])
+    :circle => pencil_in(tab, "Hats", [Answer.all[step].label])
+    :wave => tab.type("How far Loopholes waves", "3")
+    :drag => move_up(tab, "motives", 1)
+    :buy => {
+      tab.click("Copy form 1")
+      buy_correction(tab, 6)
+    }
+    :give_up => {
+      tab.click("Give up")
+      tab.click("Show me")
+    }
+  }
+}
+
+fn save(tab: BrowserTab) -> Text? { tab.stored(:unsent, "casefile-parish-2") }
+
+fn game_shown(tab: BrowserTab) -> List<Text> { tab.texts(css("main")) }
+
+// The twin always has room. In the first session, the other tab never has.
+test "whatever the move, either the whole game is saved or there's one warning that it isn't" {
+  set_time_limit(3m)
+  session = each(0..3)
+  var rng = random.new(session)
+  (tab, twin) = (open_game("/?office=parish-2"), open_game("/?office=parish-2", browser: "twin"))
+  for player in [tab, twin] { send(player, vicars_attempt()) }
+  tab.set_storage_full(true)
+  for player in [tab, twin] { player.click("Mute") }
+
+  var kinds: List<Play> = [:send, :send, :circle, :circle, :wave, :drag, :buy]
+  rng.shuffle(edit kinds)
+  for step, kind in kinds + [Play.give_up] {
+    is_full = session == 0 or rng.below(3) > 0
+    tab.set_storage_full(is_full)
+    for player in [tab, twin] { play(player, kind, step) }
+    expect game_shown(tab) == game_shown(twin) and (save(tab) == save(twin)) == not is_full
+    expect warnings(tab) == if is_full { [not_saved] } else { [] }
+    if is_full and rng.below(2) == 0 { dismiss(tab) }
+  }
+}
+
+test "the warning is the only one, and doesn't follow the player to another office" {
+  set_time_limit(2m)
+  tab = open_game("/?office=parish-4")
+  tab.set_storage_full(true)
+  go_to(tab, "parish-2")
+  send(tab, Form())
+  expect warnings(tab) == [not_saved]
+  tab.click("Parish Office No. 2")
+  tab.click("New Parish Office (tiresome)")
+  wait_for_office(tab)
+  expect warnings(tab) == []
 }

@@ -2,8 +2,8 @@ import json
 import test_tabs { BrowserTab, TabStorageArea, css }
 import ../form { Form, every_form }
 import ../playing {
-  buy_correction, clerk_says, fees_paid, fill_in, go_to, open_game, open_list, pencil_in, throw_out, reload_game, send, verdict,
-  wait_for_office,
+  buy_correction, clerk_says, fees_paid, fill_in, go_to, open_game, open_list, pencil_in, throw_out,
+  reload_game, send, verdict, wait_for_office,
 }
 import ../samples { admirals_form, bakers_form, form_with, vicars_attempt, vicars_form }
 
