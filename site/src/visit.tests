@@ -3,18 +3,20 @@ import test_tabs { BrowserTab, TabStorageArea, css, wait }
 import ./form { Answer }
 import ./mapping { blank_map }
 import ./playing {
-  buy_correction, clerk_says, fees_paid, move_up, send, open_game, pencil_in, reload_game, verdict,
-  wait_for_office,
+  buy_correction, clerk_says, fees_paid, go_to, move_up, send, open_game, pencil_in, reload_game,
+  verdict, wait_for_office,
 }
 import ./procedure { Desk }
 import ./samples { objector, sample_office, vicars_attempt, vicars_form, waver }
 
 with test_tabs
 
+// The save is stored from another office, since a tab would keep any unsent forms that it had
+// shown.
 fn open_with_saved(text: Str, area: TabStorageArea = :unsent) -> BrowserTab {
-  tab = open_game("/")
+  tab = open_game("/?office=parish-4")
   tab.store(area, "casefile-parish-2", text, is_heard: false)
-  reload_game(tab)
+  go_to(tab, "parish-2")
   tab
 }
 
