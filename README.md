@@ -40,7 +40,7 @@ Three things must always hold.
 - The list has each office that you've played and whose regulations you haven't read, apart from the one that you're at. Parish Offices come first, then Town Halls, then Ministries, each by number. Pressing a line takes you there. The arrows, Home and End move among the lines.
 - A line counts the forms that its office would open with, from today's save or else the first version's. A game that can't be read at all is left out. The list never waits for an office to open.
 - "Throw out" asks you to confirm, and then takes that office off the list, in every tab, until you next make a move there.
-- A game that you throw out is kept whole, won or not, and so are its unsent forms. Its link still opens it, and a tab that has it open carries on. A move is sending a form, changing the map, buying a correction or reading the regulations. Ticking an answer isn't one.
+- A game that you throw out is kept whole, won or not, and so are its unsent forms. Its link still opens it, and a tab that has it open carries on.
 
 Three things must always hold.
 
@@ -50,10 +50,16 @@ Three things must always hold.
 
 ## Saving
 
+- A move is sending a new form, changing the map, buying a correction or reading the regulations. Each one saves the whole game. Ticking an answer isn't a move.
+- If the browser won't save a move, you can play on. Each such move brings a warning, in place of the last, that reloading or leaving will lose those moves. It stays until you dismiss it, leave, or make a move that's saved.
+- Moves that aren't saved yet come after any that another tab saves meanwhile. So they count for nothing if that tab reads the regulations.
+- There's no warning for what isn't a move: a tick, muting, or which office you were at last.
 - A tab that opens an office for the first time starts with the unsent forms and the applicant that were changed last, in any tab. From then on they're its own, through a reload or Back, whether or not you change them there. A crash can undo the last minute of changes to them.
 
-One thing must always hold.
+Three things must always hold.
 
+- No move loses a sent form.
+- You're told of every move that isn't saved.
 - One tab never changes another's unsent forms.
 
 ## The rules that it keeps
@@ -73,6 +79,7 @@ Here are the rules.
 - **A client's form keeps all their particulars,** which are the answers that they won't change. Those never clash, and every other answer is yours to choose (`clients.stet`). No form suits two clients (`office.stet`).
 - **A client's permit is the first approved form that you sent with all their particulars.** You've won once all three have one, and not before. Your score is the number of the form that earned the last, plus your fees (`casefile.stet`).
 - **No form is counted twice, and no move loses a sent form or a desk's card.** Once you've read the regulations, no move changes your sent forms, your map or your fees (`casefile.stet`).
+- **A form that's waiting to be saved stays in your game,** and displaces none that another tab has saved, unless the regulations were read first (`moves.stet`). That each move is kept until it's saved is only tested.
 - **Circling an answer changes that one guess, and no other** (`mapping.stet`). That a dragged card lands where you drop it, and leaves your circles alone, isn't proved.
 - **A correction never misleads.** The clerk can correct any returned form that has a client's particulars, and picks the change described under Corrections. It keeps those particulars, and leaves exactly as many answers to change as he says. So following his corrections ends in approval (`correction.stet`).
 - **You pay once for a correction, and only for one that's on offer.** The fee is halved if your map explains every stamp, and is never more than the fee that you agreed to. No move changes a fee that you've paid, or your score once you've won (`casefile.stet`). The amounts, and that you're asked first, are only tested.
@@ -95,6 +102,7 @@ These are only tested. For the first two, the tests try 18 offices, and the slow
 - An address always gives the same office, down to its regulations and its clients' names and particulars. Links and saved games rely on that, so each is compared with a fingerprint of what was first published. That's done in native code, and the page tests read back parish-2 and town-12 from the page's JavaScript.
 - A game that an earlier version saved still loads, with no corrections, and two tabs share one game.
 - Your sent forms, your corrections and your map outlast a crash, and unsent forms outlast a reload or a closed tab. One tab never changes another's.
+- You're warned of every move that isn't saved, one notice at a time. Once there's room, the next move saves them all.
 - The regulations are only opened when you ask, after winning or giving up.
 - While an office opens, the page shows its title and a notice, and goes on responding. That goes for a link, a reload, a new office, Back and Forward. An office that you leave meanwhile never takes over the page, and hasn't been played. The notice is an ARIA alert, and hasn't been tried with a screen reader.
 - You're never shown one office's clients, stamps or saved game under another's name. The compiler checks that a game shows no plain toast, which would follow you to the next office.
@@ -138,6 +146,6 @@ These are only tested. For the first two, the tests try 18 offices, and the slow
 
 ## The code
 
-In site/src, the rules are in `form`, `procedure`, `pruning`, `drafting`, `clients`, `office`, `correction`, `casefile`, `mapping`, `disclosure` and `pending`, which have no vars or views. `visit` opens an office and has its game's state, which `archive` and `drafts` keep in the browser. views/ has the page's parts, and art/ has the drawings.
+In site/src, the rules are in `form`, `procedure`, `pruning`, `drafting`, `clients`, `office`, `correction`, `casefile`, `moves`, `mapping`, `disclosure` and `pending`, which have no vars or views. `visit` opens an office and has its game's state, which `archive` and `drafts` keep in the browser. views/ has the page's parts, and art/ has the drawings.
 
 The page uses Stet's look, data table, sortable list, icons, tabs, menus, dialogs, toasts and tooltips. It leaves two parts that might have fitted. The combobox's MultiSelect could pick a desk's answers, but a small copy of the form shows which of them share a field, and that's what a guess means. The shortcuts widget would have had one command, and Enter already submits a form. The pending list isn't a data table, since each line is one sentence and their order is fixed. Its keys are those of the list_keys widget.

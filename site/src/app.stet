@@ -34,7 +34,7 @@ claim never uses casefile.Casefile.throw_out except [archive.throw_out]
 // Most of this office's objections read a single field, which makes it a kind one to learn on.
 const first_office = Address { level: :parish, number: 2 }
 
-live last_visited = storage.slot("last-office", first_office.code())
+live last_visited = storage.slot("last-office", first_office.code(), shows_notice: false)
 live requested = Address.parse(router.query("office") else "")
 
 // The address always comes to name the office, so that each tab keeps its own and Back works.

@@ -4,6 +4,7 @@ import json
 import page { StorageArea }
 import storage
 import ./casefile { Casefile, Loss }
+import ./moves { Move, after_moves }
 import ./office { Address, Office }
 import ./pending { Saves }
 
@@ -18,7 +19,17 @@ pub helper saved_game(address: Address, office: Office) {
   live latest =
     storage.slot(@name, @earlier.value, from_text: Casefile.restore(_, office), area: :unsent)
 
-  pub live file = @latest.value
+  // A slot that has failed to save stops following other tabs, so `latest` is only ever read.
+  live writer = storage.slot(
+    @name,
+    Casefile(office),
+    from_text: Casefile.restore(_, office),
+    area: :unsent,
+    shows_notice: false,
+  )
+
+  pub var unsaved: List<Move> = []
+  pub live file = after_moves(@latest.value, @unsaved, office)
 
   // These read the same two saves, to find whether each is intact. Like the slots above, one that
   // has found something keeps it, even if its save can't be read later on.
@@ -38,10 +49,23 @@ pub helper saved_game(address: Address, office: Office) {
   var saved_over: Loss? = none
   pub live loss = if @damage is none { @saved_over } else { @damage }
 
-  pub fn change<R: Owned>(make_change: pure fn(edit Casefile) -> R) -> R {
+  // Saves the whole game, if the browser will. Returns whether the move changed anything.
+  pub fn make(move: Move) -> Bool {
+    @latest.read_again()
     @latest_check.read_again()
     @saved_over = @loss
-    @latest.change(make_change)
+
+    before = @file
+    @unsaved.push(move)
+    after = @file
+    if after != @latest.value {
+      @writer.set(after)
+      if @writer.has_failed { return after != before }
+      @latest.read_again()
+    }
+
+    @unsaved = []
+    after != before
   }
 }
 

@@ -65,6 +65,23 @@ test "a form that isn't saved yet outlasts another tab's move, or its throwing t
   expect tab.texts(css(".total")) == ["{number + 1} forms sent"]
 }
 
+test "sending the same form again warns again, and saves it once there's room" {
+  set_time_limit(2m)
+  tab = open_game("/?office=parish-2")
+  tab.set_storage_full(true)
+  for _ in 0..2 {
+    send(tab, Form())
+    expect warnings(tab) == [not_saved]
+    dismiss(tab)
+  }
+
+  tab.set_storage_full(false)
+  send(tab, Form())
+  expect warnings(tab) == []
+  reload_game(tab)
+  expect verdict(tab) == "No. 1: returned by Trades."
+}
+
 type Play = send | circle | wave | drag | buy | give_up
 
 // Each step changes the game in a way that no other does.

@@ -3,7 +3,7 @@ import browser
 import storage
 import ./procedure { Stamp }
 
-live preference = storage.slot("has-sound", true)
+live preference = storage.slot("has-sound", true, shows_notice: false)
 pub live is_on = @preference.value
 
 // A browser allows sound only after a click or a key press, so this is made for the first stamp.

@@ -77,6 +77,14 @@ pub helper visit(sealed: SealedOffice) {
     _ = await toasts.show_with_button(wording.loss(loss), "Noted", kind: :warning, duration: 0s)
   }
 
+  // Each move that isn't saved takes down the last one's warning, and puts up its own.
+  task report_unsaved_moves {
+    run while not @saved.unsaved.is_empty()
+    restart on @saved.unsaved.size
+
+    _ = await toasts.show_with_button(wording.not_saved, "Noted", kind: :warning, duration: 0s)
+  }
+
   pub fn call_applicant(index: Turn) { @drafts.change(it => it.called = index) }
 
   pub fn tick(answer: Answer) {
@@ -98,7 +106,7 @@ pub helper visit(sealed: SealedOffice) {
   pub fn submit() {
     submitted = @form
     waiting = [1, 2, 3].filter(index => not has_permit(index))
-    @saved.change(it => it.submit(submitted))
+    _ = @saved.make(:submit(submitted))
 
     served = waiting.first_where(index => has_permit(index)) else return
     if @forms_to_win is none {
@@ -118,8 +126,7 @@ pub helper visit(sealed: SealedOffice) {
       await dialog.confirm("Buy a correction for {shown}?", detail, "Pay {shown}", "Not now")
     if not is_sure { return }
 
-    (here, level) = (@office, @address.level)
-    is_bought = @saved.change(it => it.buy_correction(here, level, returned, shown))
+    is_bought = @saved.make(:buy_correction(@address.level, returned, shown))
     if not is_bought {
       remark("Your file has changed in another tab, so nothing was charged.", :info)
     }
@@ -127,16 +134,16 @@ pub helper visit(sealed: SealedOffice) {
 
   pub fn read_regulations() {
     replace_draft(0, @form)
-    @saved.change(it => it.close())
+    _ = @saved.make(:close)
   }
 
   pub fn mark_answer(department: Department, answer: Answer, is_marked: Bool) {
-    @saved.change(it => it.mark_answer(department, answer, is_marked))
+    _ = @saved.make(:mark_answer(department, answer, is_marked))
   }
 
   pub fn set_wave(department: Department, count: u8) {
-    @saved.change(it => it.set_wave(department, count))
+    _ = @saved.make(:set_wave(department, count))
   }
 
-  pub fn move_desk(move: sortable.Move<Department>) { @saved.change(it => it.move_desk(move)) }
+  pub fn move_desk(move: sortable.Move<Department>) { _ = @saved.make(:move_desk(move)) }
 }

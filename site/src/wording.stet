@@ -75,6 +75,8 @@ pub table loss(lost: Loss) -> Str {
   :whole_file  => "Your file at this office couldn't be read, so a new one has been opened."
 }
 
+pub const not_saved = "Your latest moves aren't saved, because the browser wouldn't store them. Reloading or leaving this office will lose them."
+
 pub table duty(of: Duty) -> Text {
   :objects           => "objects to"
   :waves_past(1)     => "waves past the next desk for"
