@@ -62,6 +62,11 @@ Three things must always hold.
 - You're told of every move that isn't saved.
 - One tab never changes another's unsent forms.
 
+The owner has accepted two limits.
+
+- An older version can harm today's saves if it's loaded *after* today's, as in a rollback. It does so at its next move in that game, without a word. The version before corrections drops them and their fees, one from before the list puts a thrown-out game back on it, and the one that started thrown-out games afresh saves over them. A tab that was already open when today's version arrived does none of that. Its own move is lost instead, with a notice that it couldn't be saved, so reload it.
+- If two tabs send a form in the same millisecond, one of the forms may be lost, without a word.
+
 ## The rules that it keeps
 
 The rules in this first list are proved, apart from the parts that say otherwise. They all share three gaps, which are only tested:
@@ -130,7 +135,6 @@ These are only tested. For the first two, the tests try 18 offices, and the slow
 - A correction that you've bought stays on its form after that client's permit, and at the ending.
 - An office that you threw out still counts as played, so a "new" one is never that one while there's another.
 - Throwing out needn't make room in storage, and there needn't be a menu while an office is at lunch.
-- A tab that's still running the version before corrections drops them from the save at its next move. Their fees go with them.
 
 ## Where the brief was silent
 
