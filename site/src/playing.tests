@@ -1,6 +1,6 @@
 // Steps that the page tests share.
 import json
-import test_tabs { BrowserTab, becomes_true, css, open_tab, role }
+import test_tabs { BrowserTab, becomes_true, css, open_tab, role, wait }
 import ./casefile { Casefile }
 import ./form { Form }
 import ./samples { admirals_form, bakers_form, vicars_form }
@@ -82,4 +82,14 @@ pub fn throw_out(tab: BrowserTab, title: Str) {
   tab.click("Throw out {title}")
   tab.click("Throw it out")
   tab.click("Close")
+}
+
+pub fn is_in_window(tab: BrowserTab, target: Str, height: Int) -> Bool {
+  box = tab.bounding_box(target)
+  box.y >= 0.0 and box.y + box.height <= F64(height)
+}
+
+pub fn scroll_page(tab: BrowserTab, distance: F64) {
+  tab.scroll_by(css("html"), 0.0, distance)
+  wait(1s)
 }

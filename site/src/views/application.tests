@@ -2,8 +2,8 @@ import test_tabs { BrowserTab, css }
 import ../form { Answer, every_form }
 import ../office { Address, Office }
 import ../procedure { stamp }
-import ../playing { call, fill_in, open_game, reload_game, send, verdict }
-import ../samples { form_with, vicars_form }
+import ../playing { call, fill_in, is_in_window, open_game, reload_game, send, verdict }
+import ../samples { form_with, vicars_attempt, vicars_form }
 
 with test_tabs
 
@@ -174,4 +174,34 @@ test "the stamp never covers the form's title, at the counter or at the ending" 
   }
 
   expect covered == []
+}
+
+// How many rows of answers are wholly in the window, and clear of the form's foot.
+fn rows_in_sight(tab: BrowserTab, height: Int) -> Int {
+  limit = min(F64(height), tab.bounding_box(css(".foot")).y)
+  rows = tab.bounding_boxes(css(".application .question"))
+  rows.count(row => row.y >= 0.0 and row.y + row.height <= limit + 0.1)
+}
+
+// A window of at least 1280 by 720 shows the whole form. No other shows Submit without a row.
+fn opens_well(tab: BrowserTab, width: Int, height: Int) -> Bool {
+  if width >= 1280 and height >= 720 {
+    rows_in_sight(tab, height) == 8 and is_in_window(tab, "Submit form", height)
+  } else {
+    rows_in_sight(tab, height) > 0 or tab.bounding_box("Submit form").y >= F64(height)
+  }
+}
+
+test "Submit hides no row on opening, and the clerk's offer is in sight with it" {
+  set_time_limit(3m)
+  (width, height) =
+    each((1280, 720), (1280, 800), (1440, 820), (1920, 950), (320, 568), (360, 640), (375, 553))
+  tab = open_game("/?office=parish-2")
+  tab.resize(width, height)
+  reload_game(tab)
+  expect opens_well(tab, width, height)
+  send(tab, vicars_attempt())
+  for target in ["Submit form", "Buy a correction for 6"] {
+    expect is_in_window(tab, target, height)
+  }
 }

@@ -1,7 +1,7 @@
 import test_tabs { BrowserTab, css, role, wait }
 import ../form { Field, Form }
 import ../playing {
-  buy_correction, call, clerk_says, fees_paid, fill_in, open_game, pencil_in, reload_game, send,
+  buy_correction, call, clerk_says, fees_paid, fill_in, is_in_window, open_game, pencil_in, reload_game, scroll_page, send,
   verdict, wait_for_office,
 }
 import ../samples { form_with, vicars_attempt, vicars_form }
@@ -226,16 +226,6 @@ test "a double click on Make the change doesn't send the form" {
   wait(1s)
   tab.double_click("Make the change")
   expect verdict(tab) == "Not yet submitted."
-}
-
-fn is_in_window(tab: BrowserTab, target: Str, height: Int) -> Bool {
-  box = tab.bounding_box(target)
-  box.y >= 0.0 and box.y + box.height <= F64(height)
-}
-
-fn scroll_page(tab: BrowserTab, distance: F64) {
-  tab.scroll_by(css("html"), 0.0, distance)
-  wait(1s)
 }
 
 test "the clerk's offer and correction are in sight with no more scrolling" {
