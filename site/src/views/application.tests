@@ -2,7 +2,9 @@ import test_tabs { BrowserTab, css }
 import ../form { Answer, every_form }
 import ../office { Address, Office }
 import ../procedure { stamp }
-import ../playing { call, fill_in, is_in_window, open_game, reload_game, send, verdict }
+import ../playing {
+  call, fill_in, is_in_window, open_game, reload_game, send, verdict, win_in_four,
+}
 import ../samples { form_with, vicars_attempt, vicars_form }
 
 with test_tabs
@@ -204,4 +206,36 @@ test "Submit hides no row on opening, and the clerk's offer is in sight with it"
   for target in ["Submit form", "Buy a correction for 6"] {
     expect is_in_window(tab, target, height)
   }
+}
+
+const small_heights = List.filled_by(20, at => 280 + at * 31)
+
+// Each of these but the first is just over a round number, where the styles may change.
+const large_heights = [720] + List.filled_by(22, at => 721 + at * 10)
+
+// A client's plea and a winner's banner both take room from the form.
+test "in any window, the form opens well, and the clerk is in sight if any of Submit is" {
+  set_time_limit(4m)
+  tab = open_game("/?office=parish-2")
+  match each("new", "client", "won") {
+    "client" => {
+      call(tab, "Adm. Keel")
+      tab.click("Submit form")
+    }
+    "won" => win_in_four(tab)
+    else => {}
+  }
+
+  reload_game(tab)
+  var faulty = List<(Int, Int)>()
+  for width in [320, 375, 441, 920, 1259, 1280, 1920] {
+    for height in if width < 1280 { small_heights } else { large_heights } {
+      tab.resize(width, height)
+      shows_submit = tab.bounding_box("Submit form").y < F64(height)
+      hides_clerk = shows_submit and not is_in_window(tab, css(".clerk"), height)
+      if hides_clerk or not opens_well(tab, width, height) { faulty.push((width, height)) }
+    }
+  }
+
+  expect faulty == []
 }
