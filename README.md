@@ -115,6 +115,7 @@ These are only tested. For the first two, the tests try 18 offices, and the slow
 - The large stamp is the form's own, and is clear of its title. A permit's picture shows the form that earned it.
 - At the ending, the corridor scrolls to the goose and her door, at any width from 320, and the page stays put. Only putting a client's form on the counter moves the page, to bring the corridor into sight.
 - A correction can be bought and made by keyboard, and read from 320 pixels wide. The clerk's words are in an ARIA status, which hasn't been tried with a screen reader.
+- At the usual font size, a window of at least 1280 by 720 opens with all eight rows clear of Submit. A smaller one keeps Submit out of sight until a whole row is showing above it.
 - The clerk is in sight whenever Submit is, in windows from 280 pixels high, and hides no answer from the keyboard or the pointer.
 - The pending list keeps up with other tabs, and works by keyboard and from 320 pixels wide. With 300 games of 40 forms, it opens within two seconds.
 - A game that's thrown out stays so through a reload or a crash, and a tab that has it open doesn't list it again without a move. If the browser won't save, the game stays and the list says so.

@@ -100,11 +100,15 @@ body {
   .choice { flex-direction: column; line-height: 1; }
 }
 
-/* The whole form fits a small laptop's window. */
-@media (min-width: 921px) and (max-height: 790px) {
-  :root { --font-size: 15px; font-size: 90%; }
+/* The whole form fits a laptop's window, even below a winner's banner. As the window gets lower, the
+   rows close up, then the rest of the form does (application.css), and then the type is smaller. */
+@media (min-width: 921px) and (max-height: 920px) {
   .question { padding-block: 0.05rem; }
   .choice { padding-block: 0.08rem; }
+}
+
+@media (min-width: 921px) and (max-height: 790px) {
+  :root { --font-size: 15px; font-size: 90%; }
 }
 
 /* At the bottom of a phone, a toast would cover the form's button. */

@@ -1,4 +1,5 @@
-.application { display: flex; flex-direction: column; gap: 0; }
+/* --foot-room is at least the height of the foot, whatever the clerk has to say. */
+.application { --foot-room: 8.5rem; display: flex; flex-direction: column; gap: 0; }
 
 /* The title wraps before it reaches the stamp. */
 h2 { max-width: 60%; }
@@ -45,11 +46,13 @@ h2 { max-width: 60%; }
 
 /* The button, the verdict and the clerk stay in sight in a window that's shorter than the form. */
 .foot { margin-bottom: -0.6rem; background: var(--paper); }
-.foot:has(#submit-form) { position: sticky; bottom: 0; margin-top: -100vh; }
+.foot.pinned:has(#submit-form) { position: sticky; bottom: 0; }
 
-/* The two margins cancel out. They let the foot rise above the top of the form, where it would
-   otherwise stop, with Submit in a very short window and the clerk below it. */
-.question:has(+ .foot #submit-form) { margin-bottom: 100vh; }
+/* A jump to Submit brings the clerk with it, so that it doesn't move again as the foot is pinned. */
+.foot:not(.pinned) #submit-form { scroll-margin-bottom: var(--foot-room); }
+
+/* This marks how far down the window has to reach, for the foot to fit below the first row. */
+.room-for-foot { position: relative; top: var(--foot-room); }
 
 .counter {
   display: flex;
@@ -64,14 +67,14 @@ h2 { max-width: 60%; }
 .verdict { margin: 0; font: 0.82rem/1.25 var(--typewriter); }
 
 /* An answer that gets the focus is scrolled clear of the foot. */
-.choice input { scroll-margin-bottom: 8.5rem; }
+.choice input { scroll-margin-bottom: var(--foot-room); }
 
-/* The whole form still fits a small laptop's window, with the clerk below it. */
-@media (min-width: 921px) and (max-height: 720px) {
+/* The whole form still fits a laptop's window, with the clerk below it. */
+@media (min-width: 921px) and (max-height: 850px) {
+  .application { --foot-room: 6rem; }
   .attachment { margin-bottom: 0.1rem; }
   .plea { min-height: 2.6em; padding-bottom: 0.1rem; }
   .choice :global(.pictogram) { width: 1.35rem; height: 1.35rem; }
   .counter { padding-block: 0.25rem; }
   .counter button { height: 2.2rem; }
-  .choice input { scroll-margin-bottom: 6rem; }
 }

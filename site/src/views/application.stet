@@ -1,5 +1,6 @@
 // The form on the counter. It shows a stamp whenever these very answers have been sent, and for
 // any answers at all once the regulations have been read.
+import browser
 import icons { Icon }
 import ../art/likeness { Likeness }
 import ../art/props { Pictogram }
@@ -15,6 +16,10 @@ pub view Application(game: visit) {
   // The stamp is keyed by this, so that it comes down again on a form that's sent twice.
   var presses = 0
 
+  // Submit with no answers above it would make the form look complete. So until the first row is
+  // clear of the foot, that stays out of sight at the form's end.
+  var has_room_for_foot = false
+
   live number = game.file.number_of(game.form)
   live verdict = game.known.stamp_of(game.form)
   live change = game.known.correction_of(game.form)?.change
@@ -23,6 +28,15 @@ pub view Application(game: visit) {
     game.submit()
     if @verdict is some(stamp) { sound.play(stamp) }
     @presses += 1
+  }
+
+  // The margin makes a mark that has been scrolled off the top of the window count as reached.
+  fn watch_room(mark: HTMLElement) {
+    observer = IntersectionObserver(
+      entries => for entry in entries { @has_room_for_foot = entry.is_intersecting },
+      root_margin: "100000px 0px 0px",
+    )
+    observer.observe(mark)
   }
 
   <form class="paper application" aria-label="Application" on.submit={submit()}>
@@ -40,8 +54,11 @@ pub view Application(game: visit) {
         change={@change}
         on.tick={game.tick(value)}
       />
+      if field is :occupation {
+        <div class="room-for-foot" on.mount={watch_room(element)}></div>
+      }
     }
-    <div class="foot">
+    <div class="foot" class.pinned={@has_room_for_foot}>
       <div class="counter">
         <p class="verdict" role="status">
           match (@verdict, @number) {

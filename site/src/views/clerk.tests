@@ -1,8 +1,8 @@
 import test_tabs { BrowserTab, css, role, wait }
 import ../form { Field, Form }
 import ../playing {
-  buy_correction, call, clerk_says, fees_paid, fill_in, is_in_window, open_game, pencil_in, reload_game, scroll_page, send,
-  verdict, wait_for_office,
+  buy_correction, call, clerk_says, fees_paid, fill_in, is_in_window, open_game, pencil_in,
+  reload_game, scroll_page, send, verdict, wait_for_office,
 }
 import ../samples { form_with, vicars_attempt, vicars_form }
 
@@ -248,12 +248,16 @@ test "wherever the page is scrolled to, the clerk is in sight if Submit is" {
   for (width, height) in [(1366, 650), (1000, 650), (320, 700), (667, 280)] {
     tab.resize(width, height)
     scroll_page(tab, -5000.0)
-    expect is_in_window(tab, "Submit form", height)
+    var shows_submit = List<Bool>()
     for _ in 0..12 {
-      expect is_in_window(tab, css(".clerk"), height)
-        or not is_in_window(tab, "Submit form", height)
+      is_shown = is_in_window(tab, "Submit form", height)
+      expect is_in_window(tab, css(".clerk"), height) or not is_shown
+      shows_submit.push(is_shown)
       scroll_page(tab, 90.0)
     }
+
+    // The lowest window opens with no row of answers, so there Submit has to be scrolled to.
+    expect shows_submit[0] == (height > 280) and shows_submit.has(true)
   }
 }
 

@@ -15,3 +15,8 @@ nav { display: flex; flex-wrap: wrap; gap: 0.1rem; }
 .tool:hover { background: #ffffff1f; }
 .tool:focus-visible { outline-color: var(--brass); }
 .office { color: var(--brass); font-weight: 700; }
+
+/* The buttons take one line of a phone, which leaves more of it for the form. */
+@media (max-width: 374px) {
+  .tool { padding-inline: 0.35rem; }
+}
