@@ -63,7 +63,7 @@ class Browser:
         return json.loads(message)
 
     def evaluate(self, expression):
-        reply = self.call("Runtime.evaluate", expression=expression, returnByValue=True)
+        reply = self.call("Runtime.evaluate", expression=expression, returnByValue=True, awaitPromise=True)
         return reply["result"].get("value")
 
     def wait_for(self, selector):
