@@ -16,7 +16,7 @@ It's written in Stet, whose pages are experimental. It has only been tried in Ch
     stet run --watch      # serves it at the address that it prints
     stet prove            # proves the claims
     stet test             # runs the tests, many of them in Chromium
-    stet test --scripts   # also kills, slows and listens to a real Chromium (needs Python 3)
+    stet test --scripts   # also kills, slows and listens to a real Chromium, and enlarges its font (needs Python 3)
     slow/every_office.sh  # checks all 2,997 offices, in about five minutes
     stet release          # writes the site to site/dist
 
@@ -117,6 +117,7 @@ These are only tested. For the first two, the tests try 18 offices, and the slow
 - A correction can be bought and made by keyboard, and read from 320 pixels wide. The clerk's words are in an ARIA status, which hasn't been tried with a screen reader.
 - At the usual font size, a window of at least 1280 by 720 opens with all eight rows clear of Submit. A smaller one keeps Submit out of sight until a whole row is showing above it.
 - The clerk is in sight whenever Submit is, in windows from 280 pixels high, and hides no answer from the keyboard or the pointer.
+- With the browser's font at 16 to 24 pixels, and from 320 pixels wide, all of the page can be read and used, and its text follows that font. Nothing scrolls sideways but the ending's corridor. The script tries each screen in 38 windows.
 - The pending list keeps up with other tabs, and works by keyboard and from 320 pixels wide. With 300 games of 40 forms, it opens within two seconds.
 - A game that's thrown out stays so through a reload or a crash, and a tab that has it open doesn't list it again without a move. If the browser won't save, the game stays and the list says so.
 - A muted game makes no sound. The script counts the sounds that start, and doesn't check what they sound like.

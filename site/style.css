@@ -2,13 +2,16 @@
 
 @palette { color: #27493f; gray: warm }
 
+/* Lengths are in rems, and media queries in ems, so that the layout follows the browser's font. At
+   24 pixels, the narrowest phone is just over 13em wide. */
+
 /* The page is paper on a green leather desk, by day and by night. */
 :root {
   color-scheme: light;
   --font-sans: "Iowan Old Style", "Palatino Linotype", Palatino, Georgia, "Liberation Serif", serif;
   --font-heading: var(--font-sans);
   --typewriter: "American Typewriter", "Courier New", "Liberation Mono", monospace;
-  --font-size: 16px;
+  --font-size: 1rem;
   --radius: 3px;
   --leather: #223d35;
   --paper: #faf3e1;
@@ -88,7 +91,7 @@ body {
 .choice:has(:checked) { border-color: var(--blue-ink); color: var(--blue-ink); background: var(--bright-paper); }
 .choice:has(:focus-visible) { outline: 2px solid var(--ink); outline-offset: 1px; }
 
-@media (max-width: 440px) {
+@media (width <= 27.5em) {
   .paper { padding-inline: 0.6rem; }
   .question { grid-template-columns: 4.9rem repeat(3, minmax(0, 1fr)); gap: 0; }
   .question .caption { font-size: 0.64rem; }
@@ -96,24 +99,42 @@ body {
 }
 
 /* On the narrowest phones, there's no room for a word beside its picture. */
-@media (max-width: 374px) {
+@media (width < 23.4em) {
   .choice { flex-direction: column; line-height: 1; }
+}
+
+/* With a large font there's no room for a field's name beside its answers, either. */
+@media (width < 20em) {
+  .paper { padding-inline: 0.4rem; }
+  .paper > header { flex-wrap: wrap; row-gap: 0; }
+  .question { grid-template-columns: repeat(3, minmax(0, 1fr)); }
+  .question .caption { grid-column: 1 / -1; }
+  .choice { padding-inline: 0; }
+  dialog { max-width: calc(100% - 0.8rem); }
+  [role="menuitem"] { height: auto; white-space: normal; }
 }
 
 /* The whole form fits a laptop's window, even below a winner's banner. As the window gets lower, the
    rows close up, then the rest of the form does (application.css), and then the type is smaller. */
-@media (min-width: 921px) and (max-height: 920px) {
+@media (width > 57.5em) and (height <= 57.5em) {
   .question { padding-block: 0.05rem; }
   .choice { padding-block: 0.08rem; }
 }
 
-@media (min-width: 921px) and (max-height: 790px) {
-  :root { --font-size: 15px; font-size: 90%; }
+@media (width > 57.5em) and (height <= 49.4em) {
+  /* This takes a tenth off the usual 16 pixels, and nothing off a font of 18 or more. */
+  :root { --font-size: max(15px, 1rem); font-size: clamp(90%, 200% - 17.6px, 100%); }
 }
 
 /* At the bottom of a phone, a toast would cover the form's button. */
-@media (max-width: 920px) {
+@media (width <= 57.5em) {
   .toasts { --toasts-inset: 0.5rem 0.5rem auto auto; }
+}
+
+/* On a phone, a toast's buttons would leave its words a narrow column. */
+@media (width <= 27.5em) {
+  .toast { flex-wrap: wrap; justify-content: end; }
+  .toast:has(button + button) > span { flex-basis: 100%; }
 }
 
 /* Forced colors would draw every answer's transparent ring. */

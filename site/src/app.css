@@ -36,12 +36,14 @@ main.debrief { grid-template-columns: 26.5rem minmax(0, 1fr); grid-template-rows
 
 .form-panel { margin: 0; padding: 0; }
 
-@media (max-width: 1259px) {
+@media (width < 78.75em) {
   .papers { grid-template-columns: repeat(2, minmax(0, 1fr)); }
-  .form-panel { position: sticky; top: 0.5rem; grid-row: span 2; align-self: start; }
+
+  /* A form that's taller than the window scrolls until its last row shows. */
+  .form-panel { position: sticky; top: min(0.5rem, 100dvh - 44rem); grid-row: span 2; align-self: start; }
 }
 
-@media (max-width: 920px) {
+@media (width <= 57.5em) {
   .papers, main.debrief { grid-template-columns: minmax(0, 1fr); }
   .debrief .form-panel { grid-area: auto; }
   .form-panel { position: static; }

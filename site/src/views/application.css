@@ -70,11 +70,17 @@ h2 { max-width: 60%; }
 .choice input { scroll-margin-bottom: var(--foot-room); }
 
 /* The whole form still fits a laptop's window, with the clerk below it. */
-@media (min-width: 921px) and (max-height: 850px) {
+@media (width > 57.5em) and (height <= 53.15em) {
   .application { --foot-room: 6rem; }
   .attachment { margin-bottom: 0.1rem; }
   .plea { min-height: 2.6em; padding-bottom: 0.1rem; }
   .choice :global(.pictogram) { width: 1.35rem; height: 1.35rem; }
   .counter { padding-block: 0.25rem; }
   .counter button { height: 2.2rem; }
+}
+
+@media (width < 20em) {
+  .application { --foot-room: 10rem; }
+  .counter { gap: 0.3rem; min-height: 3.7rem; padding-block: 0.25rem; }
+  .counter button { width: min-content; padding-inline: 0.6rem; line-height: 1; white-space: normal; }
 }

@@ -17,6 +17,6 @@ nav { display: flex; flex-wrap: wrap; gap: 0.1rem; }
 .office { color: var(--brass); font-weight: 700; }
 
 /* The buttons take one line of a phone, which leaves more of it for the form. */
-@media (max-width: 374px) {
+@media (width < 23.4em) {
   .tool { padding-inline: 0.35rem; }
 }

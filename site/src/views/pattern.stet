@@ -11,8 +11,7 @@ pub view Pattern(pattern: [Answer]) {
       <span class="alternatives">
         for at, answer in group key answer {
           if at > 0 { <em>" or "</em> }
-          <Pictogram answer={answer}/>
-          {answer.label}
+          <span class="alternative"><Pictogram answer={answer}/>{answer.label}</span>
         }
       </span>
     }
