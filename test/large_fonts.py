@@ -10,7 +10,7 @@ FIND_FAULTS = """
     async function find_faults(root) {
         const settle = () => new Promise((done, fail) => {
             requestAnimationFrame(() => setTimeout(done));
-            setTimeout(() => fail({message: "the page drew no frame"}), 20000);
+            setTimeout(() => fail(`no frame was drawn, in a tab that's ${document.visibilityState}`), 20000);
         });
         const shows = part => part.checkVisibility({visibilityProperty: true}) && part.clientWidth != 1
             && !part.parentElement?.closest("svg, select, .sr-only");
@@ -72,7 +72,9 @@ def faults_in(browser, windows, root=".page"):
     for font, width, height in windows:
         browser.call("Page.setFontSizes", fontSizes={"standard": font})
         browser.call("Emulation.setDeviceMetricsOverride", width=width, height=height, deviceScaleFactor=1, mobile=False)
-        if (faults := browser.evaluate(f"find_faults({root!r})")) != []:
+        faults = browser.evaluate(f"find_faults({root!r}).catch(String)")
+        assert isinstance(faults, list), faults
+        if faults:
             found[font, width, height] = faults
     return found
 
