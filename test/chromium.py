@@ -30,7 +30,7 @@ class Browser:
         named = os.environ.get("CHROME") or os.environ.get("CHROME_PATH")
         program = named or next(filter(shutil.which, names))
         flags = ["--headless", "--disable-background-networking", "--remote-debugging-pipe"]
-        flags.append("--window-size=1400,1000")
+        flags += ["--window-size=1400,1000", "--disable-gpu"]
         if os.geteuid() == 0:
             flags.append("--no-sandbox")  # Chromium's own sandbox doesn't support root.
 
@@ -50,8 +50,15 @@ class Browser:
         command = {"id": 1, "method": method, "params": params, **self.session}
         self.process.stdin.write(json.dumps(command).encode() + b"\0")
         self.process.stdin.flush()
-        while "id" not in (message := self.receive()):
-            pass
+
+        # If Chromium never answers, killing it fails the test, which would otherwise hang.
+        watchdog = threading.Timer(60, os.killpg, [self.process.pid, signal.SIGKILL])
+        watchdog.start()
+        try:
+            while "id" not in (message := self.receive()):
+                pass
+        finally:
+            watchdog.cancel()
         return message["result"]
 
     def receive(self):
