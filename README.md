@@ -50,7 +50,7 @@ Three things must always hold.
 
 ## Saving
 
-- A move is sending a new form, changing the map, buying a correction or reading the regulations. Each one saves the whole game. Ticking an answer isn't a move.
+- A move is sending a new form, changing the map, buying a correction or reading the regulations. Each one saves the whole game. Ticking an answer isn't a move, and nor is sending a form that's already saved.
 - If the browser won't save a move, you can play on. Each such move brings a warning, in place of the last, that reloading or leaving will lose those moves. It stays until you dismiss it, leave, or make a move that's saved.
 - Moves that aren't saved yet come after any that another tab saves meanwhile. So they count for nothing if that tab reads the regulations.
 - There's no warning for what isn't a move: a tick, muting, or which office you were at last.
@@ -64,7 +64,7 @@ Three things must always hold.
 
 The owner has accepted two limits.
 
-- An older version can harm today's saves if it's loaded *after* today's, as in a rollback. It does so at its next move in that game, without a word. The version before corrections drops them and their fees, one from before the list puts a thrown-out game back on it, and the one that started thrown-out games afresh saves over them. A tab that was already open when today's version arrived does none of that. Its own move is lost instead, with a notice that it couldn't be saved, so reload it.
+- An older version can harm today's saves if it's loaded *after* today's, as in a rollback. It does so at its next move in that game, without a word. The version before corrections drops them and their fees, one from before the list puts a thrown-out game back on it, and the one that started thrown-out games afresh saves over them. A tab that was already open when today's version arrived does none of that. Where it would have, its own move is lost instead, with a notice that it couldn't be saved, so reload it.
 - If two tabs send a form in the same millisecond, one of the forms may be lost, without a word.
 
 ## The rules that it keeps
@@ -84,7 +84,7 @@ Here are the rules.
 - **A client's form keeps all their particulars,** which are the answers that they won't change. Those never clash, and every other answer is yours to choose (`clients.stet`). No form suits two clients (`office.stet`).
 - **A client's permit is the first approved form that you sent with all their particulars.** You've won once all three have one, and not before. Your score is the number of the form that earned the last, plus your fees (`casefile.stet`).
 - **No form is counted twice, and no move loses a sent form or a desk's card.** Once you've read the regulations, no move changes your sent forms, your map or your fees (`casefile.stet`).
-- **A form that's waiting to be saved stays in your game,** and displaces none that another tab has saved, unless the regulations were read first (`moves.stet`). That each move is kept until it's saved is only tested.
+- **A form that's waiting to be saved stays in your game,** and displaces none that another tab has saved, unless the regulations were read first (`moves.stet`). That each move is kept until it's saved, and what becomes of a waiting correction or change to the map, are only tested.
 - **Circling an answer changes that one guess, and no other** (`mapping.stet`). That a dragged card lands where you drop it, and leaves your circles alone, isn't proved.
 - **A correction never misleads.** The clerk can correct any returned form that has a client's particulars, and picks the change described under Corrections. It keeps those particulars, and leaves exactly as many answers to change as he says. So following his corrections ends in approval (`correction.stet`).
 - **You pay once for a correction, and only for one that's on offer.** The fee is halved if your map explains every stamp, and is never more than the fee that you agreed to. No move changes a fee that you've paid, or your score once you've won (`casefile.stet`). The amounts, and that you're asked first, are only tested.
@@ -117,7 +117,7 @@ These are only tested. For the first two, the tests try 18 offices, and the slow
 - A correction can be bought and made by keyboard, and read from 320 pixels wide. The clerk's words are in an ARIA status, which hasn't been tried with a screen reader.
 - At the usual font size, a window of at least 1280 by 720 opens with all eight rows clear of Submit. A smaller one keeps Submit out of sight until a whole row is showing above it.
 - The clerk is in sight whenever Submit is, in windows from 280 pixels high, and hides no answer from the keyboard or the pointer.
-- With the browser's font at 16 to 24 pixels, and from 320 pixels wide, all of the page can be read and used, and its text follows that font. Nothing scrolls sideways but the ending's corridor. The script tries each screen in 38 windows.
+- With the browser's font at 16 to 24 pixels, and from 320 pixels wide, all of the page can be read and used, and its text follows that font. The page never scrolls sideways, though the ending's corridor does. A script tries twelve screens in 38 windows each.
 - The pending list keeps up with other tabs, and works by keyboard and from 320 pixels wide. With 300 games of 40 forms, it opens within two seconds.
 - A game that's thrown out stays so through a reload or a crash, and a tab that has it open doesn't list it again without a move. If the browser won't save, the game stays and the list says so.
 - A muted game makes no sound. The script counts the sounds that start, and doesn't check what they sound like.
