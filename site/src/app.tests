@@ -2,7 +2,9 @@ import json
 import test_tabs { TabStorageArea, becomes_true, css, role, wait }
 import ./casefile { Casefile }
 import ./form { every_form }
-import ./playing { open_game, pencil_in, reload_game, verdict, wait_for_office, win_in_four }
+import ./playing {
+  ask_for_new, give_up, open_game, pencil_in, reload_game, verdict, wait_for_office, win_in_four,
+}
 import ./samples { sample_office }
 
 with test_tabs
@@ -11,8 +13,7 @@ test "each office keeps its own game, and the page reopens at the last one" {
   tab = open_game("/")
   expect tab.address() == "/?office=parish-2"
   tab.click("Submit form")
-  tab.click("Parish Office No. 2")
-  tab.click("New Town Hall (obstructive)")
+  ask_for_new(tab, :town)
   wait_for_office(tab)
   expect tab.address().starts_with("/?office=town-")
   expect verdict(tab) == "Not yet submitted." and tab.count(css(".desk")) >= 8
@@ -43,8 +44,7 @@ test "a link gives the office that was published" {
   expect tab.texts(css(".who small"))[1..]
     == ["Baker, Slate, Cake", "Admiral, Placid, Apples", "Vicar, Gloomy, Pond, Apples"]
 
-  tab.click("Give up")
-  tab.click("Show me")
+  give_up(tab)
   expect tab.texts(css(".nameplate")).join(" ")
     == "Waterworks Conduct Loopholes Hats Motives Rations Feathers Precedents Trades Permits"
   expect tab.texts(css(".truth")) == [
@@ -69,8 +69,7 @@ test "a link to no office says so, and opens another" {
 test "going back while asked about giving up closes neither office" {
   set_time_limit(2m)
   tab = open_game("/")
-  tab.click("Parish Office No. 2")
-  tab.click("New Parish Office (tiresome)")
+  ask_for_new(tab, :parish)
   wait_for_office(tab)
   tab.click("Give up")
   tab.back()
@@ -83,8 +82,7 @@ test "going back while asked about giving up closes neither office" {
 
 test "a finished game leads on to a new one" {
   tab = open_game("/")
-  tab.click("Give up")
-  tab.click("Show me")
+  give_up(tab)
   tab.click("Ministry")
   wait_for_office(tab)
   expect tab.address().starts_with("/?office=ministry-") and tab.is_visible("Submit form")
@@ -105,8 +103,7 @@ test "a new office isn't one whose game is over" {
     tab.click("Parish Office")
     wait_for_office(tab)
   } else {
-    tab.click("Parish Office No. 2")
-    tab.click("New Parish Office (tiresome)")
+    ask_for_new(tab, :parish)
     wait_for_office(tab)
   }
 

@@ -2,7 +2,8 @@ import random
 import test_tabs { BrowserTab, css, wait }
 import ./form { Answer, Form, every_form }
 import ./playing {
-  buy_correction, go_to, move_up, open_game, pencil_in, reload_game, send, verdict, wait_for_office,
+  ask_for_new, buy_correction, give_up, go_to, move_up, open_game, pencil_in, reload_game, send,
+  verdict, wait_for_office,
 }
 import ./samples { form_with, vicars_attempt }
 
@@ -95,10 +96,7 @@ fn play(tab: BrowserTab, kind: Play, step: Int) {
       tab.click("Copy form 1")
       buy_correction(tab, 6)
     }
-    :give_up => {
-      tab.click("Give up")
-      tab.click("Show me")
-    }
+    :give_up => give_up(tab)
   }
 }
 
@@ -135,8 +133,7 @@ test "the warning is the only one, and doesn't follow the player to another offi
   go_to(tab, "parish-2")
   send(tab, Form())
   expect warnings(tab) == [not_saved]
-  tab.click("Parish Office No. 2")
-  tab.click("New Parish Office (tiresome)")
+  ask_for_new(tab, :parish)
   wait_for_office(tab)
   expect warnings(tab) == []
 }

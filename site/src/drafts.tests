@@ -2,7 +2,7 @@ import random
 import test_tabs { BrowserTab, css }
 import ./casefile { Casefile }
 import ./form { Answer, Form }
-import ./playing { call, go_to, open_game, reload_game, throw_out, wait_for_office }
+import ./playing { ask_for_new, call, go_to, open_game, reload_game, throw_out, wait_for_office }
 import ./samples { sample_office }
 
 with test_tabs
@@ -56,8 +56,7 @@ test "however a player leaves, they come back to the forms that they left" {
   match seed % 3 {
     0 => reload_game(tab)
     1 => {
-      tab.click("Parish Office No. 2")
-      tab.click("New Town Hall (obstructive)")
+      ask_for_new(tab, :town)
       wait_for_office(tab)
       expect ticked(tab) == Form().answers
       tab.click("Music")

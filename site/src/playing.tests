@@ -2,6 +2,7 @@
 import json
 import test_tabs { BrowserTab, becomes_true, css, open_tab, role, wait }
 import ./casefile { Casefile }
+import ./drafting { Level }
 import ./form { Form }
 import ./samples { admirals_form, bakers_form, vicars_form }
 
@@ -24,6 +25,16 @@ pub fn reload_game(tab: BrowserTab) {
 pub fn go_to(tab: BrowserTab, code: Str) {
   tab.visit("/?office={code}")
   wait_for_office(tab)
+}
+
+// This doesn't wait for the office to open.
+pub fn ask_for_new(tab: BrowserTab, level: Level) {
+  tab.click(css(".masthead .office"))
+  tab.click(match level {
+    :parish => "New Parish Office (tiresome)"
+    :town => "New Town Hall (obstructive)"
+    :ministry => "New Ministry (Kafkaesque)"
+  })
 }
 
 pub fn fill_in(tab: BrowserTab, form: Form) {
@@ -56,6 +67,15 @@ pub fn move_up(tab: BrowserTab, department: Str, places: Int) {
 
 pub fn win_in_four(tab: BrowserTab) {
   for form in [Form(), vicars_form(), bakers_form(), admirals_form()] { send(tab, form) }
+}
+
+pub fn give_up(tab: BrowserTab) {
+  tab.click("Give up")
+  tab.click("Show me")
+}
+
+pub fn permit_holders(tab: BrowserTab) -> List<Text> {
+  tab.texts(css("[role=tab]:has(.granted) strong"))
 }
 
 pub fn clerk_says(tab: BrowserTab) -> Text { tab.texts(css(".clerk [role=status]")).join("") }

@@ -3,8 +3,8 @@ import test_tabs { BrowserTab, TabStorageArea, css, wait }
 import ./form { Answer }
 import ./mapping { blank_map }
 import ./playing {
-  buy_correction, clerk_says, fees_paid, go_to, move_up, send, open_game, pencil_in, reload_game,
-  verdict, wait_for_office,
+  ask_for_new, buy_correction, clerk_says, fees_paid, give_up, go_to, move_up, open_game, pencil_in,
+  permit_holders, reload_game, send, verdict, wait_for_office,
 }
 import ./procedure { Desk }
 import ./samples { objector, sample_office, vicars_attempt, vicars_form, waver }
@@ -79,8 +79,7 @@ test "the new map can be drawn on, and outlasts a visit to an office with other 
   set_time_limit(2m)
   tab = open_with_saved(saved_game([]))
   pencil_in(tab, "Trades", ["Baker"])
-  tab.click("Parish Office No. 2")
-  tab.click("New Town Hall (obstructive)")
+  ask_for_new(tab, :town)
   wait_for_office(tab)
   tab.back()
   wait_for_office(tab)
@@ -126,7 +125,7 @@ test "a player is told when only their map is replaced" {
   expect messages(tab) == [map_message]
   expect cards(tab) == blank_cards and tab.count(css(".map .pattern")) == 0
   expect verdict(tab) == "No. 1: approved!"
-  expect tab.texts(css("[role=tab]:has(.granted) strong")) == ["Yourself", "Canon Bell"]
+  expect permit_holders(tab) == ["Yourself", "Canon Bell"]
 }
 
 test "a game from before corrections opens with none, and one that's bought outlasts a damaged map" {
@@ -209,12 +208,7 @@ test "the message stays until it's dismissed, or the player leaves that office" 
   tab.click("Submit form")
   wait(20s)
   expect messages(tab) == [file_message]
-  if each(true, false) {
-    tab.click("Noted")
-  } else {
-    tab.click("Parish Office No. 2")
-    tab.click("New Parish Office (tiresome)")
-  }
+  if each(true, false) { tab.click("Noted") } else { ask_for_new(tab, :parish) }
 
   expect messages(tab) == []
 }
@@ -236,10 +230,7 @@ test "all that a game shows comes back after a crash" {
   move_up(tab, "loopholes", 2)
   tab.type("How far Loopholes waves", "3")
   pencil_in(tab, "Loopholes", ["Eggs"])
-  if each(false, true) {
-    tab.click("Give up")
-    tab.click("Show me")
-  }
+  if each(false, true) { give_up(tab) }
 
   reload_game(tab)
   before = tab.screen()

@@ -3,7 +3,8 @@ import ../form { Answer, every_form }
 import ../office { Address, Office }
 import ../procedure { stamp }
 import ../playing {
-  call, fill_in, is_in_window, open_game, reload_game, send, verdict, win_in_four,
+  call, fill_in, give_up, is_in_window, open_game, permit_holders, reload_game, send, verdict,
+  win_in_four,
 }
 import ../samples { form_with, vicars_attempt, vicars_form }
 
@@ -33,7 +34,7 @@ test "a form comes back with the first objection alone, and only once it's sent"
   expect verdict(tab) == "No. 2: returned by Waterworks."
   send(tab, form_with([:vicar, :bucket]))
   expect verdict(tab) == "No. 3: approved!"
-  expect tab.texts(css("[role=tab]:has(.granted) strong")) == ["Yourself"]
+  expect permit_holders(tab) == ["Yourself"]
 }
 
 fn large_stamp(tab: BrowserTab) -> Text { tab.texts(css(".large-stamp text"))[1] }
@@ -56,10 +57,7 @@ test "the large stamp is the form's own, for every stamp, at the counter and at 
 
   tab = open_game("/?office=ministry-4")
   is_ending = each(false, true)
-  if is_ending {
-    tab.click("Give up")
-    tab.click("Show me")
-  }
+  if is_ending { give_up(tab) }
 
   for title, form in forms {
     if is_ending { fill_in(tab, form) } else { send(tab, form) }
@@ -87,7 +85,7 @@ test "a client's particulars are fixed, and each applicant keeps their own form"
 
   tab.click("Bucket")
   tab.click("Submit form")
-  expect tab.texts(css("[role=tab]:has(.granted) strong")) == ["Yourself", "Canon Bell"]
+  expect permit_holders(tab) == ["Yourself", "Canon Bell"]
   call(tab, "Yourself")
   expect tab.is_checked("Cake") and tab.is_checked("Pond") and not tab.is_disabled("Castle")
 }
@@ -163,10 +161,7 @@ test "the stamp never covers the form's title, at the counter or at the ending" 
   set_time_limit(2m)
   tab = open_game("/")
   tab.click("Submit form")
-  if each(false, true) {
-    tab.click("Give up")
-    tab.click("Show me")
-  }
+  if each(false, true) { give_up(tab) }
 
   var covered = List<Int>()
   for width in 320..1500 by 35 {

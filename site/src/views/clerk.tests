@@ -1,8 +1,8 @@
 import test_tabs { BrowserTab, css, role, wait }
 import ../form { Field, Form }
 import ../playing {
-  buy_correction, call, clerk_says, fees_paid, fill_in, is_in_window, open_game, pencil_in,
-  reload_game, scroll_page, send, verdict, wait_for_office,
+  ask_for_new, buy_correction, call, clerk_says, fees_paid, fill_in, give_up, is_in_window,
+  open_game, pencil_in, permit_holders, reload_game, scroll_page, send, verdict, wait_for_office,
 }
 import ../samples { form_with, vicars_attempt, vicars_form }
 
@@ -13,10 +13,6 @@ const half_fee = "Your map explains every stamp, so that's half price."
 const to_bathtub = "Change Pond to Bathtub, and it will be approved."
 
 fn buttons(tab: BrowserTab) -> List<Text> { tab.texts(css(".clerk button")) }
-
-fn permit_holders(tab: BrowserTab) -> List<Text> {
-  tab.texts(css("[role=tab]:has(.granted) strong"))
-}
 
 test "a client's returned form can be corrected, and the changed form still has to be sent" {
   set_time_limit(2m)
@@ -104,8 +100,7 @@ test "nothing is offered once the client has a permit, or the regulations have b
     send(tab, vicars_form())
     tab.click("Copy form 1")
   } else {
-    tab.click("Give up")
-    tab.click("Show me")
+    give_up(tab)
   }
 
   expect verdict(tab) == "No. 1: returned by Waterworks."
@@ -165,10 +160,7 @@ test "confirming costs nothing if another tab has bought it, won that permit or 
   meanwhile(tab, each(true, false), other => match move {
     "buy" => buy_correction(other, 6)
     "win" => send(other, vicars_form())
-    else => {
-      other.click("Give up")
-      other.click("Show me")
-    }
+    else => give_up(other)
   })
 
   tab.click("Pay 6")
@@ -193,8 +185,7 @@ test "leaving the office while asked to pay buys nothing" {
   set_time_limit(2m)
   tab = open_game("/?office=parish-2")
   send(tab, vicars_attempt())
-  tab.click("Parish Office No. 2")
-  tab.click("New Parish Office (tiresome)")
+  ask_for_new(tab, :parish)
   wait_for_office(tab)
   tab.back()
   wait_for_office(tab)

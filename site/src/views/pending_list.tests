@@ -2,8 +2,8 @@ import json
 import test_tabs { BrowserTab, TabStorageArea, css }
 import ../form { Form, every_form }
 import ../playing {
-  buy_correction, clerk_says, fees_paid, fill_in, go_to, open_game, open_list, pencil_in, throw_out,
-  reload_game, send, verdict, wait_for_office,
+  ask_for_new, buy_correction, clerk_says, fees_paid, fill_in, give_up, go_to, open_game, open_list,
+  pencil_in, permit_holders, reload_game, send, throw_out, verdict, wait_for_office,
 }
 import ../samples { admirals_form, bakers_form, form_with, vicars_attempt, vicars_form }
 
@@ -84,8 +84,7 @@ test "a game is pending until its regulations are read, even if it has been won"
   for form in [vicars_form(), bakers_form(), admirals_form()] { send(tab, form) }
   tab.click("Finish my map first")
   send_untouched_at(tab, ["town-12"])
-  tab.click("Give up")
-  tab.click("Show me")
+  give_up(tab)
   expect listed(tab) == ["Parish Office No. 2, 3 forms sent"]
 
   resume(tab, "Parish Office No. 2, 3 forms sent")
@@ -193,8 +192,7 @@ test "a game that's thrown out is kept whole, and is won with the score that it 
   for is_reloaded in [false, true] {
     if is_reloaded { reload_game(tab) }
     expect tab.texts(css(".total, .map .pattern")) == ["4 forms sent", "Crown"]
-    expect tab.texts(css("[role=tab]:has(.granted) strong"))
-      == ["Yourself", "Canon Bell", "Miss Leaven"]
+    expect permit_holders(tab) == ["Yourself", "Canon Bell", "Miss Leaven"]
     expect tab.count(css(".toast[data-kind=warning]")) == 0
   }
 
@@ -366,8 +364,7 @@ test "a new office isn't one that was thrown out" {
 
   throw_out(tab, "Parish Office No. 421")
   expect tab.stored_keys(:unsent).has("casefile-parish-421")
-  tab.click("Parish Office No. 2")
-  tab.click("New Parish Office (tiresome)")
+  ask_for_new(tab, :parish)
   expect tab.address() == "/?office=parish-1"
 }
 

@@ -3,8 +3,8 @@ import ../form { Form, every_form }
 import ../office { Address, Office }
 import ../procedure { Department, stamp }
 import ../playing {
-  buy_correction, clerk_says, fill_in, call, move_up, open_game, pencil_in, reload_game, send,
-  verdict, win_in_four,
+  buy_correction, call, clerk_says, fill_in, give_up, move_up, open_game, pencil_in, reload_game,
+  send, verdict, win_in_four,
 }
 import ../samples { form_with, vicars_attempt, vicars_form }
 
@@ -17,8 +17,7 @@ test "giving up asks first, and then shows the real desks in order" {
   expect tab.count(css(".truth")) == 0
 
   send(tab, vicars_form())
-  tab.click("Give up")
-  tab.click("Show me")
+  give_up(tab)
   expect tab.texts(css(".outcome")) == ["You gave up with 1 permit out of 3, after 1 form."]
   expect tab.texts(css(".permit strong")) == ["Canon Bell"]
   expect tab.texts(css(".comparison strong"))
@@ -36,8 +35,7 @@ test "giving up asks first, and then shows the real desks in order" {
 test "once the regulations are read, any form can be tried but none can be sent, in any tab" {
   (tab, other) = (open_game("/"), open_game("/"))
   call(tab, "Canon Bell")
-  tab.click("Give up")
-  tab.click("Show me")
+  give_up(tab)
   expect verdict(tab) == "This one would be returned by Waterworks."
   tab.click("Baker")
   expect verdict(tab) == "This one would be returned by Trades."
@@ -71,8 +69,7 @@ test "a tab that hasn't heard that the regulations were read can't improve the m
 test "the map is marked against every possible form" {
   tab = open_game("/")
   pencil_in(tab, "Trades", ["Baker", "Admiral", "Placid", "Gloomy"])
-  tab.click("Give up")
-  tab.click("Show me")
+  give_up(tab)
   expect tab.texts(css(".accuracy"))
     == ["Your map gives the right stamp for 3,504 of the 6,561 possible forms."]
   expect tab.texts(css(".guessed"))[..2]
@@ -93,8 +90,7 @@ test "a winner can send more forms for free, and then read the regulations" {
 // Seven doors are 137 apart, from 104 to 926, and the goose stands 66 short of one.
 test "the corridor shows the route of the form on the counter" {
   tab = open_game("/")
-  tab.click("Give up")
-  tab.click("Show me")
+  give_up(tab)
   expect tab.texts(css(".nameplate"))
     == ["Trades", "Loopholes", "Waterworks", "Hats", "Conduct", "Motives", "Permits"]
   expect tab.attribute(css(".arc"), "d") == "M0 60C0 4 411 4 411 56"
@@ -127,7 +123,8 @@ test "on a phone, the corridor follows the goose to the door where she stops" {
   set_time_limit(3m)
   tab = open_game("/?office=ministry-99")
   tab.resize(390, 800)
-  for label in ["Brown", "Apples", "Sentry", "Give up", "Show me"] { tab.click(label) }
+  for label in ["Brown", "Apples", "Sentry"] { tab.click(label) }
+  give_up(tab)
   wait(5s)
   expect shows_goose_at(tab, "Permits")
 
@@ -142,8 +139,7 @@ test "at any width, the goose is in view wherever she stops, and the page stays 
   desks = Office.at(address).desks
   tab = open_game("/?office={address.code()}")
   tab.set_frame_rate(10)
-  tab.click("Give up")
-  tab.click("Show me")
+  give_up(tab)
   for given, form in Map.of(every_form(), form => (stamp(desks, form), form)) {
     door: Text = if given is :approved { "Permits" } else { given.title() }
     tab.resize(320, 480)
@@ -165,8 +161,7 @@ test "the corridor can be scrolled away from the goose, until the form is next c
   set_time_limit(2m)
   tab = open_game("/")
   tab.resize(320, 800)
-  tab.click("Give up")
-  tab.click("Show me")
+  give_up(tab)
   tab.scroll_by(css(".regulations figure"), 2000.0, 0.0)
   wait(5s)
   expect is_in_corridor_view(tab, css(".corridor > g", showing: "Permits"))
@@ -179,8 +174,7 @@ test "the corridor can be scrolled away from the goose, until the form is next c
 test "no two doors of a corridor share a color" {
   set_time_limit(2m)
   tab = open_game("/?office=ministry-4")
-  tab.click("Give up")
-  tab.click("Show me")
+  give_up(tab)
   colors = Department.all.map(department => {
     tab.attribute(css(".nameplate", text: department.title), "fill")
   })
@@ -196,8 +190,7 @@ test "giving up counts the corrections, and shows what each waiting client shoul
   buy_correction(tab, 6)
   expect clerk_says(tab) == "Change Wagon to Castle, and it will be approved."
   expect tab.count(css(".remedy")) == 0
-  tab.click("Give up")
-  tab.click("Show me")
+  give_up(tab)
   outcome = "You gave up with 1 permit out of 3, after 2 forms and 1 correction."
   expect tab.texts(css(".outcome")) == [outcome]
   expect tab.texts(css(".remedy h3"))
@@ -228,8 +221,7 @@ test "a client's form at the ending starts from the last that was sent with thei
     send(tab, form)
   }
 
-  tab.click("Give up")
-  tab.click("Show me")
+  give_up(tab)
   expect tab.count(css(".remedy")) == 3
   expect remedy(tab, 1)
     == "Vicar, Wagon, White, Placid, Crown, Pond to Bathtub, Grass, Sentry to Eggs"
@@ -239,8 +231,7 @@ test "on a phone, each client's goose can be watched along the whole corridor" {
   set_time_limit(2m)
   tab = open_game("/?office=parish-2")
   tab.resize(320, 568)
-  tab.click("Give up")
-  tab.click("Show me")
+  give_up(tab)
   expect not tab.overflows_horizontally(css("html, .remedy"))
   for name in ["Miss Leaven", "Canon Bell"] {
     tab.press_in("Put {name}'s form on the counter", "enter")

@@ -1,7 +1,7 @@
 import random
 import test_tabs { BrowserTab, css, open_tab, role, wait }
 import ../office { Address, Office }
-import ../playing { call, open_game, send, verdict, wait_for_office }
+import ../playing { ask_for_new, call, open_game, send, verdict, wait_for_office }
 import ../samples { vicars_form }
 
 with test_tabs
@@ -14,11 +14,6 @@ fn expect_waiting_room(tab: BrowserTab) {
   notice = "Please wait. {address_of(tab).title()} is at lunch."
   expect tab.texts(css("h1, [role=alert]")) == ["Returned With Corrections", notice]
   expect tab.count(css(".office, .who, .application, .ledger, .map")) == 0
-}
-
-fn ask_for_new(tab: BrowserTab, kind: Str) {
-  tab.click(css(".masthead .office"))
-  tab.click("New {kind}")
 }
 
 test "the title and a notice are shown until the office is ready" {
@@ -43,7 +38,7 @@ test "every way to an office leads through its waiting room" {
   for way in ["new", "back", "forward", "reload", "link"] {
     wait_for_office(tab)
     match way {
-      "new" => ask_for_new(tab, "Parish Office (tiresome)")
+      "new" => ask_for_new(tab, :parish)
       "back" => tab.back()
       "forward" => tab.forward()
       "reload" => tab.reload()
@@ -58,7 +53,7 @@ test "an office that's left while it opens never takes over, and hasn't been pla
   set_time_limit(2m)
   tab = open_game("/?office=parish-2")
   tab.click("Submit form")
-  ask_for_new(tab, "Ministry (Kafkaesque)")
+  ask_for_new(tab, :ministry)
   expect_waiting_room(tab)
   ministry = address_of(tab)
   tab.back()
@@ -74,7 +69,7 @@ test "an office that's left while it opens never takes over, and hasn't been pla
     tab.store(:local, "casefile-ministry-{number}", `{"sent":[],"map":[]}`, is_heard: false)
   }
 
-  ask_for_new(tab, "Ministry (Kafkaesque)")
+  ask_for_new(tab, :ministry)
   expect address_of(tab) == ministry
 }
 
@@ -91,7 +86,7 @@ test "however fast a player moves, all that's shown is of the office that the ad
   tab = open_game("/")
   var history = List<(Address, List<Text>)>()
   for place, form in ["Baker", "Vicar", "Admiral"] {
-    if place > 0 { ask_for_new(tab, "Parish Office (tiresome)") }
+    if place > 0 { ask_for_new(tab, :parish) }
     tab.click(form)
     tab.click("Submit form")
     clients = Office.at(address_of(tab)).clients.map(client => client.name)
@@ -129,6 +124,6 @@ test "a remark about a client doesn't follow the player to another office" {
   expect tab.count(css(".toast"), showing: "Canon Bell") == 1
   expect tab.count(css(".toast"), showing: "Miss Leaven") == 1
 
-  ask_for_new(tab, "Parish Office (tiresome)")
+  ask_for_new(tab, :parish)
   expect tab.texts(css(".toast")) == []
 }
