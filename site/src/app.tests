@@ -1,11 +1,12 @@
 import json
-import test_tabs { TabStorageArea, becomes_true, css, role, wait }
+import test_tabs { becomes_true, css, role, wait }
 import ./casefile { Casefile }
 import ./form { every_form }
 import ./playing {
   ask_for_new, give_up, open_game, pencil_in, reload_game, verdict, wait_for_office, win_in_four,
 }
 import ./samples { sample_office }
+import ./stored { store_save }
 
 with test_tabs
 
@@ -94,8 +95,8 @@ test "a new office isn't one whose game is over" {
   finished = `{"sent":[],"map":[],"is_closed":true}`
   for number in 1..=999 {
     if number == 421 { continue }
-    area: TabStorageArea = if number % 2 == 0 { :unsent } else { :local }
-    tab.store(area, "casefile-parish-{number}", finished, is_heard: false)
+    kind: stored.Kind = if number % 2 == 0 { :current } else { :legacy }
+    store_save(tab, finished, code: "parish-{number}", kind: kind, is_heard: false)
   }
 
   reload_game(tab)
@@ -135,7 +136,7 @@ test "a long game fits a phone, and its ledger scrolls back to the first form" {
 
   tab = open_game("/")
   tab.resize(360, 740)
-  tab.store(:unsent, "casefile-parish-2", json.encode(file))
+  store_save(tab, json.encode(file))
   pencil_in(tab, "Conduct", ["Cottage", "Wagon", "Gloomy", "Furious"])
   expect tab.texts(css(".total")) == ["300 forms sent"] and tab.is_visible("Copy form 300")
   for part in ["html", ".application", ".entries", ".map"] {

@@ -2,24 +2,20 @@ import random
 import test_tabs { BrowserTab, css, wait }
 import ./form { Answer, Form, every_form }
 import ./playing {
-  ask_for_new, buy_correction, give_up, go_to, move_up, open_game, pencil_in, reload_game, send,
-  verdict, wait_for_office,
+  ask_for_new, buy_correction, give_up, go_to, move_up, notices, open_game, pencil_in, reload_game,
+  send, verdict, wait_for_office,
 }
 import ./samples { form_with, vicars_attempt }
+import ./stored { stored_save }
 
 with test_tabs
 
 const not_saved = "Your latest moves aren't saved, because the browser wouldn't store them. Reloading or leaving this office will lose them."
 
-// Every warning on the page, whether it's the game's or one of Stet's own.
-fn warnings(tab: BrowserTab) -> List<Text> {
-  shown = tab.texts(css(".toast:is([data-kind=warning], [data-kind=error]), [role=alert]"))
-  shown.filter(text => not text.is_empty()).map(text => Text(text.cut_text(" Noted").0))
-}
-
-fn dismiss(tab: BrowserTab) {
+fn dismiss_warning(tab: BrowserTab) {
+  expect tab.count(css(".toast[data-kind=warning]")) == 1
   tab.click("Dismiss")
-  expect warnings(tab) == []
+  expect notices(tab) == []
 }
 
 test "each move that isn't saved brings a warning, and the next that's saved saves them all" {
@@ -28,18 +24,18 @@ test "each move that isn't saved brings a warning, and the next that's saved sav
   send(tab, Form())
   tab.set_storage_full(true)
   send(tab, form_with([:vicar]))
-  expect verdict(tab) == "No. 2: returned by Waterworks." and warnings(tab).size == 1
-  dismiss(tab)
+  expect verdict(tab) == "No. 2: returned by Waterworks." and notices(tab).size == 1
+  dismiss_warning(tab)
   send(tab, form_with([:admiral]))
-  expect warnings(tab) == [not_saved]
-  dismiss(tab)
+  expect notices(tab) == [not_saved]
+  dismiss_warning(tab)
   pencil_in(tab, "Hats", ["Crown"])
   wait(1m)
-  expect warnings(tab) == [not_saved]
+  expect notices(tab) == [not_saved]
 
   tab.set_storage_full(false)
   send(tab, form_with([:castle]))
-  expect warnings(tab) == []
+  expect notices(tab) == []
   reload_game(tab)
   expect tab.texts(css(".total, .map .pattern")) == ["4 forms sent", "Crown"]
 }
@@ -60,7 +56,7 @@ test "a form that isn't saved yet outlasts another tab's move, or its throwing t
   }
 
   number = if is_thrown_out { 2 } else { 3 }
-  expect verdict(tab) == "No. {number}: returned by Waterworks." and warnings(tab) == [not_saved]
+  expect verdict(tab) == "No. {number}: returned by Waterworks." and notices(tab) == [not_saved]
   send(tab, form_with([:castle]))
   reload_game(tab)
   expect tab.texts(css(".total")) == ["{number + 1} forms sent"]
@@ -72,13 +68,13 @@ test "sending the same form again warns again, and saves it once there's room" {
   tab.set_storage_full(true)
   for _ in 0..2 {
     send(tab, Form())
-    expect warnings(tab) == [not_saved]
-    dismiss(tab)
+    expect notices(tab) == [not_saved]
+    dismiss_warning(tab)
   }
 
   tab.set_storage_full(false)
   send(tab, Form())
-  expect warnings(tab) == []
+  expect notices(tab) == []
   reload_game(tab)
   expect verdict(tab) == "No. 1: returned by Trades."
 }
@@ -100,8 +96,6 @@ fn play(tab: BrowserTab, kind: Play, step: Int) {
   }
 }
 
-fn save(tab: BrowserTab) -> Text? { tab.stored(:unsent, "casefile-parish-2") }
-
 fn game_shown(tab: BrowserTab) -> List<Text> { tab.texts(css("main")) }
 
 // The twin always has room. In the first session, the other tab never has.
@@ -120,9 +114,10 @@ test "whatever the move, either the whole game is saved or there's one warning t
     is_full = session == 0 or rng.below(3) > 0
     tab.set_storage_full(is_full)
     for player in [tab, twin] { play(player, kind, step) }
-    expect game_shown(tab) == game_shown(twin) and (save(tab) == save(twin)) == not is_full
-    expect warnings(tab) == if is_full { [not_saved] } else { [] }
-    if is_full and rng.below(2) == 0 { dismiss(tab) }
+    expect game_shown(tab) == game_shown(twin)
+      and (stored_save(tab) == stored_save(twin)) == not is_full
+    expect notices(tab) == if is_full { [not_saved] } else { [] }
+    if is_full and rng.below(2) == 0 { dismiss_warning(tab) }
   }
 }
 
@@ -132,8 +127,8 @@ test "the warning is the only one, and doesn't follow the player to another offi
   tab.set_storage_full(true)
   go_to(tab, "parish-2")
   send(tab, Form())
-  expect warnings(tab) == [not_saved]
+  expect notices(tab) == [not_saved]
   ask_for_new(tab, :parish)
   wait_for_office(tab)
-  expect warnings(tab) == []
+  expect notices(tab) == []
 }

@@ -2,6 +2,7 @@ import test_tabs { BrowserTab, css }
 import ./form { every_form }
 import ./office { Address }
 import ./playing { fill_in, open_game, pencil_in, send, verdict }
+import ./stored { stored_save }
 
 with test_tabs
 
@@ -65,6 +66,6 @@ test "two offices look alike for as long as they have given the same stamps" {
   expect verdict(tabs[0]) != verdict(tabs[1])
 
   // Even now, what's saved has only the player's own forms and guesses.
-  saved = tabs[0].stored(:unsent, "casefile-parish-4")
-  expect saved is not none and saved == tabs[1].stored(:unsent, "casefile-parish-13")
+  saved = stored_save(tabs[0], code: "parish-4")
+  expect saved is not none and saved == stored_save(tabs[1], code: "parish-13")
 }

@@ -4,6 +4,7 @@ import ./casefile { Casefile }
 import ./form { Answer, Form }
 import ./playing { ask_for_new, call, go_to, open_game, reload_game, throw_out, wait_for_office }
 import ./samples { sample_office }
+import ./stored { store_save }
 
 with test_tabs
 
@@ -160,7 +161,7 @@ test "whatever is done in three tabs, a form or an applicant only changes where 
       5 => leave_and_go_back(tab)
       6 => {
         go_to(tab, "parish-4")
-        tab.store(:unsent, "casefile-parish-2", pending)
+        store_save(tab, pending)
         throw_out(tab, "Parish Office No. 2")
         go_to(tab, "parish-2")
       }

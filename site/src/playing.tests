@@ -1,7 +1,5 @@
 // Steps that the page tests share.
-import json
 import test_tabs { BrowserTab, becomes_true, css, open_tab, role, wait }
-import ./casefile { Casefile }
 import ./drafting { Level }
 import ./form { Form }
 import ./samples { admirals_form, bakers_form, vicars_form }
@@ -85,11 +83,10 @@ pub fn buy_correction(tab: BrowserTab, fee: Int) {
   tab.click("Pay {fee}")
 }
 
-// The fees in the saved game at parish-2.
-pub fn fees_paid(tab: BrowserTab) -> List<u8> {
-  saved = tab.stored(:unsent, "casefile-parish-2") else return []
-  file = json.try_decode<Casefile>(saved) else panic("the page saves a game that can be read")
-  file.receipts.map(receipt => receipt.fee)
+// Every toast and alert, the game's or Stet's own, apart from the one that an office is at lunch.
+pub fn notices(tab: BrowserTab) -> List<Text> {
+  shown = tab.texts(css(".toast, :not(.waiting-room) > [role=alert]"))
+  shown.filter(text => not text.is_empty()).map(text => Text(text.cut_text(" Noted").0))
 }
 
 pub fn open_list(tab: BrowserTab) {

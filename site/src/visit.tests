@@ -1,28 +1,16 @@
 import json
-import test_tabs { BrowserTab, TabStorageArea, css, wait }
+import test_tabs { BrowserTab, css, wait }
 import ./form { Answer }
 import ./mapping { blank_map }
 import ./playing {
-  ask_for_new, buy_correction, clerk_says, fees_paid, give_up, go_to, move_up, open_game, pencil_in,
+  ask_for_new, buy_correction, clerk_says, give_up, move_up, notices, open_game, pencil_in,
   permit_holders, reload_game, send, verdict, wait_for_office,
 }
 import ./procedure { Desk }
 import ./samples { objector, sample_office, vicars_attempt, vicars_form, waver }
+import ./stored { fees_paid, open_with_save, save_of, store_save, stored_save, unreadable_save }
 
 with test_tabs
-
-// The save is stored from another office, since a tab would keep any unsent forms that it had
-// shown.
-fn open_with_saved(text: Str, area: TabStorageArea = :unsent) -> BrowserTab {
-  tab = open_game("/?office=parish-4")
-  tab.store(area, "casefile-parish-2", text, is_heard: false)
-  go_to(tab, "parish-2")
-  tab
-}
-
-fn saved_game(map: List<Desk>, is_closed: Bool = false) -> Text {
-  "\{\"sent\":[{json.encode(vicars_form())}],\"map\":{json.encode(map)},\"is_closed\":{is_closed}}"
-}
 
 fn cards(tab: BrowserTab) -> Text { tab.texts(css(".desk .heading strong")).join(" ") }
 
@@ -30,7 +18,7 @@ const blank_cards = "Trades Conduct Hats Waterworks Motives Loopholes"
 
 // This is written out, since it's what browsers hold already.
 test "a game that the first version saved is taken as it is" {
-  tab = open_with_saved(
+  tab = open_with_save(
     `{"sent":[{"answers":["vicar","wagon","white","placid","crown","bucket","grass","eggs"]}],`
       + `"map":[{"department":"loopholes","pattern":["eggs"],"duty":{"waves_past":3}},`
       + `{"department":"motives","pattern":[],"duty":"objects"},`
@@ -38,7 +26,7 @@ test "a game that the first version saved is taken as it is" {
       + `{"department":"trades","pattern":[],"duty":"objects"},`
       + `{"department":"conduct","pattern":[],"duty":"objects"},`
       + `{"department":"waterworks","pattern":[],"duty":"objects"}],"is_closed":false}`,
-    area: :local,
+    kind: :legacy,
   )
   expect verdict(tab) == "No. 1: approved!"
   if each(false, true) {
@@ -68,7 +56,7 @@ test "a saved map that isn't of this office's desks is replaced, and the forms a
     blank[..5] + [waver(:loopholes, [:cake], 4)],
   ]
   for map in maps {
-    tab = open_with_saved(saved_game(map))
+    tab = open_with_save(save_of([vicars_form()], map: json.encode(map)))
     expect cards(tab) == blank_cards and tab.count(css(".map .pattern")) == 0
     expect verdict(tab) == "No. 1: approved!"
     tab.close()
@@ -77,7 +65,7 @@ test "a saved map that isn't of this office's desks is replaced, and the forms a
 
 test "the new map can be drawn on, and outlasts a visit to an office with other desks" {
   set_time_limit(2m)
-  tab = open_with_saved(saved_game([]))
+  tab = open_with_save(save_of([vicars_form()], map: "[]"))
   pencil_in(tab, "Trades", ["Baker"])
   ask_for_new(tab, :town)
   wait_for_office(tab)
@@ -88,13 +76,16 @@ test "the new map can be drawn on, and outlasts a visit to an office with other 
 
 test "such a map is replaced when another tab saves it, whether or not this one hears" {
   tab = open_game("/")
-  tab.store(:unsent, "casefile-parish-2", saved_game([]), is_heard: each(true, false))
+  store_save(tab, save_of([vicars_form()], map: "[]"), is_heard: each(true, false))
   tab.click("Submit form")
   expect cards(tab) == blank_cards and verdict(tab) == "No. 2: returned by Trades."
 }
 
 test "replacing a map doesn't reopen a game whose regulations have been read" {
-  tab = open_with_saved(saved_game([], is_closed: true), area: each(:unsent, :local))
+  tab = open_with_save(
+    save_of([vicars_form()], map: "[]", is_closed: true),
+    kind: each(:current, :legacy),
+  )
   expect tab.texts(css(".outcome")) == ["You gave up with 1 permit out of 3, after 1 form."]
 }
 
@@ -106,23 +97,17 @@ const map_message =
 const earlier_message =
   "Your latest file at this office couldn't be read, so an earlier copy has been opened."
 
-const unreadable_game = `{"sent":[{"answers":["cake"]}]}`
-
-fn messages(tab: BrowserTab) -> List<Text> {
-  tab.texts(css(".toast")).map(text => Text(text.cut_text(" Noted").0))
-}
-
 test "a player is told when their file is started afresh, until there's a good one" {
-  tab = open_with_saved(unreadable_game)
-  expect messages(tab) == [file_message] and tab.count(css(".entries")) == 0
+  tab = open_with_save(unreadable_save)
+  expect notices(tab) == [file_message] and tab.count(css(".entries")) == 0
   tab.click("Submit form")
   reload_game(tab)
-  expect verdict(tab) == "No. 1: returned by Trades." and messages(tab) == []
+  expect verdict(tab) == "No. 1: returned by Trades." and notices(tab) == []
 }
 
 test "a player is told when only their map is replaced" {
-  tab = open_with_saved(saved_game([]))
-  expect messages(tab) == [map_message]
+  tab = open_with_save(save_of([vicars_form()], map: "[]"))
+  expect notices(tab) == [map_message]
   expect cards(tab) == blank_cards and tab.count(css(".map .pattern")) == 0
   expect verdict(tab) == "No. 1: approved!"
   expect permit_holders(tab) == ["Yourself", "Canon Bell"]
@@ -131,20 +116,20 @@ test "a player is told when only their map is replaced" {
 test "a game from before corrections opens with none, and one that's bought outlasts a damaged map" {
   set_time_limit(2m)
   blank = json.encode(blank_map(sample_office().desks))
-  tab = open_with_saved(
+  tab = open_with_save(
     `{"sent":[{"answers":["vicar","wagon","white","placid","crown","pond","grass","eggs"]}],`
       + `"map":`
       + blank
       + `,"is_closed":false}`,
-    area: each(:unsent, :local),
+    kind: each(:current, :legacy),
   )
-  expect messages(tab) == [] and fees_paid(tab) == []
+  expect notices(tab) == [] and fees_paid(tab) == []
   buy_correction(tab, 6)
 
-  saved = tab.stored(:unsent, "casefile-parish-2") else panic("the correction was saved")
-  tab.store(:unsent, "casefile-parish-2", saved.replace(blank, "[]"), is_heard: false)
+  saved = stored_save(tab) else panic("the correction was saved")
+  store_save(tab, saved.replace(blank, "[]"), is_heard: false)
   reload_game(tab)
-  expect messages(tab) == [map_message]
+  expect notices(tab) == [map_message]
   expect clerk_says(tab) == "Change Pond to Bathtub, and it will be approved."
   pencil_in(tab, "Hats", ["Crown"])
   expect fees_paid(tab) == [6]
@@ -154,16 +139,17 @@ type Save = absent | good | wrong_map | unreadable
 
 // A save that can be read has one form, and a good map has one guess.
 fn save_text(save: Save, guess: Answer) -> Text? {
+  map = [objector(:trades, [guess])] + blank_map(sample_office().desks)[1..]
   match save {
     :absent => none
-    :good => saved_game([objector(:trades, [guess])] + blank_map(sample_office().desks)[1..])
-    :wrong_map => saved_game([objector(:trades, [guess])])
-    :unreadable => Text(unreadable_game)
+    :good => save_of([vicars_form()], map: json.encode(map))
+    :wrong_map => save_of([vicars_form()], map: "[{json.encode(map[0])}]")
+    :unreadable => Text(unreadable_save)
   }
 }
 
-// Today's save guesses Vicar, and the first version's guesses Baker.
-table outcome(today: Save, first_version: Save) -> (Int, List<Text>, List<Text>) {
+// The current save guesses Vicar, and the legacy one guesses Baker.
+table outcome(current: Save, legacy: Save) -> (Int, List<Text>, List<Text>) {
   :good                  | _                      => (1, ["Vicar"], [])
   :wrong_map             | _                      => (1, [], [map_message])
   :absent                | :absent                => (0, [], [])
@@ -174,43 +160,43 @@ table outcome(today: Save, first_version: Save) -> (Int, List<Text>, List<Text>)
   :absent or :unreadable | :absent or :unreadable => (0, [], [file_message])
 }
 
-fn forms_guesses_and_messages(tab: BrowserTab) -> (Int, List<Text>, List<Text>) {
-  (tab.count(css(".ledger .copy")), tab.texts(css(".map .pattern")), messages(tab))
+fn forms_guesses_and_notices(tab: BrowserTab) -> (Int, List<Text>, List<Text>) {
+  (tab.count(css(".ledger .copy")), tab.texts(css(".map .pattern")), notices(tab))
 }
 
 test "whatever is in the two places for a save, the player is told just what they've lost" {
   set_time_limit(3m)
   tab = open_game("/")
-  today = each(Save.all)
-  for first_version in Save.all {
-    tab.store(:unsent, "casefile-parish-2", save_text(today, :vicar), is_heard: false)
-    tab.store(:local, "casefile-parish-2", save_text(first_version, :baker), is_heard: false)
+  current = each(Save.all)
+  for legacy in Save.all {
+    store_save(tab, save_text(current, :vicar), is_heard: false)
+    store_save(tab, save_text(legacy, :baker), kind: :legacy, is_heard: false)
     reload_game(tab)
-    expect forms_guesses_and_messages(tab) == outcome(today, first_version)
+    expect forms_guesses_and_notices(tab) == outcome(current, legacy)
   }
 }
 
 // A tab that has the game open still holds a good copy, which it saves over one that can't be read.
 test "damage during a game is reported just if it costs something, even if the tab doesn't hear" {
   set_time_limit(3m)
-  tab = open_with_saved(save_text(:good, :vicar) else panic("there is a save"))
+  tab = open_with_save(save_text(:good, :vicar) else panic("there is a save"))
   damage = each(Save.wrong_map, Save.unreadable)
-  tab.store(:unsent, "casefile-parish-2", save_text(damage, :vicar), is_heard: each(true, false))
+  store_save(tab, save_text(damage, :vicar), is_heard: each(true, false))
   tab.click("Cake")
   tab.click("Submit form")
-  expect forms_guesses_and_messages(tab)
+  expect forms_guesses_and_notices(tab)
     == if damage is :wrong_map { (2, [], [map_message]) } else { (2, ["Vicar"], []) }
 }
 
 test "the message stays until it's dismissed, or the player leaves that office" {
   set_time_limit(2m)
-  tab = open_with_saved(unreadable_game)
+  tab = open_with_save(unreadable_save)
   tab.click("Submit form")
   wait(20s)
-  expect messages(tab) == [file_message]
+  expect notices(tab) == [file_message]
   if each(true, false) { tab.click("Noted") } else { ask_for_new(tab, :parish) }
 
-  expect messages(tab) == []
+  expect notices(tab) == []
 }
 
 // A crash can undo any recent write that isn't to the :unsent area.

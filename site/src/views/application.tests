@@ -7,6 +7,7 @@ import ../playing {
   win_in_four,
 }
 import ../samples { form_with, vicars_attempt, vicars_form }
+import ../stored { store_save }
 
 with test_tabs
 
@@ -144,7 +145,7 @@ test "two tabs add to one file, and neither loses the other's forms" {
 
 test "a saved game that can't be read is started afresh" {
   tab = open_game("/")
-  tab.store(:unsent, "casefile-parish-2", `{"sent":[{"answers":["cake"]}]}`)
+  store_save(tab, `{"sent":[{"answers":["cake"]}]}`)
   reload_game(tab)
   tab.click("Submit form")
   expect verdict(tab) == "No. 1: returned by Trades."

@@ -1,10 +1,11 @@
 import test_tabs { BrowserTab, css, role, wait }
 import ../form { Field, Form }
 import ../playing {
-  ask_for_new, buy_correction, call, clerk_says, fees_paid, fill_in, give_up, is_in_window,
-  open_game, pencil_in, permit_holders, reload_game, scroll_page, send, verdict, wait_for_office,
+  ask_for_new, buy_correction, call, clerk_says, fill_in, give_up, is_in_window, open_game,
+  pencil_in, permit_holders, reload_game, scroll_page, send, verdict, wait_for_office,
 }
 import ../samples { form_with, vicars_attempt, vicars_form }
+import ../stored { fees_paid, meanwhile, stored_save }
 
 with test_tabs
 
@@ -24,10 +25,10 @@ test "a client's returned form can be corrected, and the changed form still has 
 
   tab.click("Submit form")
   expect verdict(tab) == "No. 2: returned by Waterworks." and clerk_says(tab) == full_fee
-  before = (tab.screen(), tab.stored(:unsent, "casefile-parish-2"))
+  before = (tab.screen(), stored_save(tab))
   tab.click("Buy a correction for 6")
   tab.click("Not now")
-  expect (tab.screen(), tab.stored(:unsent, "casefile-parish-2")) == before
+  expect (tab.screen(), stored_save(tab)) == before
   expect tab.count(css("del, ins, .struck, .inked, .corrected")) == 0
 
   buy_correction(tab, 6)
@@ -139,16 +140,6 @@ test "a correction that's confirmed in two tabs is paid for once" {
   }
 
   expect second.is_visible(no_charge) and not first.is_visible(no_charge)
-}
-
-// If `is_heard` is false, the asking tab only learns of the other's move when it comes to save.
-fn meanwhile(tab: BrowserTab, is_heard: Bool, move: fn(BrowserTab)) {
-  other = open_game("/?office=parish-2", browser: "other")
-  other.store(:unsent, "casefile-parish-2", tab.stored(:unsent, "casefile-parish-2"))
-  other.click("Copy form 1")
-  move(other)
-  moved = other.stored(:unsent, "casefile-parish-2")
-  tab.store(:unsent, "casefile-parish-2", moved, is_heard: is_heard)
 }
 
 test "confirming costs nothing if another tab has bought it, won that permit or given up" {

@@ -1,11 +1,13 @@
-import json
 import test_tabs { BrowserTab, TabStorageArea, css }
 import ../form { Form, every_form }
 import ../playing {
-  ask_for_new, buy_correction, clerk_says, fees_paid, fill_in, give_up, go_to, open_game, open_list,
-  pencil_in, permit_holders, reload_game, send, throw_out, verdict, wait_for_office,
+  ask_for_new, buy_correction, clerk_says, fill_in, give_up, go_to, open_game, open_list, pencil_in,
+  permit_holders, reload_game, send, throw_out, verdict, wait_for_office,
 }
 import ../samples { admirals_form, bakers_form, form_with, vicars_attempt, vicars_form }
+import ../stored {
+  fees_paid, meanwhile, parish_cards, save_of, store_save, stored_save, unreadable_save,
+}
 
 with test_tabs
 
@@ -93,23 +95,11 @@ test "a game is pending until its regulations are read, even if it has been won"
   expect listed(tab) == [nothing]
 }
 
-const parish_cards = `[{"department":"trades","pattern":[],"duty":"objects"},`
-  + `{"department":"conduct","pattern":[],"duty":"objects"},`
-  + `{"department":"hats","pattern":[],"duty":"objects"},`
-  + `{"department":"waterworks","pattern":[],"duty":"objects"},`
-  + `{"department":"motives","pattern":[],"duty":"objects"},`
-  + `{"department":"loopholes","pattern":[],"duty":{"waves_past":1}}]`
-
-// This is how the first version saved a game at parish-2, and today's version can read it too.
-fn save_of(forms: List<Form>, map: Str = parish_cards, is_closed: Bool = false) -> Text {
-  "\{\"sent\":{json.encode(forms)},\"map\":{map},\"is_closed\":{is_closed}}"
-}
-
 test "a line counts the save that its office would open with, and is left out if there's none" {
   set_time_limit(2m)
   (one, two) = (save_of([Form()]), save_of([Form(), vicars_form()]))
   (no_cards, finished) = (save_of([Form()], map: "[]"), save_of([Form()], is_closed: true))
-  unreadable: Text = `{"sent":[{"answers":["cake"]}]}`
+  unreadable = Text(unreadable_save)
   (one_sent, two_sent) = ("Parish Office No. 2, 1 form sent", "Parish Office No. 2, 2 forms sent")
   cases: List<(Text?, Text?, Text)> = [
     (none, one, one_sent),
@@ -128,9 +118,9 @@ test "a line counts the save that its office would open with, and is left out if
   ]
 
   tab = open_game("/?office=town-12")
-  for (today, first_version, line) in cases {
-    tab.store(:unsent, "casefile-parish-2", today, is_heard: false)
-    tab.store(:local, "casefile-parish-2", first_version, is_heard: false)
+  for (current, legacy, line) in cases {
+    store_save(tab, current, is_heard: false)
+    store_save(tab, legacy, kind: :legacy, is_heard: false)
     expect listed(tab) == [line] and tab.count(css(".toast")) == 0
   }
 }
@@ -138,7 +128,7 @@ test "a line counts the save that its office would open with, and is left out if
 test "a key that no office would open isn't listed" {
   tab = open_game("/?office=town-12")
   for code in ["parish-2", "parish-02", "parish-03", "parish-4.unread", "palace-7"] {
-    tab.store(:unsent, "casefile-{code}", save_of([Form()]), is_heard: false)
+    store_save(tab, save_of([Form()]), code: code, is_heard: false)
   }
 
   expect listed(tab) == ["Parish Office No. 2, 1 form sent"]
@@ -226,7 +216,7 @@ test "a game that an earlier version threw out is off the list, and opens with i
   tab = open_game("/?office=town-12")
   sent = `[{"answers":["baker","cottage","white","placid","bonnet","pond","cake","eggs"]}]`
   rest = `"is_closed":false,"receipts":[],"is_thrown_out":true`
-  tab.store(:unsent, "casefile-parish-2", "\{\"sent\":{sent},\"map\":{parish_cards},{rest}}")
+  store_save(tab, "\{\"sent\":{sent},\"map\":{parish_cards},{rest}}")
   expect listed(tab) == [nothing]
   go_to(tab, "parish-2")
   expect verdict(tab) == "No. 1: returned by Trades." and tab.count(css(".toast")) == 0
@@ -234,7 +224,7 @@ test "a game that an earlier version threw out is off the list, and opens with i
 
 test "the question says that the game is kept, and that its link still opens it" {
   tab = open_game("/?office=town-12")
-  tab.store(:unsent, "casefile-parish-2", save_of([Form()]))
+  store_save(tab, save_of([Form()]))
   open_list(tab)
   tab.click("Throw out Parish Office No. 2")
   expect tab.texts(css(".confirm p")) == [
@@ -246,17 +236,17 @@ test "whichever save is thrown out, its office opens as it would have, and a mov
   set_time_limit(3m)
   tab = open_game("/?office=parish-2")
   tab.click("Cake")
-  tab.store(:local, "casefile-parish-2", save_of([Form(), vicars_form()]), is_heard: false)
+  store_save(tab, save_of([Form(), vicars_form()]), kind: :legacy, is_heard: false)
   cases: List<(Text?, Int, Int)> = [
     (none, 2, 0),
     (save_of([Form()], map: "[]"), 1, 1),
     ("damaged", 2, 1),
   ]
-  (today, forms, messages) = each(cases)
+  (current, forms, messages) = each(cases)
   go_to(tab, "parish-4")
-  tab.store(:unsent, "casefile-parish-2", today, is_heard: false)
+  store_save(tab, current, is_heard: false)
   throw_out(tab, "Parish Office No. 2")
-  expect listed(tab) == [nothing] and tab.stored(:local, "casefile-parish-2") is not none
+  expect listed(tab) == [nothing] and stored_save(tab, kind: :legacy) is not none
 
   go_to(tab, "parish-2")
   expect tab.count(css(".ledger .copy")) == forms and tab.is_checked("Cake")
@@ -272,17 +262,13 @@ test "a tab that has the game open keeps it, and lists it again by a move, wheth
   set_time_limit(3m)
   tab = open_game("/?office=parish-2")
   for form in [Form(), vicars_form()] { send(tab, form) }
-  is_heard = each(true, false)
-  other = open_game("/?office=parish-4", browser: if is_heard { "tab" } else { "other" })
-  other.store(:unsent, "casefile-parish-2", tab.stored(:unsent, "casefile-parish-2"))
-  throw_out(other, "Parish Office No. 2")
-  if is_heard {
-    expect tab.count(css(".ledger .copy")) == 2 and listed(other) == [nothing]
-  } else {
-    marked = other.stored(:unsent, "casefile-parish-2")
-    tab.store(:unsent, "casefile-parish-2", marked, is_heard: false)
-  }
+  meanwhile(tab, each(true, false), other => {
+    go_to(other, "parish-4")
+    throw_out(other, "Parish Office No. 2")
+    expect listed(other) == [nothing]
+  })
 
+  expect tab.count(css(".ledger .copy")) == 2
   send(tab, form_with([:vicar]))
   expect verdict(tab) == "No. 3: returned by Waterworks."
     and tab.count(css(".toast[data-kind=warning]")) == 0
@@ -320,13 +306,13 @@ test "throwing out changes no winner's score, and sells no correction twice" {
 
 test "a game that another tab finishes while the question is up is kept" {
   tab = open_game("/?office=parish-4")
-  tab.store(:unsent, "casefile-parish-2", save_of([Form()]))
+  store_save(tab, save_of([Form()]))
   open_list(tab)
   tab.click("Throw out Parish Office No. 2")
   finished = save_of([Form()], is_closed: true)
-  tab.store(:unsent, "casefile-parish-2", finished, is_heard: each(true, false))
+  store_save(tab, finished, is_heard: each(true, false))
   tab.click("Throw it out")
-  expect lines(tab) == [nothing] and tab.stored(:unsent, "casefile-parish-2") == finished
+  expect lines(tab) == [nothing] and stored_save(tab) == finished
 }
 
 test "leaving the office while asked throws nothing out" {
@@ -344,7 +330,7 @@ test "leaving the office while asked throws nothing out" {
 
 test "if the browser won't save, the game stays and the list says so" {
   tab = open_game("/?office=parish-4")
-  tab.store(:local, "casefile-parish-2", save_of([Form()]))
+  store_save(tab, save_of([Form()]), kind: :legacy)
   tab.set_storage_full(true)
   open_list(tab)
   tab.click("Throw out Parish Office No. 2")
@@ -359,11 +345,11 @@ test "a new office isn't one that was thrown out" {
   tab = open_game("/?office=parish-2")
   for number in 3..=999 {
     save = save_of([], is_closed: number != 421)
-    tab.store(:local, "casefile-parish-{number}", save, is_heard: false)
+    store_save(tab, save, code: "parish-{number}", kind: :legacy, is_heard: false)
   }
 
   throw_out(tab, "Parish Office No. 421")
-  expect tab.stored_keys(:unsent).has("casefile-parish-421")
+  expect stored_save(tab, code: "parish-421") is not none
   ask_for_new(tab, :parish)
   expect tab.address() == "/?office=parish-1"
 }
@@ -378,7 +364,7 @@ test "300 long games fit a phone, and can be thrown out and resumed by keyboard"
   tab.resize(320, 700)
   save = save_of(every_form()[..40])
   for number in 1..=300 {
-    tab.store(:unsent, "casefile-parish-{number}", save, is_heard: false)
+    store_save(tab, save, code: "parish-{number}", is_heard: false)
   }
 
   tab.press_in(css(".masthead .office"), "enter")
@@ -405,7 +391,7 @@ test "300 long games fit a phone, and can be thrown out and resumed by keyboard"
 
 test "the focus stays in the list as its last lines go, and then returns to the menu" {
   tab = open_game("/?office=parish-4")
-  for number in [2, 3] { tab.store(:unsent, "casefile-parish-{number}", save_of([])) }
+  for number in [2, 3] { store_save(tab, save_of([]), code: "parish-{number}") }
   tab.press_in(css(".masthead .office"), "enter")
   press_all(tab, ["p", "enter", "tab", "tab", "tab", "tab", "enter", "tab", "enter"])
   expect tab.is_focused("Parish Office No. 2, no forms sent")

@@ -7,6 +7,7 @@ import ../playing {
   send, verdict, win_in_four,
 }
 import ../samples { form_with, vicars_attempt, vicars_form }
+import ../stored { store_save, stored_save }
 
 with test_tabs
 
@@ -47,9 +48,9 @@ test "a tab that hasn't heard that the regulations were read can't improve the m
   set_time_limit(2m)
   tab = open_game("/")
   pencil_in(tab, "Loopholes", ["Grass"])
-  saved = tab.stored(:unsent, "casefile-parish-2") else panic("the guess was saved")
+  saved = stored_save(tab) else panic("the guess was saved")
   closed = saved.replace(`"is_closed":false`, `"is_closed":true`)
-  tab.store(:unsent, "casefile-parish-2", closed, is_heard: false)
+  store_save(tab, closed, is_heard: false)
 
   match each("circle", "wave", "move") {
     "circle" => {
@@ -200,14 +201,14 @@ test "giving up counts the corrections, and shows what each waiting client shoul
     == "Admiral, Cottage to Castle, White, Placid to Furious, Bonnet, Pond to Bathtub, Grass, Eggs"
   expect tab.texts(css(".remedy ins")) == ["Castle", "Castle", "Furious", "Bathtub"]
 
-  saved = tab.stored(:unsent, "casefile-parish-2")
+  saved = stored_save(tab)
   tab.click("Put Adm. Keel's form on the counter")
   wait(3s)
   expect verdict(tab) == "This one would be approved!" and shows_goose_at(tab, "Permits")
   expect tab.texts(css(".choice:has(:checked)")).join(" ")
     == "Admiral Castle White Furious Bonnet Bathtub Grass Eggs"
   expect tab.texts(css(".outcome, .permit strong")) == [outcome, "Canon Bell"]
-  expect tab.stored(:unsent, "casefile-parish-2") == saved
+  expect stored_save(tab) == saved
 }
 
 fn remedy(tab: BrowserTab, place: Int) -> Text {

@@ -3,6 +3,7 @@ import test_tabs { BrowserTab, css, open_tab, role, wait }
 import ../office { Address, Office }
 import ../playing { ask_for_new, call, open_game, send, verdict, wait_for_office }
 import ../samples { vicars_form }
+import ../stored { store_save }
 
 with test_tabs
 
@@ -66,7 +67,13 @@ test "an office that's left while it opens never takes over, and hasn't been pla
   // With every other Ministry played, it's the only one that can be offered.
   for number in 1..=999 {
     if number == ministry.number { continue }
-    tab.store(:local, "casefile-ministry-{number}", `{"sent":[],"map":[]}`, is_heard: false)
+    store_save(
+      tab,
+      `{"sent":[],"map":[]}`,
+      code: "ministry-{number}",
+      kind: :legacy,
+      is_heard: false,
+    )
   }
 
   ask_for_new(tab, :ministry)
