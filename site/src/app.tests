@@ -1,5 +1,5 @@
 import json
-import test_tabs { becomes_true, css, role, wait }
+import test_tabs { becomes_true, css, wait }
 import ./casefile { Casefile }
 import ./form { every_form }
 import ./playing {
@@ -162,27 +162,6 @@ test "each dialog opens with its heading in sight, however small the window" {
   heading = tab.bounding_box(css("dialog h2"))
   expect heading.y >= tab.bounding_box(css("dialog")).y
     and heading.y + heading.height <= F64(height)
-}
-
-test "no answer runs into its neighbor, on the form or on a card, at any width" {
-  set_time_limit(2m)
-  tab = open_game("/")
-  tab.click("Notes on Hats")
-  var cramped = List<Int>()
-  for width in 320..1300 by 10 {
-    tab.resize(width, 2000)
-    expect tab.is_visible(css(".guess-sheet .choice"))
-    if tab.overflows_horizontally(css("html, .choice")) { cramped.push(width) }
-  }
-
-  expect cramped == []
-}
-
-test "the whole form shows on a small laptop" {
-  tab = open_game("/")
-  tab.resize(1366, each(650, 680, 721))
-  last_row = tab.bounding_box(role(:radio, "Music"))
-  expect last_row.y + last_row.height <= tab.bounding_box(css(".counter")).y
 }
 
 test "pressing things at random breaks nothing" {

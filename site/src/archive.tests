@@ -5,10 +5,52 @@ import ./playing {
   ask_for_new, buy_correction, give_up, go_to, move_up, notices, open_game, pencil_in, reload_game,
   send, verdict, wait_for_office,
 }
-import ./samples { form_with, vicars_attempt }
+import ./samples { form_with, vicars_attempt, vicars_form }
 import ./stored { stored_save }
 
 with test_tabs
+
+test "forms and permits outlast a reload" {
+  tab = open_game("/")
+  tab.click("Submit form")
+  send(tab, vicars_form())
+  reload_game(tab)
+  expect verdict(tab) == "No. 2: approved!" and tab.count(css(".granted")) == 2
+}
+
+test "two tabs add to one file, and neither loses the other's forms" {
+  (first, second) = (open_game("/"), open_game("/"))
+  second.click("Vicar")
+  first.click("Submit form")
+  second.click("Submit form")
+  send(first, vicars_form())
+  expect verdict(second) == "No. 2: returned by Waterworks."
+  expect verdict(first) == "No. 3: approved!"
+}
+
+// A crash can undo any recent write that isn't to the :unsent area.
+fn reopen_after_crash(tab: BrowserTab) -> BrowserTab {
+  for key in tab.stored_keys(:local) { tab.store(:local, key, none, is_heard: false) }
+  address = tab.address()
+  tab.close()
+  open_game(address)
+}
+
+test "all that a game shows comes back after a crash" {
+  set_time_limit(2m)
+  tab = open_game("/")
+  tab.click("Submit form")
+  send(tab, vicars_attempt())
+  buy_correction(tab, 6)
+  move_up(tab, "loopholes", 2)
+  tab.type("How far Loopholes waves", "3")
+  pencil_in(tab, "Loopholes", ["Eggs"])
+  if each(false, true) { give_up(tab) }
+
+  reload_game(tab)
+  before = tab.screen()
+  expect reopen_after_crash(tab).screen() == before
+}
 
 const not_saved = "Your latest moves aren't saved, because the browser wouldn't store them. Reloading or leaving this office will lose them."
 

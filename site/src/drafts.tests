@@ -46,6 +46,14 @@ fn all_forms(tab: BrowserTab) -> (Text, List<List<Answer>>) {
   (at_counter, forms)
 }
 
+test "a form that's half filled in outlasts a reload" {
+  tab = open_game("/")
+  call(tab, "Canon Bell")
+  tab.click("Cake")
+  reload_game(tab)
+  expect tab.is_checked("Cake") and tab.count(css(".padlock")) == 3
+}
+
 // The forms are read in a twin that stays put, since reading them might itself save them.
 test "however a player leaves, they come back to the forms that they left" {
   set_time_limit(3m)

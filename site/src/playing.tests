@@ -94,19 +94,23 @@ pub fn open_list(tab: BrowserTab) {
   tab.click("Pending applications")
 }
 
+pub const nothing_pending = "Nothing is pending elsewhere."
+
+// What the open list says, which is its lines or else that there are none.
+pub fn pending_lines(tab: BrowserTab) -> List<Text> {
+  tab.texts(css(".pending .resume, .pending > h2 + p"))
+}
+
+pub fn listed(tab: BrowserTab) -> List<Text> {
+  open_list(tab)
+  shown = pending_lines(tab)
+  tab.click("Close")
+  shown
+}
+
 pub fn throw_out(tab: BrowserTab, title: Str) {
   open_list(tab)
   tab.click("Throw out {title}")
   tab.click("Throw it out")
   tab.click("Close")
-}
-
-pub fn is_in_window(tab: BrowserTab, target: Str, height: Int) -> Bool {
-  box = tab.bounding_box(target)
-  box.y >= 0.0 and box.y + box.height <= F64(height)
-}
-
-pub fn scroll_page(tab: BrowserTab, distance: F64) {
-  tab.scroll_by(css("html"), 0.0, distance)
-  wait(1s)
 }

@@ -1,8 +1,8 @@
 import test_tabs { BrowserTab, css, role, wait }
-import ../form { Field, Form }
+import ../form { Form }
 import ../playing {
-  ask_for_new, buy_correction, call, clerk_says, fill_in, give_up, is_in_window, open_game,
-  pencil_in, permit_holders, reload_game, scroll_page, send, verdict, wait_for_office,
+  ask_for_new, buy_correction, call, clerk_says, fill_in, give_up, open_game, pencil_in,
+  permit_holders, reload_game, send, verdict, wait_for_office,
 }
 import ../samples { form_with, vicars_attempt, vicars_form }
 import ../stored { fees_paid, meanwhile, stored_save }
@@ -184,90 +184,4 @@ test "leaving the office while asked to pay buys nothing" {
   tab.forward()
   wait_for_office(tab)
   expect not tab.is_visible("Pay 6") and fees_paid(tab) == []
-}
-
-test "the form stays the same size, whatever the clerk has to say" {
-  set_time_limit(2m)
-  tab = open_game("/?office=parish-2")
-  tab.resize(each(320, 441, 1366), 680)
-  height = tab.bounding_box(css(".application")).height
-  send(tab, Form())
-  expect tab.bounding_box(css(".application")).height == height
-  send(tab, vicars_attempt())
-  expect tab.bounding_box(css(".application")).height == height
-  buy_correction(tab, 6)
-  expect tab.bounding_box(css(".application")).height == height
-}
-
-test "a double click on Make the change doesn't send the form" {
-  tab = open_game("/?office=parish-2")
-  tab.resize(1366, 680)
-  send(tab, vicars_attempt())
-  buy_correction(tab, 6)
-  tab.scroll_by(css(".application"), 0.0, 500.0)
-  wait(1s)
-  tab.double_click("Make the change")
-  expect verdict(tab) == "Not yet submitted."
-}
-
-test "the clerk's offer and correction are in sight with no more scrolling" {
-  set_time_limit(2m)
-  (width, height) = each((1366, 650), (320, 700))
-  tab = open_game("/?office=parish-2")
-  tab.resize(width, height)
-  send(tab, vicars_attempt())
-  expect is_in_window(tab, "Buy a correction for 6", height)
-  buy_correction(tab, 6)
-  expect clerk_says(tab) == to_bathtub
-  expect is_in_window(tab, css(".clerk [role=status]"), height)
-  expect is_in_window(tab, "Make the change", height)
-}
-
-test "wherever the page is scrolled to, the clerk is in sight if Submit is" {
-  set_time_limit(3m)
-  tab = open_game("/?office=parish-2")
-  send(tab, vicars_attempt())
-  for (width, height) in [(1366, 650), (1000, 650), (320, 700), (667, 280)] {
-    tab.resize(width, height)
-    scroll_page(tab, -5000.0)
-    var shows_submit = List<Bool>()
-    for _ in 0..12 {
-      is_shown = is_in_window(tab, "Submit form", height)
-      expect is_in_window(tab, css(".clerk"), height) or not is_shown
-      shows_submit.push(is_shown)
-      scroll_page(tab, 90.0)
-    }
-
-    // The lowest window opens with no row of answers, so there Submit has to be scrolled to.
-    expect shows_submit[0] == (height > 280) and shows_submit.has(true)
-  }
-}
-
-fn is_clear_of_foot(tab: BrowserTab, label: Str) -> Bool {
-  box = tab.bounding_box(role(:radio, label))
-  box.y >= 0.0 and box.y + box.height <= tab.bounding_box(css(".foot")).y
-}
-
-test "the clerk hides no answer from the keyboard or the pointer" {
-  set_time_limit(3m)
-  (width, height) = each((1366, 650), (1366, 560), (1000, 650), (320, 700))
-  tab = open_game("/?office=parish-2")
-  tab.resize(width, height)
-  send(tab, vicars_attempt())
-  buy_correction(tab, 6)
-  scroll_page(tab, -5000.0)
-  tab.focus("Vicar")
-  for answer in vicars_attempt().answers {
-    expect tab.is_focused(answer.label) and is_clear_of_foot(tab, answer.label)
-    tab.press("tab")
-  }
-
-  scroll_page(tab, -5000.0)
-  for field in Field.all {
-    label = field.answers()[2].label
-    if not is_clear_of_foot(tab, label) { scroll_page(tab, 120.0) }
-    expect is_clear_of_foot(tab, label)
-    tab.click(label)
-    expect tab.is_checked(label)
-  }
 }

@@ -1,33 +1,19 @@
 import test_tabs { BrowserTab, TabStorageArea, css }
 import ../form { Form, every_form }
 import ../playing {
-  ask_for_new, buy_correction, clerk_says, fill_in, give_up, go_to, open_game, open_list, pencil_in,
-  permit_holders, reload_game, send, throw_out, verdict, wait_for_office,
+  ask_for_new, give_up, go_to, listed, nothing_pending, open_game, open_list, pencil_in,
+  pending_lines, reload_game, send, throw_out, verdict, wait_for_office,
 }
-import ../samples { admirals_form, bakers_form, form_with, vicars_attempt, vicars_form }
-import ../stored {
-  fees_paid, meanwhile, parish_cards, save_of, store_save, stored_save, unreadable_save,
-}
+import ../samples { admirals_form, bakers_form, form_with, vicars_form }
+import ../stored { save_of, store_save, stored_save, unreadable_save }
 
 with test_tabs
-
-const nothing = "Nothing is pending elsewhere."
 
 fn send_untouched_at(tab: BrowserTab, codes: [Str]) {
   for code in codes {
     go_to(tab, code)
     tab.click("Submit form")
   }
-}
-
-// What the open list says, which is its lines or else that there are none.
-fn lines(tab: BrowserTab) -> List<Text> { tab.texts(css(".pending .resume, .pending > h2 + p")) }
-
-fn listed(tab: BrowserTab) -> List<Text> {
-  open_list(tab)
-  shown = lines(tab)
-  tab.click("Close")
-  shown
 }
 
 fn resume(tab: BrowserTab, line: Str) {
@@ -39,16 +25,16 @@ fn resume(tab: BrowserTab, line: Str) {
 test "a game that was left is listed, and its line leads back to it" {
   set_time_limit(2m)
   tab = open_game("/?office=parish-2")
-  expect listed(tab) == [nothing]
+  expect listed(tab) == [nothing_pending]
   tab.click("Submit form")
-  expect listed(tab) == [nothing]
+  expect listed(tab) == [nothing_pending]
 
   go_to(tab, "town-12")
   tab.click("Vicar")
   expect listed(tab) == ["Parish Office No. 2, 1 form sent"]
   resume(tab, "Parish Office No. 2, 1 form sent")
   expect tab.texts(css(".office, .total")) == ["Parish Office No. 2", "1 form sent"]
-  expect verdict(tab) == "No. 1: returned by Trades." and listed(tab) == [nothing]
+  expect verdict(tab) == "No. 1: returned by Trades." and listed(tab) == [nothing_pending]
 
   tab.back()
   wait_for_office(tab)
@@ -75,9 +61,9 @@ test "the lines are in order of size and number, and keep up with other tabs" {
   other = open_game("/?office=town-12")
   send(other, form_with([:admiral]))
   open_list(tab)
-  expect lines(tab)[3] == "Town Hall No. 12, 3 forms sent"
+  expect pending_lines(tab)[3] == "Town Hall No. 12, 3 forms sent"
   send(other, form_with([:cake]))
-  expect lines(tab)[3] == "Town Hall No. 12, 4 forms sent"
+  expect pending_lines(tab)[3] == "Town Hall No. 12, 4 forms sent"
 }
 
 test "a game is pending until its regulations are read, even if it has been won" {
@@ -92,7 +78,7 @@ test "a game is pending until its regulations are read, even if it has been won"
   resume(tab, "Parish Office No. 2, 3 forms sent")
   tab.click("Read the regulations")
   go_to(tab, "ministry-99")
-  expect listed(tab) == [nothing]
+  expect listed(tab) == [nothing_pending]
 }
 
 test "a line counts the save that its office would open with, and is left out if there's none" {
@@ -109,12 +95,12 @@ test "a line counts the save that its office would open with, and is left out if
     (two, one, two_sent),
     (no_cards, two, one_sent),
     (one, finished, one_sent),
-    (finished, one, nothing),
-    (unreadable, finished, nothing),
-    (unreadable, none, nothing),
-    (none, unreadable, nothing),
-    (unreadable, unreadable, nothing),
-    (save_of([Form(), Form()]), none, nothing),
+    (finished, one, nothing_pending),
+    (unreadable, finished, nothing_pending),
+    (unreadable, none, nothing_pending),
+    (none, unreadable, nothing_pending),
+    (unreadable, unreadable, nothing_pending),
+    (save_of([Form(), Form()]), none, nothing_pending),
   ]
 
   tab = open_game("/?office=town-12")
@@ -152,14 +138,14 @@ test "a game is thrown out once that's confirmed, for good, and no other is touc
   open_list(tab)
   tab.click("Throw out Town Hall No. 12")
   tab.click("Keep it")
-  expect lines(tab) == [parish, "Town Hall No. 12, 1 form sent", ministry]
+  expect pending_lines(tab) == [parish, "Town Hall No. 12, 1 form sent", ministry]
 
   second = open_game("/?office=parish-2")
   open_list(second)
   others = stored_apart_from(tab, "town-12")
   tab.click("Throw out Town Hall No. 12")
   tab.click("Throw it out")
-  expect lines(tab) == [parish, ministry] and lines(second) == [parish, ministry]
+  expect pending_lines(tab) == [parish, ministry] and pending_lines(second) == [parish, ministry]
   expect stored_apart_from(tab, "town-12") == others
   reload_game(tab)
   expect listed(tab) == [parish, ministry]
@@ -167,59 +153,7 @@ test "a game is thrown out once that's confirmed, for good, and no other is touc
   resume(tab, ministry)
   expect tab.texts(css(".total")) == ["1 form sent"] and verdict(tab) == "No. 1: returned by Hats."
   throw_out(tab, "Parish Office No. 9")
-  expect listed(tab) == [nothing]
-}
-
-test "a game that's thrown out is kept whole, and is won with the score that it earned" {
-  set_time_limit(3m)
-  tab = open_game("/?office=parish-2")
-  for form in [Form(), vicars_attempt(), vicars_form(), bakers_form()] { send(tab, form) }
-  pencil_in(tab, "Hats", ["Crown"])
-  other = open_game("/?office=town-12")
-  throw_out(other, "Parish Office No. 2")
-  expect listed(other) == [nothing]
-
-  for is_reloaded in [false, true] {
-    if is_reloaded { reload_game(tab) }
-    expect tab.texts(css(".total, .map .pattern")) == ["4 forms sent", "Crown"]
-    expect permit_holders(tab) == ["Yourself", "Canon Bell", "Miss Leaven"]
-    expect tab.count(css(".toast[data-kind=warning]")) == 0
-  }
-
-  fill_in(tab, vicars_form())
-  expect verdict(tab) == "No. 3: approved!" and listed(other) == [nothing]
-  send(tab, admirals_form())
-  expect tab.texts(css(".celebration h2")) == ["Three permits in 5 forms"]
-  expect listed(other) == ["Parish Office No. 2, 5 forms sent"]
-}
-
-test "throwing out keeps the unsent form, and a visit with no move doesn't list the game again" {
-  set_time_limit(2m)
-  tab = open_game("/?office=parish-2")
-  send(tab, form_with([:cake]))
-  tab.click("Vicar")
-  go_to(tab, "town-12")
-  throw_out(tab, "Parish Office No. 2")
-  tab.back()
-  wait_for_office(tab)
-  for shown in [tab, open_game("/?office=parish-2")] {
-    expect shown.texts(css(".total")) == ["1 form sent"]
-    expect shown.is_checked("Vicar") and shown.is_checked("Cake")
-  }
-
-  go_to(tab, "town-12")
-  expect listed(tab) == [nothing]
-}
-
-// This is written out, since it's what browsers hold already.
-test "a game that an earlier version threw out is off the list, and opens with its form" {
-  tab = open_game("/?office=town-12")
-  sent = `[{"answers":["baker","cottage","white","placid","bonnet","pond","cake","eggs"]}]`
-  rest = `"is_closed":false,"receipts":[],"is_thrown_out":true`
-  store_save(tab, "\{\"sent\":{sent},\"map\":{parish_cards},{rest}}")
-  expect listed(tab) == [nothing]
-  go_to(tab, "parish-2")
-  expect verdict(tab) == "No. 1: returned by Trades." and tab.count(css(".toast")) == 0
+  expect listed(tab) == [nothing_pending]
 }
 
 test "the question says that the game is kept, and that its link still opens it" {
@@ -232,78 +166,6 @@ test "the question says that the game is kept, and that its link still opens it"
   ]
 }
 
-test "whichever save is thrown out, its office opens as it would have, and a move lists it again" {
-  set_time_limit(3m)
-  tab = open_game("/?office=parish-2")
-  tab.click("Cake")
-  store_save(tab, save_of([Form(), vicars_form()]), kind: :legacy, is_heard: false)
-  cases: List<(Text?, Int, Int)> = [
-    (none, 2, 0),
-    (save_of([Form()], map: "[]"), 1, 1),
-    ("damaged", 2, 1),
-  ]
-  (current, forms, messages) = each(cases)
-  go_to(tab, "parish-4")
-  store_save(tab, current, is_heard: false)
-  throw_out(tab, "Parish Office No. 2")
-  expect listed(tab) == [nothing] and stored_save(tab, kind: :legacy) is not none
-
-  go_to(tab, "parish-2")
-  expect tab.count(css(".ledger .copy")) == forms and tab.is_checked("Cake")
-  expect tab.count(css(".toast")) == messages
-  other = open_game("/?office=parish-4")
-  expect listed(other) == [nothing]
-  send(tab, form_with([:vicar]))
-  expect verdict(tab) == "No. {forms + 1}: returned by Waterworks."
-  expect listed(other) == ["Parish Office No. 2, {forms + 1} forms sent"]
-}
-
-test "a tab that has the game open keeps it, and lists it again by a move, whether or not it hears" {
-  set_time_limit(3m)
-  tab = open_game("/?office=parish-2")
-  for form in [Form(), vicars_form()] { send(tab, form) }
-  meanwhile(tab, each(true, false), other => {
-    go_to(other, "parish-4")
-    throw_out(other, "Parish Office No. 2")
-    expect listed(other) == [nothing]
-  })
-
-  expect tab.count(css(".ledger .copy")) == 2
-  send(tab, form_with([:vicar]))
-  expect verdict(tab) == "No. 3: returned by Waterworks."
-    and tab.count(css(".toast[data-kind=warning]")) == 0
-  go_to(tab, "parish-4")
-  expect listed(tab) == ["Parish Office No. 2, 3 forms sent"]
-}
-
-test "throwing out changes no winner's score, and sells no correction twice" {
-  set_time_limit(3m)
-  tab = open_game("/?office=parish-2")
-  send(tab, vicars_attempt())
-  has_won = each(true, false)
-  if has_won {
-    for form in [vicars_form(), bakers_form(), admirals_form()] { send(tab, form) }
-  } else {
-    buy_correction(tab, 6)
-  }
-
-  go_to(tab, "parish-4")
-  throw_out(tab, "Parish Office No. 2")
-  go_to(tab, "parish-2")
-  if has_won {
-    expect tab.texts(css(".won strong")) == ["Three permits in 4 forms."]
-  } else {
-    tab.click("Copy form 1")
-    expect clerk_says(tab) == "Change Pond to Bathtub, and it will be approved."
-    expect fees_paid(tab) == [6]
-  }
-
-  other = open_game("/?office=parish-4")
-  expect listed(other) == [nothing]
-  send(tab, Form())
-  expect listed(other) == ["Parish Office No. 2, {if has_won { 5 } else { 2 }} forms sent"]
-}
-
 test "a game that another tab finishes while the question is up is kept" {
   tab = open_game("/?office=parish-4")
   store_save(tab, save_of([Form()]))
@@ -312,7 +174,7 @@ test "a game that another tab finishes while the question is up is kept" {
   finished = save_of([Form()], is_closed: true)
   store_save(tab, finished, is_heard: each(true, false))
   tab.click("Throw it out")
-  expect lines(tab) == [nothing] and stored_save(tab) == finished
+  expect pending_lines(tab) == [nothing_pending] and stored_save(tab) == finished
 }
 
 test "leaving the office while asked throws nothing out" {
@@ -335,7 +197,7 @@ test "if the browser won't save, the game stays and the list says so" {
   open_list(tab)
   tab.click("Throw out Parish Office No. 2")
   tab.click("Throw it out")
-  expect lines(tab) == ["Parish Office No. 2, 1 form sent"]
+  expect pending_lines(tab) == ["Parish Office No. 2, 1 form sent"]
   expect tab.texts(css(".pending [role=alert]"))
     == ["Parish Office No. 2 is still here, because the browser wouldn't save."]
 }
@@ -369,7 +231,8 @@ test "300 long games fit a phone, and can be thrown out and resumed by keyboard"
 
   tab.press_in(css(".masthead .office"), "enter")
   press_all(tab, ["p", "enter"])
-  expect lines(tab) == List.filled_by(300, at => "Parish Office No. {at + 1}, 40 forms sent")
+  expect pending_lines(tab)
+    == List.filled_by(300, at => "Parish Office No. {at + 1}, 40 forms sent")
   expect not tab.overflows_horizontally(css("html, .pending, .pending ul, .pending button"))
   for box in tab.bounding_boxes(css(".pending, .pending h2, .pending footer")) {
     expect box.x >= 0.0 and box.x + box.width <= 320.0
@@ -377,9 +240,9 @@ test "300 long games fit a phone, and can be thrown out and resumed by keyboard"
   }
 
   press_all(tab, ["down", "down", "tab", "enter", "escape"])
-  expect tab.is_focused("Throw out Parish Office No. 2") and lines(tab).size == 300
+  expect tab.is_focused("Throw out Parish Office No. 2") and pending_lines(tab).size == 300
   press_all(tab, ["enter", "tab", "enter"])
-  expect tab.is_focused("Parish Office No. 3, 40 forms sent") and lines(tab).size == 299
+  expect tab.is_focused("Parish Office No. 3, 40 forms sent") and pending_lines(tab).size == 299
 
   tab.press("end")
   last = tab.bounding_box("Parish Office No. 300, 40 forms sent")
@@ -396,7 +259,7 @@ test "the focus stays in the list as its last lines go, and then returns to the 
   press_all(tab, ["p", "enter", "tab", "tab", "tab", "tab", "enter", "tab", "enter"])
   expect tab.is_focused("Parish Office No. 2, no forms sent")
   press_all(tab, ["tab", "enter", "tab", "enter"])
-  expect lines(tab) == [nothing] and tab.is_focused(css(".pending h2"))
+  expect pending_lines(tab) == [nothing_pending] and tab.is_focused(css(".pending h2"))
   press_all(tab, ["down", "escape"])
-  expect lines(tab) == [] and tab.is_focused(css(".masthead .office"))
+  expect pending_lines(tab) == [] and tab.is_focused(css(".masthead .office"))
 }

@@ -3,11 +3,11 @@ import test_tabs { BrowserTab, css, wait }
 import ./form { Answer }
 import ./mapping { blank_map }
 import ./playing {
-  ask_for_new, buy_correction, clerk_says, give_up, move_up, notices, open_game, pencil_in,
-  permit_holders, reload_game, send, verdict, wait_for_office,
+  ask_for_new, buy_correction, clerk_says, notices, open_game, pencil_in, permit_holders,
+  reload_game, verdict, wait_for_office,
 }
 import ./procedure { Desk }
-import ./samples { objector, sample_office, vicars_attempt, vicars_form, waver }
+import ./samples { objector, sample_office, vicars_form, waver }
 import ./stored { fees_paid, open_with_save, save_of, store_save, stored_save, unreadable_save }
 
 with test_tabs
@@ -197,28 +197,4 @@ test "the message stays until it's dismissed, or the player leaves that office" 
   if each(true, false) { tab.click("Noted") } else { ask_for_new(tab, :parish) }
 
   expect notices(tab) == []
-}
-
-// A crash can undo any recent write that isn't to the :unsent area.
-fn reopen_after_crash(tab: BrowserTab) -> BrowserTab {
-  for key in tab.stored_keys(:local) { tab.store(:local, key, none, is_heard: false) }
-  address = tab.address()
-  tab.close()
-  open_game(address)
-}
-
-test "all that a game shows comes back after a crash" {
-  set_time_limit(2m)
-  tab = open_game("/")
-  tab.click("Submit form")
-  send(tab, vicars_attempt())
-  buy_correction(tab, 6)
-  move_up(tab, "loopholes", 2)
-  tab.type("How far Loopholes waves", "3")
-  pencil_in(tab, "Loopholes", ["Eggs"])
-  if each(false, true) { give_up(tab) }
-
-  reload_game(tab)
-  before = tab.screen()
-  expect reopen_after_crash(tab).screen() == before
 }
