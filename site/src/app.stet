@@ -4,7 +4,7 @@ import widgets/dialog
 import widgets/tabs
 import widgets/toasts
 import widgets/tooltips
-import ./drafting { Level }
+import ./staffing { Level }
 import ./office { Address, Office }
 import ./procedure { Desk }
 import ./views/applicants { Applicants }
@@ -22,14 +22,14 @@ import ./casefile
 
 // No view can learn the regulations by generating the office for itself.
 claim never uses Office.at except [visit.secret_office]
-claim never uses drafting.draft_desks except [visit.secret_office]
+claim never uses staffing.propose_desks except [visit.secret_office]
 
 // A plain toast stays up at the next office, so it mustn't tell of a game.
 claim never uses toasts.show except [keep_address, masthead.copy_link]
 
 // A game is only thrown out once the player has confirmed it.
 claim before archive.throw_out(_) { dialog.confirm returned true }
-claim never uses casefile.Casefile.throw_out except [archive.throw_out]
+claim never uses casefile.Casefile.unlist except [archive.throw_out]
 
 // Most of this office's objections read a single field, which makes it a kind one to learn on.
 const first_office = Address { level: :parish, number: 2 }

@@ -114,7 +114,7 @@ fn mark_as_thrown_out(saves: Saves) -> Rewrite? {
 
   var file = try saves.file()
   if file.is_closed { return none }
-  file.throw_out()
+  file.unlist()
 
   // A save that can't be read is left for its office to report, so the earlier copy is marked.
   area: StorageArea = if saves.is_latest_unreadable() { :local } else { :unsent }

@@ -2,12 +2,11 @@
 // here. They're worked out from the forms whenever they're needed, so they can't disagree with the
 // office.
 import json { Json }
-import extra/sortable/moves { Move }
 import ./correction { correct, fee }
-import ./drafting { Level }
+import ./staffing { Level }
 import ./form { Answer, Form }
 import ./office { Office }
-import ./mapping { blank_map, count_explained, is_map_of }
+import ./mapping { Drag, blank_map, count_explained, is_map_of }
 import ./procedure { Department, Desk, stamp }
 
 // What was paid to have a form corrected.
@@ -39,7 +38,7 @@ pub type Casefile {
   // Nothing that a player does after seeing the answers can change how they're marked.
   claim every method { not old @is_closed or identical(self, old self) }
 
-  // No move loses a form, or leaves a map that `restore` would throw out.
+  // No move loses a form, or leaves a map that `restore` would replace.
   claim every method {
     @sent.size >= old @sent.size and @sent[..old @sent.size] == old @sent
   }
@@ -106,7 +105,8 @@ pub fn Casefile.close(edit self) {
   @is_closed = true
 }
 
-pub fn Casefile.throw_out(edit self) {
+// This is all that throwing a game out does to it.
+pub fn Casefile.unlist(edit self) {
   claim @is_closed or @is_thrown_out
   claim @sent == old @sent and @map == old @map and @is_closed == old @is_closed
 
@@ -125,8 +125,8 @@ pub fn Casefile.set_wave(edit self, department: Department, count: u8) {
   if not @is_closed { mapping.set_wave(edit @map, department, count) }
 }
 
-pub fn Casefile.move_desk(edit self, move: Move<Department>) {
-  if not @is_closed { move.apply(edit @map, desk => desk.department) }
+pub fn Casefile.drag_card(edit self, drag: Drag) {
+  if not @is_closed { drag.apply(edit @map, desk => desk.department) }
 }
 
 // Forms are numbered from 1, in the order that they were sent.

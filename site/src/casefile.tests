@@ -96,7 +96,7 @@ test "a game that's thrown out is restored whole, however far it had got" {
   }
 
   expected = copy file
-  file.throw_out()
+  file.unlist()
   expect Casefile.restore(json.encode(file), office) == expected
   expect Casefile.is_intact(json.encode(file), office) == true
 }

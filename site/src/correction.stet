@@ -1,6 +1,6 @@
 // What the clerk would change on a form, to bring it nearer to approval.
 import ./clients { Client }
-import ./drafting { Level }
+import ./staffing { Level }
 import ./form { Answer, Form }
 import ./office { Office }
 import ./procedure { stamp }

@@ -16,7 +16,7 @@ pub helper kept_drafts(address: Address, first_forms: List<Form>) {
   live name = "drafts-{address.code()}"
   live untouched = Drafts { called: 0, forms: first_forms }
 
-  // If storage is full, the player is told when they send a form, and not at every tick.
+  // If storage is full, the player is told at their next move, and not at every tick.
   live in_tab = storage.slot(@name, @untouched, area: :session, shows_notice: false)
   live in_browser = storage.slot(@name, @untouched, shows_notice: false)
 

@@ -1,7 +1,11 @@
 // The player's map is their guess at the procedure. It's a list of desks like the real one, so it
 // can stamp forms too, and it's judged by whether those stamps are the office's.
+import extra/sortable/moves as sortable
 import ./form { Answer, Form }
 import ./procedure { Department, Desk, stamp }
+
+// A card, and where on the map it was dropped.
+pub type Drag = sortable.Move<Department>
 
 // A map has a card for each of the office's desks, in any order, and no others.
 pub fn is_map_of(map: [Desk], desks: [Desk]) -> Bool {
@@ -65,7 +69,7 @@ fn blank_desk(department: Department) -> Desk {
 }
 
 pub fn mark_answer(edit map: List<Desk>, department: Department, answer: Answer, is_marked: Bool) {
-  // If an edit changed anything else, the map might be thrown out when it's next read.
+  // If an edit changed anything else, the map might be replaced when it's next read.
   claim map.size == old map.size
   claim every at in 0..map.size {
     map[at].department == (old map)[at].department and map[at].duty == (old map)[at].duty

@@ -1,9 +1,9 @@
 // The moves of a game, as values. Those that the browser wouldn't save are kept, so that they can
 // be made again on whatever another tab saves meanwhile.
-import extra/sortable/moves as sortable
 import ./casefile { Casefile }
-import ./drafting { Level }
+import ./staffing { Level }
 import ./form { Answer, Form }
+import ./mapping { Drag }
 import ./office { Office }
 import ./procedure { Department }
 
@@ -13,7 +13,7 @@ pub type Move =
   | close
   | mark_answer(department: Department, answer: Answer, is_marked: Bool)
   | set_wave(department: Department, count: u8)
-  | move_desk(sortable.Move<Department>)
+  | drag_card(Drag)
 
 pub fn after_moves(saved: Casefile, moves: [Move], office: Office) -> Casefile {
   // No saved form is lost or renumbered.
@@ -34,7 +34,7 @@ pub fn after_moves(saved: Casefile, moves: [Move], office: Office) -> Casefile {
       :close => file.close()
       :mark_answer(department, answer, is_marked) => file.mark_answer(department, answer, is_marked)
       :set_wave(department, count) => file.set_wave(department, count)
-      :move_desk(dragged) => file.move_desk(dragged)
+      :drag_card(drag) => file.drag_card(drag)
     }
   }
 

@@ -2,7 +2,7 @@
 // it.
 import random
 import ./clients { Client, can_be_approved, have_different_occupations, propose_clients }
-import ./drafting { Level, draft_desks }
+import ./staffing { Level, propose_desks }
 import ./form { Form, every_form }
 import ./procedure { Desk, stamp }
 import ./pruning { are_all_needed, are_all_reached, prune }
@@ -72,13 +72,13 @@ pub fn Office.at(address: Address) -> Office {
 
   var rng = random.stream(address.number, Int(address.level))
   loop {
-    drafted = draft_desks(edit rng, address.level)
+    proposed = propose_desks(edit rng, address.level)
 
     // The first form that anyone sends is the untouched one, and it should come back.
-    if stamp(drafted, Form()) is :approved { continue }
+    if stamp(proposed, Form()) is :approved { continue }
 
-    // A draft that pruning has left much smaller would be too easy for its level.
-    desks = prune(drafted)
+    // A proposal that pruning has left much smaller would be too easy for its level.
+    desks = prune(proposed)
     if desks.size < address.level.fewest_desks() { continue }
 
     clients = propose_clients(edit rng, desks, address.level.odds) else continue

@@ -1,6 +1,6 @@
 // Steps that the page tests share.
 import test_tabs { BrowserTab, becomes_true, css, open_tab, role, wait }
-import ./drafting { Level }
+import ./staffing { Level }
 import ./form { Form }
 import ./samples { admirals_form, bakers_form, vicars_form }
 

@@ -1,7 +1,6 @@
 // The state of a game at one office, which all the views share.
 import tasks
 import worker
-import extra/sortable
 import widgets/dialog
 import widgets/toasts
 import ./archive
@@ -9,6 +8,7 @@ import ./correction
 import ./disclosure { Disclosure }
 import ./drafts { Turn, kept_drafts }
 import ./form { Answer, Form }
+import ./mapping { Drag }
 import ./office { Address, Office }
 import ./procedure { Department }
 import ./wording
@@ -145,5 +145,5 @@ pub helper visit(sealed: SealedOffice) {
     _ = @saved.make(:set_wave(department, count))
   }
 
-  pub fn move_desk(move: sortable.Move<Department>) { _ = @saved.make(:move_desk(move)) }
+  pub fn drag_card(drag: Drag) { _ = @saved.make(:drag_card(drag)) }
 }

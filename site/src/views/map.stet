@@ -29,7 +29,7 @@ pub view DeskMap(game: visit) {
       id={desk => desk.department}
       name={desk => Text(desk.department.title)}
       by_handle_only
-      on.move={game.move_desk(value)}
+      on.move={game.drag_card(value)}
     >
       view row(desk) {
         at = @desks.find_where(other => other.department == desk.department) else return

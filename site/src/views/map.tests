@@ -54,7 +54,7 @@ test "the forecast follows the map alone, waves and all" {
   expect tab.value("How far Loopholes waves") == "2"
 }
 
-test "a move that's given up leaves the map as it was" {
+test "a drag that's canceled leaves the map as it was" {
   tab = open_game("/")
   before = tab.texts(css(".desk .heading strong"))
   tab.press_in(css(".cards > li:has(.desk-hats) > button"), "space")

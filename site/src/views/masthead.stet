@@ -6,7 +6,7 @@ import widgets/dialog
 import widgets/menus
 import widgets/toasts
 import ../archive { played_offices }
-import ../drafting { Level }
+import ../staffing { Level }
 import ../office { Address, new_offices }
 import ../sound
 import ../visit { visit }

@@ -1,4 +1,4 @@
-// Proposes desks at random. A draft is pruned and checked before it becomes an office.
+// Proposes desks at random. They're pruned and checked before they become an office.
 import random { Rng }
 import ./form { Answer, Field }
 import ./procedure { Department, Desk }
@@ -18,17 +18,17 @@ pub fn Level.fewest_desks(self) -> Int {
   if self is :parish { @most_desks() } else { @most_desks() - 1 }
 }
 
-pub fn draft_desks(edit rng: Rng, level: Level) -> List<Desk> {
+pub fn propose_desks(edit rng: Rng, level: Level) -> List<Desk> {
   claim result.size <= level.most_desks()
 
   var desks = List<Desk>()
   for department in rng.sample(Department.all.filter(it => it.field is not none), level.objectors) {
-    pattern = draft_pattern(edit rng, department, level)
+    pattern = propose_pattern(edit rng, department, level)
     desks.push(Desk { department, pattern, duty: :objects })
   }
 
   for department in rng.sample(Department.all.filter(it => it.field is none), level.wavers) {
-    pattern = draft_pattern(edit rng, department, level)
+    pattern = propose_pattern(edit rng, department, level)
     count = rng.between(1, 3)
     at = rng.between(0, desks.size - count)
     desks.insert(at, Desk { department, pattern, duty: :waves_past(u8(count)) })
@@ -38,7 +38,7 @@ pub fn draft_desks(edit rng: Rng, level: Level) -> List<Desk> {
 }
 
 // An objecting desk always reads its own field, which gives the player somewhere to start.
-fn draft_pattern(edit rng: Rng, department: Department, level: Level) -> List<Answer> {
+fn propose_pattern(edit rng: Rng, department: Department, level: Level) -> List<Answer> {
   first = department.field else Field.all[rng.below(Field.all.size)]
   if not rng.chance(level.intricacy) { return rng.sample(first.answers(), 1) }
 
@@ -47,11 +47,11 @@ fn draft_pattern(edit rng: Rng, department: Department, level: Level) -> List<An
 
   // Objections are broad and exceptions are narrow, as in any office.
   breadth = if department.field is none { 0.3 } else { 0.7 }
-  pattern = draft_answers(edit rng, first, breadth) + draft_answers(edit rng, second, breadth)
+  pattern = propose_answers(edit rng, first, breadth) + propose_answers(edit rng, second, breadth)
   pattern.sorted_by(answer => Int(answer))
 }
 
-fn draft_answers(edit rng: Rng, field: Field, breadth: F64) -> List<Answer> {
+fn propose_answers(edit rng: Rng, field: Field, breadth: F64) -> List<Answer> {
   count = if rng.chance(breadth) { 2 } else { 1 }
   rng.sample(field.answers(), count)
 }
