@@ -3,7 +3,8 @@ import test_tabs { becomes_true, css, wait }
 import ./casefile { Casefile }
 import ./form { every_form }
 import ./playing {
-  ask_for_new, give_up, open_game, pencil_in, reload_game, verdict, wait_for_office, win_in_four,
+  ask_for_new, give_up, go_to, open_game, pencil_in, reload_game, verdict, wait_for_office,
+  win_in_four,
 }
 import ./samples { sample_office }
 import ./stored { store_save }
@@ -67,6 +68,15 @@ test "a link to no office says so, and opens another" {
   expect tab.is_visible("Submit form")
 }
 
+test "a link to no office leads to the last one, with its game" {
+  set_time_limit(2m)
+  tab = open_game("/?office=town-12")
+  tab.click("Submit form")
+  go_to(tab, "town-1000")
+  expect tab.is_visible("There is no such office. You have been referred to Town Hall No. 12.")
+  expect tab.address() == "/?office=town-12" and tab.texts(css(".total")) == ["1 form sent"]
+}
+
 test "going back while asked about giving up closes neither office" {
   set_time_limit(2m)
   tab = open_game("/")
@@ -117,6 +127,8 @@ test "the notes can be read again" {
   tab.click("How to play")
   expect tab.is_visible("Notes for Applicants")
   expect tab.has_text(css("dialog li:last-child"), "buy a correction")
+  fees = "score: 6 forms at a Parish Office, 8 at a Town Hall and 12 at a Ministry. It's halved"
+  expect tab.has_text(css("dialog li:last-child"), fees)
   tab.click("Understood")
   expect not tab.is_visible("Notes for Applicants")
 }

@@ -121,6 +121,46 @@ test "sending the same form again warns again, and saves it once there's room" {
   expect verdict(tab) == "No. 1: returned by Trades."
 }
 
+test "a correction that isn't saved yet gives way to the same one, bought in another tab" {
+  set_time_limit(2m)
+  tab = open_game("/?office=parish-2")
+  send(tab, vicars_attempt())
+  tab.set_storage_full(true)
+  buy_correction(tab, 6)
+  expect tab.texts(css(".fees")) == ["1 correction, fees of 6"] and notices(tab) == [not_saved]
+  tab.set_storage_full(false)
+
+  other = open_game("/?office=parish-2")
+  expect other.texts(css(".fees")) == []
+  pencil_in(other, "Waterworks", ["Pond"])
+  buy_correction(other, 3)
+  expect tab.texts(css(".fees")) == ["1 correction, fees of 3"]
+
+  for label in ["Make the change", "Submit form"] { tab.click(label) }
+  expect verdict(tab) == "No. 2: approved!"
+  expect notices(tab) == ["Canon Bell may keep a goose. Who's next?"]
+  reload_game(tab)
+  expect tab.texts(css(".total, .fees, .map .pattern"))
+    == ["2 forms sent", "1 correction, fees of 3", "Pond"]
+}
+
+test "moves that aren't saved yet count for nothing if another tab reads the regulations" {
+  set_time_limit(2m)
+  tab = open_game("/?office=parish-2")
+  send(tab, Form())
+  tab.set_storage_full(true)
+  send(tab, vicars_form())
+  expect verdict(tab) == "No. 2: approved!" and notices(tab).has(not_saved)
+  tab.set_storage_full(false)
+
+  other = open_game("/?office=parish-2")
+  give_up(other)
+  for shown in [tab, other] {
+    expect shown.texts(css(".outcome, .permit"))
+      == ["You gave up with 0 permits out of 3, after 1 form."]
+  }
+}
+
 type Play = send | circle | wave | drag | buy | give_up
 
 // Each step changes the game in a way that no other does.

@@ -3,7 +3,7 @@ import test_tabs { BrowserTab, css }
 import ./casefile { Casefile }
 import ./form { Answer, Form }
 import ./playing { ask_for_new, call, go_to, open_game, reload_game, throw_out, wait_for_office }
-import ./samples { sample_office }
+import ./samples { form_with, sample_office }
 import ./stored { store_save }
 
 with test_tabs
@@ -194,4 +194,21 @@ test "saved drafts that can't be read give way to the last form that was sent" {
   tab.store(:local, "drafts-parish-2", damaged)
   reload_game(tab)
   expect ticked(tab) == Form().amended([:cake]).answers
+}
+
+// This is written out, since it's what browsers hold already.
+test "saved drafts go to the applicants that they were saved for" {
+  set_time_limit(2m)
+  tab = open_game("/?office=parish-4")
+  forms = [Answer.cake, Answer.slate, Answer.music, Answer.castle].map(it => form_with([it]))
+  tab.store(:local, "drafts-parish-2", "\{\"called\":2,\"forms\":{json.encode(forms)}}")
+  go_to(tab, "parish-2")
+  (at_counter, shown) = all_forms(tab)
+  expect at_counter == "Miss Leaven"
+  expect shown == [
+    form_with([:cake]).answers,
+    form_with([:slate, :vicar, :wagon, :crown]).answers,
+    form_with([:music, :furious]).answers,
+    form_with([:castle, :admiral]).answers,
+  ]
 }

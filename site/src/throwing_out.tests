@@ -133,3 +133,17 @@ test "throwing out changes no winner's score, and sells no correction twice" {
   send(tab, Form())
   expect listed(other) == ["Parish Office No. 2, {if has_won { 5 } else { 2 }} forms sent"]
 }
+
+test "resending a saved form, ticking and muting aren't moves, but circling an answer is" {
+  set_time_limit(2m)
+  tab = open_game("/?office=parish-2")
+  send(tab, form_with([:cake]))
+  other = open_game("/?office=town-12")
+  throw_out(other, "Parish Office No. 2")
+  send(tab, form_with([:cake]))
+  expect verdict(tab) == "No. 1: returned by Trades."
+  for label in ["Vicar", "Mute"] { tab.click(label) }
+  expect listed(other) == [nothing_pending]
+  pencil_in(tab, "Hats", ["Crown"])
+  expect listed(other) == ["Parish Office No. 2, 1 form sent"]
+}

@@ -92,6 +92,18 @@ test "larger offices charge more" {
   expect clerk_says(tab) == sentence
 }
 
+test "a larger office's fee is halved too" {
+  set_time_limit(2m)
+  tab = open_game("/?office=town-12")
+  send(tab, form_with([:admiral, :wagon, :bucket, :apples]))
+  expect verdict(tab) == "No. 1: returned by Motives."
+    and buttons(tab) == ["Buy a correction for 8"]
+  pencil_in(tab, "Motives", ["Eggs"])
+  buy_correction(tab, 4)
+  expect clerk_says(tab) == "Change Eggs to Music, and it will be approved."
+  expect tab.texts(css(".fees")) == ["1 correction, fees of 4"]
+}
+
 test "nothing is offered once the client has a permit, or the regulations have been read" {
   set_time_limit(2m)
   tab = open_game("/?office=parish-2")

@@ -28,6 +28,19 @@ test "the third permit wins the game" {
   expect tab.count(css(".celebration")) == 0
 }
 
+test "the permits are in the queue's order, whatever order they were earned in" {
+  set_time_limit(2m)
+  tab = open_game("/?office=parish-2")
+  send(tab, admirals_form())
+  expect tab.is_visible("Adm. Keel may keep a goose. Who's next?")
+  send(tab, bakers_form())
+  expect tab.is_visible("Miss Leaven may keep a goose. Who's next?")
+  for form in [form_with([:vicar]), vicars_form()] { send(tab, form) }
+  expect tab.texts(css(".celebration h2")) == ["Three permits in 4 forms"]
+  expect tab.texts(css(".permit strong")) == ["Canon Bell", "Miss Leaven", "Adm. Keel"]
+  expect tab.texts(css(".permit .caption")) == ["Permit No. 4", "Permit No. 2", "Permit No. 1"]
+}
+
 // The forms are Canon Bell's, Miss Leaven's and Adm. Keel's, and were the first three to be sent.
 fn expect_permits(tab: BrowserTab, forms: [Form]) {
   expect tab.texts(css(".permit strong")) == ["Canon Bell", "Miss Leaven", "Adm. Keel"]

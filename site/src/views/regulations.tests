@@ -77,6 +77,26 @@ test "the map is marked against every possible form" {
     == ["Desk 1, objects to Baker or Admiral with Placid or Gloomy", "no guess"]
 }
 
+test "a map that's right about every form is praised, even if none was sent" {
+  set_time_limit(2m)
+  tab = open_game("/?office=parish-2")
+  pencil_in(tab, "Trades", ["Baker", "Admiral", "Placid", "Gloomy"])
+  pencil_in(tab, "Loopholes", ["Bathtub", "Bucket", "Grass"])
+  tab.type("How far Loopholes waves", "2")
+  pencil_in(tab, "Waterworks", ["Pond"])
+  pencil_in(tab, "Hats", ["Bonnet"])
+  pencil_in(tab, "Conduct", ["Cottage", "Wagon", "Gloomy", "Furious"])
+  pencil_in(tab, "Motives", ["Sentry"])
+  move_up(tab, "loopholes", 4)
+  move_up(tab, "waterworks", 2)
+  move_up(tab, "hats", 1)
+  give_up(tab)
+  expect tab.texts(css(".outcome, .accuracy")) == [
+    "You gave up with 0 permits out of 3, after 0 forms.",
+    "Your map gives the right stamp for all 6,561 possible forms. You now understand this office better than anyone who works in it.",
+  ]
+}
+
 test "a winner can send more forms for free, and then read the regulations" {
   set_time_limit(2m)
   tab = open_game("/")
