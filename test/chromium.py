@@ -97,6 +97,28 @@ class Browser:
         box = self.evaluate(f"document.querySelector({selector!r}).getBoundingClientRect().toJSON()")
         return self.call("Page.captureScreenshot", clip={**box, "scale": 1})["data"]
 
+    def send(self, *answers):
+        """Ticks these answers on the form that's on the counter, and sends it."""
+        for answer in answers:
+            self.click(f".application .choice:has(.prop-{answer}) input")
+        self.click("#submit-form")
+
+    def give_up(self):
+        self.click("[aria-label='Give up']")
+        self.click(".confirm .primary")
+        self.wait_for(".regulations")
+
+    def plant_saves(self, codes, forms=(), like=None):
+        """Saves a game with these forms at each office. It's a legacy save with no map, unless `like`
+        names an office that the page has saved. Then it's a current one, with that office's map."""
+        prefix, game = "casefile-", {"map": []}
+        if like:
+            stored = self.evaluate("({...localStorage})")
+            key = next(key for key in stored if key.endswith(prefix + like))
+            prefix, game = key.removesuffix(like), json.loads(stored[key])
+        text = json.dumps({**game, "sent": [{"answers": form} for form in forms]})
+        self.evaluate(f"for (const code of {codes}) localStorage[{prefix!r} + code] = {text!r}")
+
     def open_pending_list(self):
         self.click(".office")
         self.click("[role=menuitem]:nth-of-type(4)")

@@ -79,18 +79,6 @@ def faults_in(browser, windows, root=".page"):
     return found
 
 
-def send(browser, *answers):
-    for answer in answers:
-        browser.click(f".application .choice:has(.prop-{answer}) input")
-    browser.click("#submit-form")
-
-
-def give_up(browser):
-    browser.click("[aria-label='Give up']")
-    browser.click(".confirm .primary")
-    browser.wait_for(".regulations")
-
-
 class LargeFonts(SiteTest):
     maxDiff = None
 
@@ -99,10 +87,10 @@ class LargeFonts(SiteTest):
         with self.browser_until_killed(script=FIND_FAULTS) as browser:
             browser.wait_for(".guidance")
             self.assertEqual(faults_in(browser, windows), {})
-            send(browser)
+            browser.send()
             browser.wait_for(".entries")
             self.assertEqual(faults_in(browser, windows), {})
-            give_up(browser)
+            browser.give_up()
             self.assertEqual(faults_in(browser, windows), {})
 
     def test_every_screen_is_in_reach_at_any_font_and_width(self):
@@ -115,7 +103,7 @@ class LargeFonts(SiteTest):
             browser.wait_for(".guidance")
             look("a new game")
 
-            send(browser, "vicar", "top_hat", "bathtub")
+            browser.send("vicar", "top_hat", "bathtub")
             browser.click(".clerk button")
             look("a question", ".confirm")
             browser.click(".confirm .primary")
@@ -124,20 +112,20 @@ class LargeFonts(SiteTest):
             browser.evaluate("document.querySelectorAll('.guess-sheet input').forEach(it => it.click())")
             browser.click(".closing button")
             for answer in "wagon castle brown slate gloomy furious crown pond bucket apples cake sentry".split():
-                send(browser, answer)
+                browser.send(answer)
             browser.click(".applicants [role=tab]:last-child")
-            send(browser)
+            browser.send()
             look("a long ledger with a correction, and a card with every answer circled")
 
             browser.click("[aria-label='How to play']")
             look("the notes", "dialog")
             browser.click("dialog footer button")
-            give_up(browser)
+            browser.give_up()
             look("a loser's ending")
 
             browser.call("Page.navigate", url=browser.evaluate("location.origin") + "/?office=parish-2")
             browser.wait_for(".guidance")
-            browser.evaluate("localStorage['casefile-ministry-999'] = JSON.stringify({sent: [], map: []})")
+            browser.plant_saves(["ministry-999"])
             browser.click(".office")
             look("the menu", "[role=menu]")
             browser.click("[role=menuitem]:nth-of-type(4)")
@@ -145,10 +133,10 @@ class LargeFonts(SiteTest):
             browser.click(".pending footer button")
 
             browser.evaluate("Storage.prototype.setItem = () => { throw new DOMException('', 'QuotaExceededError') }")
-            send(browser, "vicar", "wagon", "crown", "bucket")
+            browser.send("vicar", "wagon", "crown", "bucket")
             look("a warning", ".toast[data-kind=warning]")
-            send(browser, "baker", "castle", "furious", "bonnet", "bathtub")
-            send(browser, "admiral", "bucket")
+            browser.send("baker", "castle", "furious", "bonnet", "bathtub")
+            browser.send("admiral", "bucket")
             browser.evaluate("document.querySelectorAll('.toast button').forEach(it => it.click())")
             look("the permits", ".celebration")
             browser.click(".celebration footer button")

@@ -1,5 +1,6 @@
 #!/usr/bin/env python3
 """Tries on the built site what a page test can't."""
+import itertools
 import time
 import unittest
 
@@ -27,18 +28,10 @@ COUNT_SOUNDS = """
     }
 """
 
-
-# Copies the one game that's saved to other offices, with as many different forms as it's asked for.
-COPY_GAME = """
-    function copy_game(codes, count) {
-        const key = Object.keys(localStorage).find(key => key.endsWith("casefile-parish-2"));
-        const game = JSON.parse(localStorage[key]);
-        const fields = [...document.querySelectorAll(".application .question")].map(row =>
-            [...row.querySelectorAll(".choice")].map(it => it.textContent.toLowerCase().replace(" ", "_")));
-        game.sent = Array.from({length: count}, (_, number) =>
-            ({answers: fields.map((answers, at) => answers[Math.floor(number / 3 ** (7 - at)) % 3])}));
-        for (const code of codes) localStorage[key.replace("parish-2", code)] = JSON.stringify(game);
-    }
+# The names of each field's answers, as they're saved.
+FIELDS = """
+    [...document.querySelectorAll(".application .question")].map(row =>
+        [...row.querySelectorAll(".choice")].map(it => it.textContent.toLowerCase().replace(" ", "_")))
 """
 
 
@@ -48,14 +41,13 @@ class RealBrowser(SiteTest):
             # Chromium writes local storage to disk five seconds after its first change, and then
             # about once a minute. So these moves are made just after that first write.
             browser.wait_for(".verdict")
-            for code in ["town-1", "town-2"]:
-                browser.evaluate(f"localStorage['casefile-{code}'] = JSON.stringify({{sent: [], map: []}})")
+            browser.plant_saves(["town-1", "town-2"])
             time.sleep(7)
             browser.open_pending_list()
             browser.click("[aria-label='Throw out Town Hall No. 1']")
             browser.click(".confirm .danger")
             browser.click(".pending footer button")
-            browser.click(".counter button")
+            browser.send()
             browser.click("[aria-label='Notes on Hats']")
             browser.click(".guess-sheet input")
             browser.wait_for(".desk-hats .pattern")
@@ -68,9 +60,10 @@ class RealBrowser(SiteTest):
             self.assertEqual(browser.pending_lines(), ["Town Hall No. 2, no forms sent"])
 
     def test_a_list_of_300_long_games_opens_within_two_seconds(self):
-        with self.browser_until_killed(script=COPY_GAME) as browser:
-            browser.click(".counter button")
-            browser.evaluate(f"copy_game({[f'town-{number}' for number in range(1, 301)]}, 40)")
+        with self.browser_until_killed() as browser:
+            browser.send()
+            forms = itertools.islice(itertools.product(*browser.evaluate(FIELDS)), 40)
+            browser.plant_saves([f"town-{number}" for number in range(1, 301)], forms, like="parish-2")
             started = time.monotonic()
             browser.open_pending_list()
             lines = browser.pending_lines()
@@ -89,7 +82,7 @@ class RealBrowser(SiteTest):
         with self.browser_until_killed() as browser:
             forced = [{"name": "forced-colors", "value": "active"}]
             browser.call("Emulation.setEmulatedMedia", features=forced)
-            browser.click(".counter button")
+            browser.send()
             for pressed, parts in presses_and_what_they_mark:
                 before = {part: browser.picture(part) for part in parts}
                 browser.click(pressed)
@@ -124,18 +117,16 @@ class RealBrowser(SiteTest):
     def test_a_muted_game_makes_no_sound(self):
         with self.browser_until_killed(script=COUNT_SOUNDS) as browser:
 
-            def sounds_on_sending(verdict):
+            def sounds_on_sending(verdict, *answers):
                 browser.evaluate("sounds_started = 0")
-                browser.click(".counter button")
+                browser.send(*answers)
                 time.sleep(0.3)
                 self.assertEqual(browser.text(".verdict"), verdict)
                 return browser.evaluate("sounds_started")
 
             browser.click("[aria-label=Mute]")
             self.assertEqual(sounds_on_sending("No. 1: returned by Trades."), 0)
-            for answer in ["vicar", "bathtub"]:
-                browser.click(f".application .choice:has(.prop-{answer}) input")
-            self.assertEqual(sounds_on_sending("No. 2: approved!"), 0)
+            self.assertEqual(sounds_on_sending("No. 2: approved!", "vicar", "bathtub"), 0)
 
             browser.reload()
             self.assertEqual(sounds_on_sending("No. 2: approved!"), 0)
