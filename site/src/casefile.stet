@@ -1,6 +1,6 @@
-// All that a player has done at one office. Stamps, permits and what the clerk said aren't kept
-// here. They're worked out from the forms whenever they're needed, so they can't disagree with the
-// office.
+// All that a player has done at one office, and what each move does to it. Stamps, permits and what
+// the clerk said aren't kept here. They're worked out from the forms whenever they're needed, so
+// they can't disagree with the office.
 import json { Json }
 import ./correction { correct, fee }
 import ./staffing { Level }
@@ -8,6 +8,8 @@ import ./form { Answer, Form }
 import ./office { Office }
 import ./mapping { Drag, blank_map, count_explained, is_map_of }
 import ./procedure { Department, Desk, stamp }
+
+part casefile/restoring, casefile/scoring
 
 // What was paid to have a form corrected.
 pub data Receipt { form: Form, fee: u8 }
@@ -58,39 +60,6 @@ pub fn Casefile.new(office: Office) -> Casefile {
   Casefile { sent: [], map: blank_map(office.desks) }
 }
 
-// A saved map of the wrong desks is replaced by a blank one. The rest of the game is still good.
-pub fn Casefile.restore(text: Str, office: Office) -> Casefile? {
-  claim if result is some(file) { is_map_of(file.map, office.desks) and not file.is_thrown_out }
-  claim match json.try_decode<Casefile>(text) {
-    none => result is none
-    some(saved) => result is some(file)
-      and file.sent == saved.sent
-      and file.is_closed == saved.is_closed
-      and file.receipts == saved.receipts
-      and file.map
-        == if is_map_of(saved.map, office.desks) { saved.map } else { blank_map(office.desks) }
-  }
-
-  var file = try json.try_decode<Casefile>(text)
-  file.is_thrown_out = false
-  if not is_map_of(file.map, office.desks) { file.map = blank_map(office.desks) }
-  file
-}
-
-// Whether `restore` gives back the whole game that was saved, or none if it gives nothing.
-pub fn Casefile.is_intact(text: Str, office: Office) -> Bool? {
-  claim result == Casefile.restore(text, office).map(
-    file => json.try_decode<Casefile>(text) is some(saved)
-      and Casefile { ..saved, is_thrown_out: false } == file
-  )
-
-  saved = try json.try_decode<Casefile>(text)
-  is_map_of(saved.map, office.desks)
-}
-
-// What a damaged save has cost: the map, the moves since an earlier copy, or everything.
-pub type Loss = map | latest_file | whole_file
-
 pub fn Casefile.submit(edit self, form: Form) {
   // Nobody can earn a permit after seeing the answers.
   claim @sent == if @is_closed or old @sent.has(form) { old @sent } else { old @sent + [form] }
@@ -135,72 +104,6 @@ pub fn Casefile.number_of(self, form: Form) -> Int? {
   claim if result is some(number) { 1 <= number <= @sent.size and @sent[number - 1] == form }
 
   @sent.find(form).map(index => index + 1)
-}
-
-// The office doesn't read names, so any approved form with the right particulars is a permit.
-spec fn earns_permit(form: Form, office: Office, particulars: [Answer]) -> Bool {
-  form.fits(particulars) and stamp(office.desks, form) is :approved
-}
-
-pub fn Casefile.permit(self, office: Office, particulars: [Answer]) -> Form? {
-  claim if result is some(form) {
-    @sent.has(form) and form.fits(particulars) and stamp(office.desks, form) is :approved
-  }
-
-  claim if result is none {
-    every form in @sent {
-      not form.fits(particulars) or stamp(office.desks, form) is not :approved
-    }
-  }
-
-  // The permit is the first such form, so sending another never changes it.
-  claim every at in 0..@sent.size {
-    if earns_permit(@sent[at], office, particulars)
-        and (every earlier in 0..at { not earns_permit(@sent[earlier], office, particulars) }) {
-      result == @sent[at]
-    }
-  }
-
-  @sent.first_where(form => form.fits(particulars) and stamp(office.desks, form) is :approved)
-}
-
-pub fn Casefile.permit_count(self, office: Office) -> Int {
-  claim result == office.clients.count(
-    client => @sent.any(form => earns_permit(form, office, client.particulars))
-  )
-
-  office.clients.count(client => @permit(office, client.particulars) is not none)
-}
-
-// Whether the first `count` forms that were sent earn every client a permit.
-spec fn Casefile.wins_within(self, office: Office, count: Int) -> Bool {
-  every client in office.clients {
-    any at in 0..@sent.size {
-      at < count and earns_permit(@sent[at], office, client.particulars)
-    }
-  }
-}
-
-// Forms that are sent after the last permit, to finish the map, don't count against the player.
-pub fn Casefile.forms_to_win(self, office: Office) -> Int? {
-  claim (result is not none) == every client in office.clients {
-    any form in @sent {
-      form.fits(client.particulars) and stamp(office.desks, form) is :approved
-    }
-  }
-
-  // This is the number of the form that won the game.
-  claim if result is some(count) {
-    1 <= count <= @sent.size and @wins_within(office, count) and not @wins_within(office, count - 1)
-  }
-
-  var needed = 0
-  for client in office.clients {
-    permit = try @permit(office, client.particulars)
-    needed = max(needed, try @number_of(permit))
-  }
-
-  needed
 }
 
 pub fn Casefile.has_paid_for(self, form: Form) -> Bool {
@@ -257,56 +160,4 @@ pub fn Casefile.buy_correction(
   due = fee(level, count_explained(@map, office.desks, @sent) == @sent.size)
   @receipts.push(Receipt { form, fee: min(due, shown) })
   true
-}
-
-pub fn Casefile.fees(self) -> Int { @receipts.sum(receipt => Int(receipt.fee)) }
-
-pub fn Casefile.score(self, office: Office) -> Int? {
-  claim (result is none) == (@forms_to_win(office) is none)
-  claim if @forms_to_win(office) is some(forms) {
-    result == some(forms + @receipts.sum(receipt => Int(receipt.fee)))
-  }
-
-  try @forms_to_win(office) + @fees()
-}
-
-// After a win nothing can be bought, so all that a move can do is to add forms or change the map.
-pub proof fn a_winners_score_is_final(won: Casefile, later: Casefile, office: Office) {
-  require won.score(office) is not none, later.receipts == won.receipts
-  require later.sent.size >= won.sent.size and later.sent[..won.sent.size] == won.sent
-  claim later.score(office) == won.score(office)
-}
-
-// Whether or not a game was thrown out, coming back to it never gives a winner another score, or a
-// correction to pay for again.
-pub proof fn coming_back_keeps_the_score_and_fees(text: Str, office: Office) {
-  claim if json.try_decode<Casefile>(text) is some(saved) {
-    Casefile.restore(text, office) is some(file)
-      and file.receipts == saved.receipts
-      and file.is_closed == saved.is_closed
-      and file.score(office) == saved.score(office)
-  }
-}
-
-// Two offices that have the same clients, and have given the same stamp to each form that was sent.
-pub spec fn Casefile.finds_alike(self, office: Office, other: Office) -> Bool {
-  office.clients == other.clients
-    and every form in @sent { stamp(office.desks, form) == stamp(other.desks, form) }
-}
-
-pub proof fn stamps_decide_a_permit(
-  file: Casefile,
-  office: Office,
-  other: Office,
-  particulars: [Answer],
-) {
-  require file.finds_alike(office, other)
-  claim file.permit(office, particulars) == file.permit(other, particulars)
-}
-
-pub proof fn stamps_decide_the_score(file: Casefile, office: Office, other: Office) {
-  require file.finds_alike(office, other)
-  claim file.permit_count(office) == file.permit_count(other)
-  claim file.forms_to_win(office) == file.forms_to_win(other)
-  claim file.score(office) == file.score(other)
 }

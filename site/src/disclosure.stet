@@ -1,8 +1,8 @@
 // All that the office lets a player know. The views are given this, and never the office itself.
-import ./casefile { Casefile, stamps_decide_a_permit, stamps_decide_the_score }
+import ./casefile { Casefile }
 import ./clients { Client }
 import ./correction { Change, Correction, changes, correct, is_acceptable, nearest_acceptable }
-import ./form { Form }
+import ./form { Answer, Form }
 import ./mapping { count_explained }
 import ./office { Office }
 import ./procedure { Desk, Stamp, stamp }
@@ -112,11 +112,34 @@ pub proof fn the_clerk_offers_what_he_sells(office: Office, file: Casefile, form
 
 pub fn Disclosure.is_fee_halved(self) -> Bool { @stamps_explained == @sent.size }
 
+// Two offices that have the same clients, and have given the same stamp to each form that was sent.
+pub spec fn look_alike(file: Casefile, office: Office, other: Office) -> Bool {
+  office.clients == other.clients
+    and every form in file.sent { stamp(office.desks, form) == stamp(other.desks, form) }
+}
+
+proof fn stamps_decide_a_permit(
+  file: Casefile,
+  office: Office,
+  other: Office,
+  particulars: [Answer],
+) {
+  require look_alike(file, office, other)
+  claim file.permit(office, particulars) == file.permit(other, particulars)
+}
+
+proof fn stamps_decide_the_score(file: Casefile, office: Office, other: Office) {
+  require look_alike(file, office, other)
+  claim file.permit_count(office) == file.permit_count(other)
+  claim file.forms_to_win(office) == file.forms_to_win(other)
+  claim file.score(office) == file.score(other)
+}
+
 // Until the regulations are read, two offices can't be told apart if they have the same clients,
 // have given the same stamps, and have sold the same corrections. This covers any field that's
 // added to a Disclosure later.
 pub proof fn the_office_never_says_why(office: Office, other: Office, file: Casefile) {
-  require not file.is_closed, file.finds_alike(office, other)
+  require not file.is_closed, look_alike(file, office, other)
   require every receipt in file.receipts {
     correct(office, receipt.form) == correct(other, receipt.form)
   }
