@@ -6,7 +6,7 @@ import ./correction { correct, fee }
 import ./staffing { Level }
 import ./form { Answer, Form }
 import ./office { Office }
-import ./mapping { Drag, blank_map, count_explained, is_map_of }
+import ./mapping { Drag, blank_map, explains, is_map_of }
 import ./procedure { Department, Desk, stamp }
 
 part casefile/restoring, casefile/scoring
@@ -132,6 +132,13 @@ pub fn Casefile.can_buy_correction(self, office: Office, form: Form) -> Bool {
     and @permit(office, client.particulars) is none
 }
 
+// The clerk respects paperwork, and halves his fee for a map that explains every stamp.
+pub fn Casefile.is_fee_halved(self, office: Office) -> Bool {
+  claim result == every form in @sent { stamp(@map, form) == stamp(office.desks, form) }
+
+  @sent.all(form => explains(@map, office.desks, form))
+}
+
 // Another tab may have changed the file since the player was shown a fee, so this checks again.
 // It returns whether anything was bought.
 pub fn Casefile.buy_correction(
@@ -157,7 +164,7 @@ pub fn Casefile.buy_correction(
   claim if old @forms_to_win(office) is not none { identical(self, old self) }
 
   if not @can_buy_correction(office, form) { return false }
-  due = fee(level, count_explained(@map, office.desks, @sent) == @sent.size)
+  due = fee(level, @is_fee_halved(office))
   @receipts.push(Receipt { form, fee: min(due, shown) })
   true
 }

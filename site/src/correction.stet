@@ -145,7 +145,6 @@ pub proof fn a_correction_never_misleads(
   only_equal_forms_have_no_differences(changed, nearest_acceptable(office, client, changed))
 }
 
-// The clerk respects paperwork, and halves his fee for a map that explains every stamp.
 pub table fee(level: Level, is_halved: Bool) -> u8 {
   :parish   | false => 6
   :parish   | true  => 3

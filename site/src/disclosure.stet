@@ -35,6 +35,7 @@ pub type Disclosure {
   pub readonly forms_to_win: Int?,
   pub readonly score: Int?,
   pub readonly stamps_explained: Int,
+  pub readonly is_fee_halved: Bool,
   pub readonly regulations: List<Desk>?,
   pub readonly remedies: List<Remedy>,
   paid_for: List<Form>,
@@ -52,6 +53,7 @@ pub fn Disclosure.of(office: Office, file: Casefile) -> Disclosure {
   claim result.forms_to_win == file.forms_to_win(office)
   claim result.score == file.score(office)
   claim result.stamps_explained == count_explained(file.map, office.desks, file.sent)
+  claim result.is_fee_halved == file.is_fee_halved(office)
   claim result.regulations == if file.is_closed { some(office.desks) } else { none }
   claim result.remedies == if file.is_closed { remedies(office, file) } else { [] }
   claim result.paid_for == file.receipts.map(receipt => receipt.form)
@@ -67,6 +69,7 @@ pub fn Disclosure.of(office: Office, file: Casefile) -> Disclosure {
     forms_to_win: file.forms_to_win(office),
     score: file.score(office),
     stamps_explained: count_explained(file.map, office.desks, file.sent),
+    is_fee_halved: file.is_fee_halved(office),
     regulations: if file.is_closed { office.desks } else { none },
     remedies: if file.is_closed { remedies(office, file) } else { [] },
     paid_for: file.receipts.map(receipt => receipt.form),
@@ -109,8 +112,6 @@ pub proof fn the_clerk_offers_what_he_sells(office: Office, file: Casefile, form
   claim (Disclosure.of(office, file).offer(form) is some(:for_sale))
     == file.can_buy_correction(office, form)
 }
-
-pub fn Disclosure.is_fee_halved(self) -> Bool { @stamps_explained == @sent.size }
 
 // Two offices that have the same clients, and have given the same stamp to each form that was sent.
 pub spec fn look_alike(file: Casefile, office: Office, other: Office) -> Bool {

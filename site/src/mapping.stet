@@ -108,7 +108,7 @@ pub fn set_wave(edit map: List<Desk>, department: Department, count: u8) {
   }
 }
 
-fn explains(map: [Desk], desks: [Desk], form: Form) -> Bool {
+pub fn explains(map: [Desk], desks: [Desk], form: Form) -> Bool {
   stamp(map, form) == stamp(desks, form)
 }
 

@@ -39,7 +39,7 @@ pub helper visit(sealed: SealedOffice) {
   pub live forms_to_win = @known.forms_to_win
   pub live has_notes = @file.map.any(desk => not desk.pattern.is_empty())
   pub live applicants = @known.applicants
-  pub live fee = correction.fee(@address.level, @known.is_fee_halved())
+  pub live fee = correction.fee(@address.level, @known.is_fee_halved)
 
   // Each applicant has a form of their own, which starts as the last one that could have been
   // theirs.

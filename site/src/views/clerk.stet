@@ -22,7 +22,7 @@ pub view ClerksNote(game: visit) {
       if @correction is some(bought) {
         "Change " <Replacement change={bought.change}/> ", and {wording.remainder(bought.others)}."
       } else if @offer is some(offer) {
-        <small>{wording.offer(offer, game.known.is_fee_halved())}</small>
+        <small>{wording.offer(offer, game.known.is_fee_halved)}</small>
       }
     </p>
     // One button both buys the change and makes it, so that it keeps the focus in between.

@@ -1,5 +1,9 @@
 // How to play.
 import ../art/clerk { Hatch }
+import ../correction { fee }
+import ../staffing { Level }
+
+fn full_fee(level: Level) -> u8 { fee(level, false) }
 
 pub view Guidance() {
   <div class="guidance">
@@ -26,7 +30,7 @@ pub view Guidance() {
       </li>
       <li>
         <strong>"If you're stuck, buy a correction. "</strong>
-        "On a client's returned form, the clerk changes one answer towards approval, and counts the rest. His fee is added to your score: 6 forms at a Parish Office, 8 at a Town Hall and 12 at a Ministry. It's halved if your map explains every stamp."
+        "On a client's returned form, the clerk changes one answer towards approval, and counts the rest. His fee is added to your score: {full_fee(:parish)} forms at a Parish Office, {full_fee(:town)} at a Town Hall and {full_fee(:ministry)} at a Ministry. It's halved if your map explains every stamp."
       </li>
     </ol>
   </div>
