@@ -25,18 +25,18 @@ pub spec fn are_all_needed(desks: [Desk]) -> Bool {
 
 // Removes each desk that no form reaches, and also each one that never changes a stamp. They go one
 // at a time, since two desks can each be needless only because of the other.
-pub fn prune(drafted: [Desk]) -> List<Desk> {
+pub fn prune(proposed: [Desk]) -> List<Desk> {
   claim are_all_reached(result)
   claim are_all_needed(result)
-  claim every form: Form { stamp(result, form) == stamp(drafted, form) }
-  claim result.size <= drafted.size
+  claim every form: Form { stamp(result, form) == stamp(proposed, form) }
+  claim result.size <= proposed.size
   claim terminates
 
   forms = every_form()
-  var desks: List<Desk> = drafted
+  var desks: List<Desk> = proposed
   loop {
     // A desk is only closed once every form has been tried without it.
-    invariant every form: Form { stamp(desks, form) == stamp(drafted, form) }
+    invariant every form: Form { stamp(desks, form) == stamp(proposed, form) }
     decreases desks.size
 
     idle = find_idle(desks, forms) else return desks
