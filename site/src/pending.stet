@@ -1,36 +1,7 @@
 // The games that have been left half done. These are found from their saves alone, since an office
 // can take seconds to generate.
-import json
-import ./casefile { Casefile }
-import ./mapping
-import ./office { Address, Office }
-
-// What the browser holds for one office: today's save, and the first version's.
-pub data Saves { latest: Text?, earlier: Text? }
-
-pub fn Saves.file(self) -> Casefile? { decode(@latest) else decode(@earlier) }
-
-pub fn Saves.is_latest_unreadable(self) -> Bool { @latest is not none and decode(@latest) is none }
-
-// What archive.saved_game opens the office with, or none if it has to start a new file.
-spec fn Saves.restored(self, office: Office) -> Casefile? {
-  if @latest is some(text) and Casefile.restore(text, office) is some(file) { return file }
-  Casefile.restore(try @earlier, office)
-}
-
-// The list reads a save without its office, and still finds what the office would.
-pub proof fn the_list_reads_what_the_office_would(saves: Saves, office: Office) {
-  claim (saves.file() is none) == (saves.restored(office) is none)
-  claim if saves.file() is some(file) {
-    saves.restored(office) is some(opened)
-      and opened.sent == file.sent
-      and opened.is_closed == file.is_closed
-      and opened.receipts == file.receipts
-      and (opened.map == file.map or not mapping.is_map_of(file.map, office.desks))
-  }
-}
-
-fn decode(text: Text?) -> Casefile? { json.try_decode<Casefile>(try text) }
+import ./office { Address }
+import ./saves { Saves }
 
 pub data PendingGame { address: Address, forms_sent: Int }
 

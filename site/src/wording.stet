@@ -1,9 +1,10 @@
 // The sentences that the page builds from the game's values.
-import ./casefile { Casefile, Loss }
+import ./casefile { Casefile }
 import ./disclosure { Disclosure, Offer }
 import ./form { Answer }
 import ./pending { PendingGame }
 import ./procedure { Duty, Stamp, Step }
+import ./saves { Loss }
 
 pub fn verdict(stamp: Stamp) -> Text {
   if stamp is :returned(department) { "returned by {department.title}." } else { "approved!" }
@@ -70,9 +71,9 @@ pub fn pending(game: PendingGame) -> Text {
 }
 
 pub table loss(lost: Loss) -> Str {
-  :map         => "Your map of this office couldn't be read, so you have a blank one. Your forms are safe."
-  :latest_file => "Your latest file at this office couldn't be read, so an earlier copy has been opened."
-  :whole_file  => "Your file at this office couldn't be read, so a new one has been opened."
+  :map          => "Your map of this office couldn't be read, so you have a blank one. Your forms are safe."
+  :current_save => "Your latest file at this office couldn't be read, so an earlier copy has been opened."
+  :whole_file   => "Your file at this office couldn't be read, so a new one has been opened."
 }
 
 pub const not_saved = "Your latest moves aren't saved, because the browser wouldn't store them. Reloading or leaving this office will lose them."

@@ -31,6 +31,3 @@ pub fn Casefile.is_intact(text: Str, office: Office) -> Bool? {
   saved = try json.try_decode<Casefile>(text)
   is_map_of(saved.map, office.desks)
 }
-
-// What a damaged save has cost: the map, the moves since an earlier copy, or everything.
-pub type Loss = map | latest_file | whole_file
