@@ -4,7 +4,7 @@ import storage
 import ./casefile { Casefile }
 import ./moves { Move, after_moves }
 import ./office { Address, Office }
-import ./saves { Loss, SaveKind, Saves, mark_as_thrown_out }
+import ./saves { Loss, SaveKind, Saves, mark_as_thrown_out, readable }
 
 pub const key_prefix = "casefile-"
 
@@ -17,20 +17,32 @@ table area_of(kind: SaveKind) -> StorageArea {
   :legacy  => :local
 }
 
+// The game that the browser holds, which follows what any tab saves.
+helper stored_game(key: Text, office: Office) {
+  // A slot keeps the last text that it could read, so a game outlives damage while it's open.
+  live current = storage.slot(key, "", from_text: readable, area: area_of(:current))
+  live legacy = storage.slot(key, "", from_text: readable, area: area_of(:legacy))
+  live found = Saves { current: @current.found, legacy: @legacy.found }.file()
+
+  pub live file = if @found is some(saved) { saved.reopened(office) } else { Casefile(office) }
+
+  pub live damage: Loss? = match @found {
+    none if @current.is_unreadable or @legacy.is_unreadable => :whole_file
+    some(_) if @current.is_unreadable and @current.found is none => :current_save
+    some(saved) if not saved.is_intact(office) => :map
+    else => none
+  }
+
+  pub fn read_again() { @current.read_again() }
+}
+
+// The game that's being played: the stored one, and then any moves that the browser has refused.
 pub helper saved_game(address: Address, office: Office) {
-  live name = key_of(address)
-  live earlier = storage.slot(@name, Casefile(office), from_text: Casefile.restore(_, office))
+  live stored = stored_game(key_of(address), office)
 
-  live latest = storage.slot(
-    @name,
-    @earlier.value,
-    from_text: Casefile.restore(_, office),
-    area: area_of(:current),
-  )
-
-  // A slot that has failed to save stops following other tabs, so `latest` is only ever read.
+  // A slot that has failed to save stops following other tabs, so writing has a slot of its own.
   live writer = storage.slot(
-    @name,
+    key_of(address),
     Casefile(office),
     from_text: Casefile.restore(_, office),
     area: area_of(:current),
@@ -38,43 +50,37 @@ pub helper saved_game(address: Address, office: Office) {
   )
 
   pub var unsaved: List<Move> = []
-  pub live file = after_moves(@latest.value, @unsaved, office)
+  pub live file = after_moves(@stored.file, @unsaved, office)
 
-  // These read the same two saves, to find whether each is intact. Like the slots above, one that
-  // has found something keeps it, even if its save can't be read later on.
-  live earlier_check = storage.slot(@name, true, from_text: Casefile.is_intact(_, office))
-
-  live latest_check =
-    storage.slot(@name, true, from_text: Casefile.is_intact(_, office), area: area_of(:current))
-
-  live damage: Loss? = match (@latest_check.found, @earlier_check.found) {
-    (none, none) if @latest_check.is_unreadable or @earlier_check.is_unreadable => :whole_file
-    (none, some(_)) if @latest_check.is_unreadable => :current_save
-    (some(false), _) | (none, some(false)) => :map
-    else => none
-  }
-
-  // A change saves over the damage, perhaps before the player has heard of it.
+  // A move saves over any damage, perhaps before the player has heard of it.
   var saved_over: Loss? = none
-  pub live loss = if @damage is none { @saved_over } else { @damage }
+  pub live loss = if @stored.damage is none { @saved_over } else { @stored.damage }
 
-  // Saves the whole game, if the browser will. Returns whether the move changed anything.
+  // Returns whether the move changed the game.
   pub fn make(move: Move) -> Bool {
-    @latest.read_again()
-    @latest_check.read_again()
+    // This tab may not have heard of another's move, which has to come first, or of new damage.
+    @stored.read_again()
     @saved_over = @loss
 
+    // Every move starts out unsaved, so `file` has it whether or not the browser takes it.
     before = @file
     @unsaved.push(move)
-    after = @file
-    if after != @latest.value {
-      @writer.set(after)
-      if @writer.has_failed { return after != before }
-      @latest.read_again()
+    is_changed = @file != before
+
+    try_to_save()
+    is_changed
+  }
+
+  fn try_to_save() {
+    // Writing a game that hasn't changed would put it back on the list, if it was thrown out.
+    if @file != @stored.file {
+      @writer.set(@file)
+      if @writer.has_failed { return }
+      @stored.read_again()
     }
 
+    // These can go only now that `stored` has them.
     @unsaved = []
-    after != before
   }
 }
 

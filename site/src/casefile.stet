@@ -22,7 +22,7 @@ pub type Casefile {
   pub readonly is_closed: Bool = false,
   pub readonly receipts: List<Receipt> = [],
 
-  // This keeps a save off the pending list. `restore` clears it, so the next move saves without it.
+  // This keeps a save off the pending list. Reopening clears it, so the next move saves without it.
   pub readonly is_thrown_out: Bool = false,
 }
   // No form is counted against the player twice.

@@ -98,5 +98,5 @@ test "a game that's thrown out is restored whole, however far it had got" {
   expected = copy file
   file.unlist()
   expect Casefile.restore(json.encode(file), office) == expected
-  expect Casefile.is_intact(json.encode(file), office) == true
+  expect json.decode<Casefile>(json.encode(file)).is_intact(office)
 }

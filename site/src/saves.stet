@@ -15,7 +15,11 @@ fn Saves.is_current_unreadable(self) -> Bool { @current is not none and decode(@
 
 fn decode(text: Text?) -> Casefile? { json.try_decode<Casefile>(try text) }
 
-// What archive.saved_game opens the office with, or none if it has to start a new file.
+pub fn readable(text: Str) -> Text? {
+  if decode(text) is none { none } else { text }
+}
+
+// What the office should open with, or none if it has to start a new file.
 spec fn Saves.restored(self, office: Office) -> Casefile? {
   if @current is some(text) and Casefile.restore(text, office) is some(file) { return file }
   Casefile.restore(try @legacy, office)
@@ -31,6 +35,11 @@ pub proof fn the_list_reads_what_the_office_would(saves: Saves, office: Office) 
       and opened.receipts == file.receipts
       and (opened.map == file.map or not mapping.is_map_of(file.map, office.desks))
   }
+}
+
+// archive.stored_game opens an office in this way, from the game that the list finds.
+pub proof fn the_office_opens_what_the_list_reads(saves: Saves, office: Office) {
+  claim if saves.file() is some(file) { saves.restored(office) == some(file.reopened(office)) }
 }
 
 // What a damaged save has cost: the map, the moves since the legacy save, or everything.
