@@ -6,6 +6,7 @@ import ./form { Answer, Form }
 import ./mapping { count_explained }
 import ./office { Office }
 import ./procedure { Desk, Stamp, stamp }
+import ./queue { Applicant }
 
 // An acceptable form for a client, and how it differs from the player's last attempt.
 pub data Remedy { name: Text, form: Form, changes: List<Change> }
@@ -27,10 +28,9 @@ fn remedies(office: Office, file: Casefile) -> List<Remedy> {
 pub type Disclosure {
   sent: List<Form>,
   pub readonly stamps: List<Stamp>,
-
-  // The player comes first, as an applicant who is free to say anything.
-  pub readonly applicants: List<Client>,
-  pub readonly permits: List<Form?>,
+  clients: List<Client>,
+  permits: List<Form?>,
+  own_permit: Form?,
   pub readonly clients_served: Int,
   pub readonly forms_to_win: Int?,
   pub readonly score: Int?,
@@ -41,14 +41,15 @@ pub type Disclosure {
   paid_for: List<Form>,
   corrections: List<Correction?>,
 }
-  claim @stamps.size == @sent.size and @permits.size == @applicants.size
+  claim @stamps.size == @sent.size and @permits.size == @clients.size
   claim @corrections.size == @paid_for.size
 
 pub fn Disclosure.of(office: Office, file: Casefile) -> Disclosure {
   claim result.sent == file.sent
   claim result.stamps == file.sent.map(form => stamp(office.desks, form))
-  claim result.applicants == [Client.yourself()] + office.clients
-  claim result.permits == result.applicants.map(client => file.permit(office, client.particulars))
+  claim result.clients == office.clients
+  claim result.permits == office.clients.map(client => file.permit(office, client.particulars))
+  claim result.own_permit == file.permit(office, Client.yourself().particulars)
   claim result.clients_served == file.permit_count(office)
   claim result.forms_to_win == file.forms_to_win(office)
   claim result.score == file.score(office)
@@ -59,12 +60,12 @@ pub fn Disclosure.of(office: Office, file: Casefile) -> Disclosure {
   claim result.paid_for == file.receipts.map(receipt => receipt.form)
   claim result.corrections == file.receipts.map(receipt => correct(office, receipt.form))
 
-  applicants = [Client.yourself()] + office.clients
   Disclosure {
     sent: file.sent,
     stamps: file.sent.map(form => stamp(office.desks, form)),
-    applicants,
-    permits: applicants.map(client => file.permit(office, client.particulars)),
+    clients: office.clients,
+    permits: office.clients.map(client => file.permit(office, client.particulars)),
+    own_permit: file.permit(office, Client.yourself().particulars),
     clients_served: file.permit_count(office),
     forms_to_win: file.forms_to_win(office),
     score: file.score(office),
@@ -75,6 +76,25 @@ pub fn Disclosure.of(office: Office, file: Casefile) -> Disclosure {
     paid_for: file.receipts.map(receipt => receipt.form),
     corrections: file.receipts.map(receipt => correct(office, receipt.form)),
   }
+}
+
+pub fn Disclosure.person(self, applicant: Applicant) -> Client {
+  if applicant is :client(place) { @clients[place] } else { Client.yourself() }
+}
+
+pub fn Disclosure.permit_of(self, applicant: Applicant) -> Form? {
+  if applicant is :client(place) { @permits[place] } else { @own_permit }
+}
+
+pub proof fn each_applicant_has_their_own_permit(
+  office: Office,
+  file: Casefile,
+  applicant: Applicant,
+) {
+  spec known = Disclosure.of(office, file)
+  claim known.person(applicant)
+    == if applicant is :client(place) { office.clients[place] } else { Client.yourself() }
+  claim known.permit_of(applicant) == file.permit(office, known.person(applicant).particulars)
 }
 
 pub fn Disclosure.stamp_of(self, form: Form) -> Stamp? {
@@ -103,9 +123,8 @@ pub fn Disclosure.offer(self, form: Form) -> Offer? {
   if @regulations is not none or @paid_for.has(form) { return none }
   if @stamp_of(form) is not some(:returned(_)) { return none }
 
-  at = @applicants[1..].find_where(client => form.fits(client.particulars))
-    else return :clients_only
-  if @permits[at + 1] is none { :for_sale } else { none }
+  place = @clients.find_where(client => form.fits(client.particulars)) else return :clients_only
+  if @permits[place] is none { :for_sale } else { none }
 }
 
 pub proof fn the_clerk_offers_what_he_sells(office: Office, file: Casefile, form: Form) {
@@ -154,5 +173,5 @@ pub proof fn the_office_never_says_why(office: Office, other: Office, file: Case
     stamps_decide_a_permit(file, office, other, client.particulars)
   }
 
-  prove Disclosure.of(office, file).applicants == Disclosure.of(other, file).applicants
+  prove Disclosure.of(office, file).clients == Disclosure.of(other, file).clients
 }

@@ -6,11 +6,12 @@ import widgets/toasts
 import ./archive
 import ./correction
 import ./disclosure { Disclosure }
-import ./drafts { Turn, kept_drafts }
+import ./drafts { kept_drafts }
 import ./form { Answer, Form }
 import ./mapping { Drag }
 import ./office { Address, Office }
 import ./procedure { Department }
+import ./queue { Applicant, all_clients }
 import ./wording
 
 // The views can pass this on but can't look inside, so they have only what `known` and `file` tell
@@ -38,19 +39,21 @@ pub helper visit(sealed: SealedOffice) {
   pub live known = Disclosure.of(@office, @file)
   pub live forms_to_win = @known.forms_to_win
   pub live has_notes = @file.map.any(desk => not desk.pattern.is_empty())
-  pub live applicants = @known.applicants
   pub live fee = correction.fee(@address.level, @known.is_fee_halved)
 
   // Each applicant has a form of their own, which starts as the last one that could have been
   // theirs.
-  live first_forms = @applicants.map(
-    client => @file.sent.last_where(sent => sent.fits(client.particulars)) else Form()
-  )
+  fn first_form(applicant: Applicant) -> Form {
+    particulars = @known.person(applicant).particulars
+    @file.sent.last_where(sent => sent.fits(particulars)) else Form()
+  }
 
-  live drafts = kept_drafts(@address, @first_forms)
-  pub live turn: Turn = if @file.is_closed { 0 } else { @drafts.value.called }
-  pub live applicant = @applicants[@turn]
-  pub live form = @applicant.form(@drafts.value.forms[@turn])
+  live drafts = kept_drafts(@address, applicant => first_form(applicant))
+
+  // The ending has no queue.
+  pub live called: Applicant = if @file.is_closed { :yourself } else { @drafts.called }
+  pub live person = @known.person(@called)
+  pub live form = @person.form(@drafts.form_of(@called))
 
   var has_just_won = false
   pub live is_celebrating = @has_just_won and @forms_to_win is not none and not @file.is_closed
@@ -85,32 +88,27 @@ pub helper visit(sealed: SealedOffice) {
     _ = await toasts.show_with_button(wording.not_saved, "Noted", kind: :warning, duration: 0s)
   }
 
-  pub fn call_applicant(index: Turn) { @drafts.change(it => it.called = index) }
+  pub fn call(applicant: Applicant) { @drafts.call(applicant) }
 
   pub fn tick(answer: Answer) {
-    index = @turn
-    @drafts.change(it => it.forms[index].tick(answer))
+    @drafts.set_form(@called, @drafts.form_of(@called).amended([answer]))
   }
 
-  fn replace_draft(index: Turn, draft: Form) { @drafts.change(it => it.forms[index] = draft) }
-
   pub fn copy_form(original: Form) {
-    replace_draft(@turn, original)
-    if not original.fits(@applicant.particulars) {
-      remark("Copied, apart from the answers that {@applicant.name} won't change.", :info)
+    @drafts.set_form(@called, original)
+    if not original.fits(@person.particulars) {
+      remark("Copied, apart from the answers that {@person.name} won't change.", :info)
     }
   }
 
-  pub fn has_permit(index: Int) -> Bool { @known.permits[index] is not none }
-
   pub fn submit() {
     submitted = @form
-    waiting = [1, 2, 3].filter(index => not has_permit(index))
+    waiting = all_clients.filter(client => @known.permit_of(client) is none)
     _ = @saved.make(:submit(submitted))
 
-    served = waiting.first_where(index => has_permit(index)) else return
+    served = waiting.first_where(client => @known.permit_of(client) is not none) else return
     if @forms_to_win is none {
-      remark("{@applicants[served].name} may keep a goose. Who's next?", :success)
+      remark("{@known.person(served).name} may keep a goose. Who's next?", :success)
     } else {
       @has_just_won = true
     }
@@ -133,7 +131,8 @@ pub helper visit(sealed: SealedOffice) {
   }
 
   pub fn read_regulations() {
-    replace_draft(0, @form)
+    // The ending shows the player's own form, so this keeps a client's from leaving the counter.
+    @drafts.set_form(:yourself, @form)
     _ = @saved.make(:close)
   }
 

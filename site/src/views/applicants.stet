@@ -4,6 +4,7 @@ import ../art/likeness { Goose }
 import ../art/props { Pictogram, ink }
 import ../clients { Client }
 import ../form { Form }
+import ../queue { all_applicants }
 import ../visit { visit }
 
 pub view Applicants(game: visit) {
@@ -11,18 +12,18 @@ pub view Applicants(game: visit) {
     id="applicants"
     class="applicants"
     aria-label="Applicants"
-    items={List.filled_by(game.applicants.size, turn => Int(turn))}
-    selected={game.turn}
-    on.select={game.call_applicant(value)}
+    items={all_applicants}
+    selected={game.called}
+    on.select={game.call(value)}
   >
-    view label(turn) {
-      client = game.applicants[turn]
-      <Applicant client={client} has_permit={game.has_permit(turn)}/>
+    view label(applicant) {
+      has_permit = game.known.permit_of(applicant) is not none
+      <Person client={game.known.person(applicant)} has_permit={has_permit}/>
     }
   </tabs.Tabs>
 }
 
-view Applicant(client: Client, has_permit: Bool) {
+view Person(client: Client, has_permit: Bool) {
   <span class="portrait">
     if client.particulars.first() is some(occupation) {
       <Pictogram answer={occupation}/>

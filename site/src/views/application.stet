@@ -45,12 +45,12 @@ pub view Application(game: visit) {
       <Likeness form={game.form}/>
       if @verdict is some(stamp) { <LargeStamp key={@presses} stamp={stamp}/> }
     </div>
-    <p class="plea">"“{wording.plea(game.applicant.particulars)}”"</p>
+    <p class="plea">"“{wording.plea(game.person.particulars)}”"</p>
     for field in Field.all {
       chosen = game.form.answer(field)
       <Question
         chosen={chosen}
-        is_fixed={game.applicant.particulars.has(chosen)}
+        is_fixed={game.person.particulars.has(chosen)}
         change={@change}
         on.tick={game.tick(value)}
       />

@@ -2,6 +2,7 @@
 import widgets/dialog
 import ../art/likeness { Likeness }
 import ../form { Form }
+import ../queue { all_clients }
 import ../visit { visit }
 import ../wording
 
@@ -25,10 +26,10 @@ pub view Celebration(game: visit) {
 
 pub view Permits(game: visit) {
   <ul class="permits">
-    for turn in 1..game.applicants.size {
-      form = game.known.permits[turn] else continue
+    for place, client in all_clients key place {
+      form = game.known.permit_of(client) else continue
       number = game.file.number_of(form) else continue
-      <Permit name={game.applicants[turn].name} form={form} number={number}/>
+      <Permit name={game.known.person(client).name} form={form} number={number}/>
     }
   </ul>
 }
