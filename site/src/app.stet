@@ -80,21 +80,28 @@ view Arrival(address: Address) {
 }
 
 view Game(office: SealedOffice) {
-  live game = visit.visit(office)
+  var has_just_won = false
+  live game = visit.visit(office, on.win: @has_just_won = true)
+
+  // Another tab can end the celebration, as it does by reading the regulations.
+  live is_celebrating =
+    @has_just_won and @game.known.forms_to_win is not none and not @game.file.is_closed
 
   <Masthead game={@game}/>
   if @game.known.regulations is some(desks) {
     <Debrief game={@game} desks={desks}/>
   } else {
-    <Counter game={@game}/>
+    <Workspace game={@game} is_celebrating={@is_celebrating}/>
   }
-  if @game.is_celebrating { <Celebration game={@game}/> }
+  if @is_celebrating {
+    <Celebration game={@game} on.close={@has_just_won = false}/>
+  }
 }
 
-view Counter(game: visit.visit) {
+view Workspace(game: visit.visit, is_celebrating: Bool) {
   <main>
     <Applicants game={game}/>
-    if wording.victory(game.known, game.file) is some(victory) and not game.is_celebrating {
+    if wording.victory(game.known, game.file) is some(victory) and not is_celebrating {
       <p class="paper won">
         <span>
           <strong>"{victory} "</strong>

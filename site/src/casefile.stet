@@ -98,6 +98,8 @@ pub fn Casefile.drag_card(edit self, drag: Drag) {
   if not @is_closed { drag.apply(edit @map, desk => desk.department) }
 }
 
+pub fn Casefile.has_guesses(self) -> Bool { @map.any(desk => not desk.pattern.is_empty()) }
+
 // Forms are numbered from 1, in the order that they were sent.
 pub fn Casefile.number_of(self, form: Form) -> Int? {
   claim (result is not none) == @sent.has(form)

@@ -13,8 +13,8 @@ pub view Applicants(game: visit) {
     class="applicants"
     aria-label="Applicants"
     items={all_applicants}
-    selected={game.called}
-    on.select={game.call(value)}
+    selected={game.counter.called}
+    on.select={game.counter.call(value)}
   >
     view label(applicant) {
       has_permit = game.known.permit_of(applicant) is not none

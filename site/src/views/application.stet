@@ -20,9 +20,9 @@ pub view Application(game: visit) {
   // clear of the foot, that stays out of sight at the form's end.
   var has_room_for_foot = false
 
-  live number = game.file.number_of(game.form)
-  live verdict = game.known.stamp_of(game.form)
-  live change = game.known.correction_of(game.form)?.change
+  live number = game.file.number_of(game.counter.form)
+  live verdict = game.known.stamp_of(game.counter.form)
+  live change = game.known.correction_of(game.counter.form)?.change
 
   fn submit() {
     game.submit()
@@ -42,17 +42,17 @@ pub view Application(game: visit) {
   <form class="paper application" aria-label="Application" on.submit={submit()}>
     <header><h2>"Application to Keep a Goose"</h2><span class="caption">"Form G-8"</span></header>
     <div class="attachment">
-      <Likeness form={game.form}/>
+      <Likeness form={game.counter.form}/>
       if @verdict is some(stamp) { <LargeStamp key={@presses} stamp={stamp}/> }
     </div>
-    <p class="plea">"“{wording.plea(game.person.particulars)}”"</p>
+    <p class="plea">"“{wording.plea(game.counter.person.particulars)}”"</p>
     for field in Field.all {
-      chosen = game.form.answer(field)
+      chosen = game.counter.form.answer(field)
       <Question
         chosen={chosen}
-        is_fixed={game.person.particulars.has(chosen)}
+        is_fixed={game.counter.person.particulars.has(chosen)}
         change={@change}
-        on.tick={game.tick(value)}
+        on.tick={game.counter.tick(value)}
       />
       if field is :occupation {
         <div class="room-for-foot" on.mount={watch_room(element)}></div>

@@ -1,18 +1,20 @@
 // The foot of the form, where the clerk offers a correction, and writes one that's been paid for.
+import ../correction { fee }
 import ../visit { visit }
 import ../wording
 import ./red_ink { Replacement }
 
 pub view ClerksNote(game: visit) {
-  live correction = game.known.correction_of(game.form)
-  live offer = game.known.offer(game.form)
+  live correction = game.known.correction_of(game.counter.form)
+  live offer = game.known.offer(game.counter.form)
+  live price = fee(game.address.level, game.known.is_fee_halved)
 
   fn press() {
     if @correction is some(bought) {
-      game.tick(bought.change.to)
+      game.counter.tick(bought.change.to)
       Window.focus("submit-form")
     } else {
-      game.ask_for_correction()
+      game.ask_for_correction(@price)
     }
   }
 
@@ -28,7 +30,7 @@ pub view ClerksNote(game: visit) {
     // One button both buys the change and makes it, so that it keeps the focus in between.
     if @correction is not none or @offer is some(:for_sale) {
       <button type="button" aria-describedby="clerk-says" on.click={press()}>
-        if @correction is none { "Buy a correction for {game.fee}" } else { "Make the change" }
+        if @correction is none { "Buy a correction for {@price}" } else { "Make the change" }
       </button>
     } else if @offer is none {
       <span class="caption">"For office use only"</span>

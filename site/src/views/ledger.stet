@@ -74,7 +74,7 @@ view Cell(game: visit, number: Int, form: Form, given: Stamp, column: Str) {
     answer = form.answer(field)
     <span
       class="answer"
-      class.differs={not game.form.has(answer)}
+      class.differs={not game.counter.form.has(answer)}
       class.corrected={correction?.change.from == answer}
       role="img"
       aria-label={answer.label}
@@ -85,9 +85,9 @@ view Cell(game: visit, number: Int, form: Form, given: Stamp, column: Str) {
   } else if column == "number" {
     <button
       class="copy"
-      class.current={form == game.form}
+      class.current={form == game.counter.form}
       aria-label="Copy form {number}"
-      on.click={game.copy_form(form)}
+      on.click={game.counter.copy_form(form)}
     >
       "{number}"
     </button>
@@ -99,7 +99,7 @@ view Cell(game: visit, number: Int, form: Form, given: Stamp, column: Str) {
         if bought.others > 0 { ", and {bought.others} more" }
       </small>
     }
-  } else if game.has_notes {
+  } else if game.file.has_guesses() {
     <MapCheck guessed={stamp(game.file.map, form)} given={given}/>
   }
 }

@@ -7,17 +7,17 @@ import ./desk_card { DeskCard }
 
 pub view DeskMap(game: visit) {
   live desks = game.file.map
-  live steps = route(@desks, game.form)
+  live steps = route(@desks, game.counter.form)
   live explained = game.known.stamps_explained
 
   <section class="paper map" aria-label="Your map">
     <header><h2>"Your Map"</h2><span class="caption">"First desk on top"</span></header>
     <div class="findings">
-      if game.has_notes {
+      if game.file.has_guesses() {
         <p class="agreement" class.complete={@explained == game.file.sent.size}>
           {wording.agreement(@explained, game.file.sent.size)}
         </p>
-        <p class="forecast">{wording.forecast(stamp(@desks, game.form))}</p>
+        <p class="forecast">{wording.forecast(stamp(@desks, game.counter.form))}</p>
       } else {
         <p>"Pencil in your guesses and drag the desks into order. The ledger will check them."</p>
       }

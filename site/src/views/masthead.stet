@@ -50,7 +50,7 @@ pub view Masthead(game: visit) {
       <button class="tool" aria-label="How to play" on.click={@shows_help = true}>
         <Icon name={icons.book_open}/><span class="wide-only">"How to play"</span>
       </button>
-      if not game.file.is_closed and game.forms_to_win is none {
+      if not game.file.is_closed and game.known.forms_to_win is none {
         <button class="tool" aria-label="Give up" on.click={await give_up()}>
           <Icon name={icons.flag}/><span class="wide-only">"Give up"</span>
         </button>

@@ -6,19 +6,15 @@ import ../queue { all_clients }
 import ../visit { visit }
 import ../wording
 
-pub view Celebration(game: visit) {
+pub view Celebration(game: visit, on.close) {
   victory = wording.victory(game.known, game.file, is_heading: true) else return
 
-  <dialog.Dialog
-    class="paper celebration"
-    aria-label="All permits granted"
-    on.close={game.stop_celebrating()}
-  >
+  <dialog.Dialog class="paper celebration" aria-label="All permits granted" on.close={on.close()}>
     <h2 tabindex="-1" autofocus>{victory}</h2>
     <p>"The office regrets that it has run out of objections."</p>
     <Permits game={game}/>
     <footer>
-      <button on.click={game.stop_celebrating()}>"Finish my map first"</button>
+      <button on.click={on.close()}>"Finish my map first"</button>
       <button class="primary" on.click={game.read_regulations()}>"Read the regulations"</button>
     </footer>
   </dialog.Dialog>

@@ -24,10 +24,10 @@ pub view Regulations(game: visit, desks: List<Desk>, walk: Int) {
       <span class="caption">"Not for the public"</span>
     </header>
     <p class="outcome">{@outcome}</p>
-    if game.has_notes {
+    if game.file.has_guesses() {
       <p class="accuracy">{wording.accuracy(@explained, @forms.size)}</p>
     }
-    <Corridor key={walk} desks={desks} form={game.form}/>
+    <Corridor key={walk} desks={desks} form={game.counter.form}/>
     <p class="hint">"Change any answer on the form to see how far she gets."</p>
   </section>
 }

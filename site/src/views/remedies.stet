@@ -6,7 +6,7 @@ import ./red_ink { Replacement }
 
 pub view Remedies(game: visit, on.try_out) {
   fn try_out(remedy: Remedy) {
-    game.copy_form(remedy.form)
+    game.counter.copy_form(remedy.form)
     on.try_out()
     Window.scroll_into_view("corridor-frame")
   }
