@@ -35,17 +35,3 @@ main.debrief { grid-template-columns: 26.5rem minmax(0, 1fr); grid-template-rows
 }
 
 .form-panel { margin: 0; padding: 0; }
-
-@media (width < 78.75em) {
-  .papers { grid-template-columns: repeat(2, minmax(0, 1fr)); }
-
-  /* A form that's taller than the window scrolls until its last row shows. */
-  .form-panel { position: sticky; top: min(0.5rem, 100dvh - 44rem); grid-row: span 2; align-self: start; }
-}
-
-@media (width <= 57.5em) {
-  .papers, main.debrief { grid-template-columns: minmax(0, 1fr); }
-  .debrief .form-panel { grid-area: auto; }
-  .form-panel { position: static; }
-  .page { max-width: 38rem; }
-}

@@ -47,15 +47,3 @@
   text-transform: uppercase;
   rotate: 6deg;
 }
-
-@media (width <= 57.5em) {
-  .applicants { grid-template-columns: repeat(2, minmax(0, 1fr)); }
-  .portrait { width: 2.2rem; height: 2.2rem; }
-  .granted { top: -0.6rem; padding-block: 0; font-size: 0.6rem; }
-  .who strong { font-size: 0.95rem; }
-  .who small { font-size: 0.75rem; }
-}
-
-@media (width < 20em) {
-  .applicants { grid-template-columns: minmax(0, 1fr); }
-}

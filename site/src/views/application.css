@@ -1,5 +1,13 @@
-/* --foot-room is at least the height of the foot, whatever the clerk has to say. */
-.application { --foot-room: 8.5rem; display: flex; flex-direction: column; gap: 0; }
+/* The foot has three shapes, and sizes.css says which is in use. Each of these is at least that
+   shape's height, whatever the clerk has to say, which test/large_fonts.py checks. */
+:global(.application) {
+  --usual-foot: 8.5rem;
+  --closed-up-foot: 6rem;
+  --stacked-foot: 10rem;
+  --foot-room: var(--usual-foot);
+}
+
+.application { display: flex; flex-direction: column; gap: 0; }
 
 /* The title wraps before it reaches the stamp. */
 h2 { max-width: 60%; }
@@ -68,19 +76,3 @@ h2 { max-width: 60%; }
 
 /* An answer that gets the focus is scrolled clear of the foot. */
 .choice input { scroll-margin-bottom: var(--foot-room); }
-
-/* The whole form still fits a laptop's window, with the clerk below it. */
-@media (width > 57.5em) and (height <= 53.15em) {
-  .application { --foot-room: 6rem; }
-  .attachment { margin-bottom: 0.1rem; }
-  .plea { min-height: 2.6em; padding-bottom: 0.1rem; }
-  .choice :global(.pictogram) { width: 1.35rem; height: 1.35rem; }
-  .counter { padding-block: 0.25rem; }
-  .counter button { height: 2.2rem; }
-}
-
-@media (width < 20em) {
-  .application { --foot-room: 10rem; }
-  .counter { gap: 0.3rem; min-height: 3.7rem; padding-block: 0.25rem; }
-  .counter button { width: min-content; padding-inline: 0.6rem; line-height: 1; white-space: normal; }
-}

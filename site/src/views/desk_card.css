@@ -27,14 +27,6 @@
 }
 
 .prompt { margin: 0 0 0.3rem; }
-.question { grid-template-columns: 4.6rem repeat(3, minmax(0, 1fr)); gap: 0.1rem; margin: 0; padding: 0.05rem 0; }
-.question .caption { font-size: 0.64rem; }
 .question.own { background: var(--manila); }
-.choice { gap: 0.2rem; padding: 0.1rem 0.25rem; font-size: 0.85rem; }
 .closing { display: flex; align-items: center; gap: 0.75rem; margin-top: 0.5rem; line-height: 1.2; }
 .closing button { flex: none; }
-
-@media (width < 20em) {
-  .question { grid-template-columns: repeat(3, minmax(0, 1fr)); }
-  .choice { padding-inline: 0; }
-}

@@ -71,7 +71,7 @@ view GuessSheet(game: visit, desk: Desk) {
   <p class="prompt"><strong>{desk.department.title}</strong>" {wording.duty(desk.duty)}:"</p>
   for field in Field.all {
     <div
-      class="question"
+      class="question compact"
       class.own={desk.department.field == field}
       role="group"
       aria-label={field.label}

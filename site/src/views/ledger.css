@@ -49,30 +49,6 @@
 .copy.current { color: var(--paper); background: var(--blue-ink); }
 .footnote { margin: auto 0 0; padding-top: 0.5rem; color: var(--faded-ink); font-size: 0.85rem; font-style: italic; }
 
-/* Between the form and the map, the ledger is as tall as they are. */
-@media (width >= 78.75em) {
-  .entries { flex: 1 1 0; max-height: none; }
-}
-
-@media (width <= 30em) {
-  .entries { --stamp-size: 0.55rem; }
-  .answer { padding: 0.05rem; }
-  .check { font-size: 0.7rem; }
-  .answer :global(.pictogram) { width: 5.6vw; height: 5.6vw; }
-}
-
-/* A form's stamp goes on a line below its answers, where a large font or a mouse's scroll bars leave
-   no room beside them. */
-@media (width < 20em), (width < 24em) and (not (pointer: coarse)) {
-  .entries { --stamp-size: 0.68rem; }
-  .answer :global(.pictogram) { width: 6.5vw; height: 6.5vw; }
-  .entries :global(tr) { display: grid; grid-template-columns: 2.4rem repeat(8, minmax(0, 1fr)); border-bottom: 1px solid var(--ruling); }
-  .entries :global(:is(th, td)) { display: block; align-content: center; border: 0; }
-  .entries :global(tr > :nth-child(10)) { grid-area: 2 / 2 / auto / span 8; }
-  .entries :global(tr > :last-child) { grid-area: 2 / 1; }
-  .entries :global(th:last-child > span) { margin: 0; writing-mode: horizontal-tb; rotate: none; white-space: normal; }
-}
-
 /* Forced colors remove any background that isn't one of the system's. */
 @media (forced-colors: active) {
   .answer.differs { background: Mark; }

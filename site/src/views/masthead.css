@@ -15,8 +15,3 @@ nav { display: flex; flex-wrap: wrap; gap: 0.1rem; }
 .tool:hover { background: #ffffff1f; }
 .tool:focus-visible { outline-color: var(--brass); }
 .office { color: var(--brass); font-weight: 700; }
-
-/* The buttons take one line of a phone, which leaves more of it for the form. */
-@media (width < 23.4em) {
-  .tool { padding-inline: 0.35rem; }
-}

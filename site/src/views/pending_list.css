@@ -20,8 +20,3 @@ li { display: flex; align-items: center; gap: 0.5rem; margin: 0; padding: 0.25re
 .resume:hover { background: #2a4f9414; }
 .discard { flex: none; padding-inline: 0.5rem; border: 1.5px solid; color: var(--red-ink); background: var(--bright-paper); }
 [role=alert] { color: var(--red-ink); }
-
-@media (width < 20em) {
-  li { flex-wrap: wrap; justify-content: end; }
-  .resume { flex-basis: 100%; }
-}

@@ -5,8 +5,3 @@ h2:focus { outline: none; }
 .comparison, .comparison :global(:is(tr, th, td)) { --row-background: transparent; border-color: var(--ruling); background: none; box-shadow: none; }
 .guessed { color: var(--faded-ink); }
 .hint { margin: 0.2rem 0 0; color: var(--faded-ink); font-size: 0.85rem; font-style: italic; }
-
-/* Beside the form, the table can have less room than its columns ask for. */
-@media (width > 57.5em) {
-  .comparison :global(.wrap) { min-width: 0; }
-}
