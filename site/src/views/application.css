@@ -1,12 +1,3 @@
-/* The foot has three shapes, and sizes.css says which is in use. Each of these is at least that
-   shape's height, whatever the clerk has to say, which test/large_fonts.py checks. */
-:global(.application) {
-  --usual-foot: 8.5rem;
-  --closed-up-foot: 6rem;
-  --stacked-foot: 10rem;
-  --foot-room: var(--usual-foot);
-}
-
 .application { display: flex; flex-direction: column; gap: 0; }
 
 /* The title wraps before it reaches the stamp. */
@@ -52,16 +43,6 @@ h2 { max-width: 60%; }
   font-size: 0.62rem;
 }
 
-/* The button, the verdict and the clerk stay in sight in a window that's shorter than the form. */
-.foot { margin-bottom: -0.6rem; background: var(--paper); }
-.foot.pinned:has(#submit-form) { position: sticky; bottom: 0; }
-
-/* A jump to Submit brings the clerk with it, so that it doesn't move again as the foot is pinned. */
-.foot:not(.pinned) #submit-form { scroll-margin-bottom: var(--foot-room); }
-
-/* This marks how far down the window has to reach, for the foot to fit below the first row. */
-.room-for-foot { position: relative; top: var(--foot-room); }
-
 .counter {
   display: flex;
   align-items: center;
@@ -73,6 +54,3 @@ h2 { max-width: 60%; }
 
 .counter button { flex: none; height: 2.6rem; padding-inline: 1.2rem; font-size: 1.05rem; }
 .verdict { margin: 0; font: 0.82rem/1.25 var(--typewriter); }
-
-/* An answer that gets the focus is scrolled clear of the foot. */
-.choice input { scroll-margin-bottom: var(--foot-room); }
