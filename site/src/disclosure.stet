@@ -41,7 +41,7 @@ pub type Disclosure {
   paid_for: List<Form>,
   corrections: List<Correction?>,
 }
-  claim @stamps.size == @sent.size and @permits.size == @clients.size
+  claim @stamps.size == @sent.size and @clients.size == 3 and @permits.size == @clients.size
   claim @corrections.size == @paid_for.size
 
 pub fn Disclosure.of(office: Office, file: Casefile) -> Disclosure {
@@ -138,7 +138,7 @@ pub spec fn look_alike(file: Casefile, office: Office, other: Office) -> Bool {
     and every form in file.sent { stamp(office.desks, form) == stamp(other.desks, form) }
 }
 
-proof fn stamps_decide_a_permit(
+pub proof fn stamps_decide_a_permit(
   file: Casefile,
   office: Office,
   other: Office,
@@ -148,7 +148,7 @@ proof fn stamps_decide_a_permit(
   claim file.permit(office, particulars) == file.permit(other, particulars)
 }
 
-proof fn stamps_decide_the_score(file: Casefile, office: Office, other: Office) {
+pub proof fn stamps_decide_the_score(file: Casefile, office: Office, other: Office) {
   require look_alike(file, office, other)
   claim file.permit_count(office) == file.permit_count(other)
   claim file.forms_to_win(office) == file.forms_to_win(other)
