@@ -1,157 +1,158 @@
 # Returned With Corrections
 
-A puzzle about paperwork. You want a permit to keep a goose, and the office sends your form back with the stamp of the first desk that objected, never saying why. Work out its secret procedure, and get permits for three clients in as few forms as you can.
+This is a puzzle about paperwork. You want a permit to keep a goose, and the office sends your form back with the stamp of the first desk that objected, never saying why. Work out its secret regulations, and get permits for three clients in as few forms as you can.
 
-- **The form** has eight fields. Fill it in as yourself, or as a client who won't change some answers.
-- **The ledger** lists what you've sent, and can be filtered by stamp. Press a number to copy that form.
-- **Your map** is your guess. Circle what you think each desk acts on, and drag the desks into order. It forecasts the next stamp, and the ledger marks any stamp that it doesn't explain.
-- **The clerk** sells corrections to clients' returned forms, and their fees are added to your score.
-- **The regulations** are shown when you win or give up, and your map is marked against all 6,561 possible forms.
-- **Pending applications,** in the office menu, lists the games that you've left half done.
+## Your first permit
 
-There are three sizes of office, with 999 of each. A link such as `?office=town-12` always gives the same one, and the browser keeps a game for each. An office can take some seconds to generate, so a worker does that while the page says that it's at lunch.
+The game is a web page written in Stet. Start it from this folder:
 
-It's written in Stet, whose pages are experimental. It has only been tried in Chromium.
+    stet run --watch
 
-    stet run --watch      # serves it at the address that it prints
-    stet prove            # proves the claims
-    stet test             # runs the tests, many of them in Chromium
-    stet test --scripts   # also kills, slows and listens to a real Chromium, and enlarges its font (needs Python 3)
-    slow/every_office.sh  # checks all 2,997 offices, in about five minutes
-    stet release          # writes the site to site/dist
+1. Open http://127.0.0.1:8080/?office=parish-2, and press "Submit form". The page says "No. 1: returned by Trades."
+2. Choose Canon Bell. His *particulars*, the answers that he won't change, are Vicar, Wagon and Crown. Submit his form, and it says "No. 2: returned by Waterworks."
+3. Waterworks reads the Bathing field, so tick Bucket and submit again. It says "No. 3: approved!", and Canon Bell may keep a goose.
 
-## Corrections
+The ledger lists what you've sent. You can filter it by stamp, or press a number to copy that form. On your map, circle what you think each desk acts on, and drag the desks into order. It then forecasts the next stamp, and the ledger marks any that it doesn't explain. If you're stuck, buy a correction from the clerk. After winning or giving up, read the regulations, and your map is marked against all 6,561 possible forms.
 
-- You can buy one for a form that has been sent and returned, and has all the particulars of a client who has no permit yet. A form is corrected once, and looking again is free.
-- The clerk finds that client's nearest acceptable form, which differs in the fewest answers. In a tie he takes the one that's further left, in the topmost field where they differ. He corrects the topmost answer that has to change, and counts the rest.
-- The fee is 6 at a Parish Office, 8 at a Town Hall and 12 at a Ministry. It's halved if your map explains every stamp in your ledger when you buy, and is never more than you were shown.
-- Your score is the number of the form that earned the last permit, plus all fees.
-- Whenever Submit is in sight, so is the clerk's offer or correction.
-- After you give up, each client who has no permit is shown with their nearest acceptable form. That starts from the last form that you sent with their particulars, or else from the untouched one.
+## The rules, and how they're checked
 
-Three things must always hold.
+The rules in **bold** must always hold. No proof covers whether the page draws what the rules say, passes on what you press, gets its saves back from the browser, or finishes each job. Those things are only tested.
 
-- A correction never misleads. It leaves the client's particulars alone, and brings the form exactly one answer nearer to approval.
-- Until you read the regulations, the page tells you nothing more of them than your stamps and the corrections that you've paid for.
-- You pay once for each correction, and nothing changes your score after you've won or read the regulations.
+### Offices
 
-## Pending applications
+These are proved.
 
-- The list has each office that you've played and whose regulations you haven't read, apart from the one that you're at. Parish Offices come first, then Town Halls, then Ministries, each by number. Pressing a line takes you there. The arrows, Home and End move among the lines.
-- A line counts the forms that its office would open with, from today's save or else the first version's. A game that can't be read at all is left out. The list never waits for an office to open.
-- "Throw out" asks you to confirm, and then takes that office off the list, in every tab, until you next make a move there.
-- A game that you throw out is kept whole, won or not, and so are its unsent forms. Its link still opens it, and a tab that has it open carries on.
+- Identical forms get identical stamps. Each desk either objects or waves forms past later desks, which leaves no mark. A skipped desk does neither. The first objection gives the stamp, and a form with none is approved. Its route says what happened at each desk.
+- Every desk acts on some form, and some stamp would change without it. The generator removes any other desk, which always ends and changes no stamp.
+- A Parish Office has 6 desks, a Town Hall 8 or 9, and a Ministry 10 or 11. Each returns the untouched form.
+- Every office has three clients, and each has an acceptable form. The generator checks this on every call, and tries again until it's so.
+- There are 999 offices of each size. A "new" one is one that you haven't played, or any other if none is left.
+- No two departments have the same ink. That they're easy to tell apart was judged by eye.
 
-Three things must always hold.
+These are only tested.
 
-- The list never leaves out a pending game that can be read and that you haven't thrown out, and each count is that office's own.
-- Throwing out one office leaves every other as it was.
-- Throwing out loses nothing from a game, and never changes its score.
+- The generator ends, and a link always gives the desks and clients that were first published. No two desks share a name, and each reads one or two fields. You're told one field of each objecting desk. A wave passes one to three desks, and just the last two clients need one. The tests try 18 offices, and the slow script tries them all, in native code. The page tests read back parish-2 and town-12.
+- A link to an office that doesn't exist says so, and is treated as a link with no office.
+- You've played an office once you've made a move there, even if you then throw it out.
+- While an office opens, the page says that it's at lunch, and goes on responding. One that you leave meanwhile never takes over.
+- One office's clients, stamps, game and toasts never show at another. The compiler checks that a game shows no plain toast, which would follow you.
 
-## Saving
+### Permits, your map and the ending
 
-- A move is sending a new form, changing the map, buying a correction or reading the regulations. Each one saves the whole game. Ticking an answer isn't a move, and nor is sending a form that's already saved.
-- If the browser won't save a move, you can play on. Each such move brings a warning, in place of the last, that reloading or leaving will lose those moves. It stays until you dismiss it, leave, or make a move that's saved.
-- Moves that aren't saved yet come after any that another tab saves meanwhile. So they count for nothing if that tab reads the regulations.
-- There's no warning for what isn't a move: a tick, muting, or which office you were at last.
-- A tab that opens an office for the first time starts with the unsent forms and the applicant that were changed last, in any tab. From then on they're its own, through a reload or Back, whether or not you change them there. A crash can undo the last minute of changes to them.
+These are proved.
 
-Three things must always hold.
+- A client's form keeps their particulars, which never clash, and every other answer is yours to choose. No form suits two clients.
+- A client's permit is the first approved form that you sent with their particulars. You win with all three. Your score is the number of the form that earned the last, plus your fees, and no form is counted twice.
+- **Nothing changes your score after you've won or read the regulations.** Reading them also fixes your sent forms, map and fees.
+- **Until you read the regulations, the page tells you nothing more of them than your stamps and the corrections that you've paid for.** You also know the clients and the desks' names. The compiler checks that only visit.stet generates an office. That this file lets nothing more out is only tested.
+- Circling an answer changes that guess alone.
+- A form that's suggested at the ending would earn its client a permit.
 
-- No move loses a sent form.
-- You're told of every move that isn't saved.
-- One tab never changes another's unsent forms.
+These are only tested.
 
-The owner has accepted two limits.
+- A dragged card lands where you drop it, and keeps its circles.
+- The regulations open only when you ask. Every tab at that office then goes to the ending, which has no queue, and shows your own form.
+- After you give up, each client who has no permit is shown their nearest acceptable form, with its changes marked. It starts from the last form that you sent with their particulars, or else the untouched one.
 
-- An older version can harm today's saves if it's loaded *after* today's, as in a rollback. It does so at its next move in that game, without a word. The version before corrections drops them and their fees, one from before the list puts a thrown-out game back on it, and the one that started thrown-out games afresh saves over them. A tab that was already open when today's version arrived does none of that. Where it would have, its own move is lost instead, with a notice that it couldn't be saved, so reload it.
-- If two tabs send a form in the same millisecond, one of the forms may be lost, without a word.
+### Corrections
 
-## The rules that it keeps
+These are proved.
 
-The rules in this first list are proved, apart from the parts that say otherwise. They all share three gaps, which are only tested:
+- You can buy a correction for any sent and returned form that has the particulars of a client with no permit yet, and for no other.
+- The clerk finds that client's acceptable form that differs in the fewest answers. In a tie he takes the one that's further left, in the topmost field where they differ. He corrects the topmost answer that has to change, and counts the rest.
+- **A correction never misleads.** It leaves the particulars alone, and brings the form exactly one answer nearer to approval.
+- **You pay once for each correction.** The fee is halved if your map explains every stamp when you buy. It's never more than you were shown, and never changes afterward.
 
-- that the page draws what the rules say, and passes on what you press;
-- that your game is saved and read back from the browser, and stays right across tabs and crashes;
-- that the page finishes each job, without hanging or stopping on an error.
+It's only tested that you're asked first, and that the full fee is 6 at a Parish Office, 8 at a Town Hall and 12 at a Ministry.
 
-Here are the rules.
+### Saving
 
-- **Identical forms get identical stamps.** A stamp depends only on the form and the office's fixed list of desks. It comes from the first desk that objects, among those that the form wasn't waved past. If there's none, the form is approved (`procedure.stet`).
-- **A form's route says what happened at each desk:** whether the form was passed, waved on or returned there, or skipped it (`procedure.stet`).
-- **Every desk can be reached, and matters.** Each desk returns or waves on some form, and some form's stamp would change without it. The generator removes desks until that's so, which always ends and changes no form's stamp (`pruning.stet`).
-- **An office is the right size.** A Parish Office has 6 desks, a Town Hall 8 or 9, and a Ministry 10 or 11. Each returns the untouched form (`office.stet`).
-- **A client's form keeps all their particulars,** which are the answers that they won't change. Those never clash, and every other answer is yours to choose (`clients.stet`). No form suits two clients (`office.stet`).
-- **A client's permit is the first approved form that you sent with all their particulars.** You've won once all three have one, and not before. Your score is the number of the form that earned the last, plus your fees (`casefile.stet`).
-- **No form is counted twice, and no move loses a sent form or a desk's card.** Once you've read the regulations, no move changes your sent forms, your map or your fees (`casefile.stet`).
-- **A form that's waiting to be saved stays in your game,** and displaces none that another tab has saved, unless the regulations were read first (`moves.stet`). That each move is kept until it's saved, and what becomes of a waiting correction or change to the map, are only tested.
-- **Circling an answer changes that one guess, and no other** (`mapping.stet`). That a dragged card lands where you drop it, and leaves your circles alone, isn't proved.
-- **A correction never misleads.** The clerk can correct any returned form that has a client's particulars, and picks the change described under Corrections. It keeps those particulars, and leaves exactly as many answers to change as he says. So following his corrections ends in approval (`correction.stet`).
-- **You pay once for a correction, and only for one that's on offer.** The fee is halved if your map explains every stamp, and is never more than the fee that you agreed to. No move changes a fee that you've paid, or your score once you've won (`casefile.stet`). The amounts, and that you're asked first, are only tested.
-- **A form that's suggested at the ending would earn its client a permit** (`disclosure.stet`). Which clients are shown, that the form is the nearest to your last attempt, and which of its answers are marked as changed, are only tested.
-- **The office never says why.** Until you read the regulations, all that it tells you comes from its clients, your stamps, the corrections that you've paid for (`disclosure.stet`), and the desks' names (`mapping.stet`). The compiler checks that only `visit.stet` generates an office. That this file lets nothing more out is only tested, by playing two offices side by side. The office is generated in your browser, so it's no secret from a debugger.
-- **A new office is one that you haven't played,** while there's another of that size left (`office.stet`). Finding out which you've played is only tested.
-- **If a save can be read, its game opens as it was saved,** with the same forms, corrections, fees and map, and with its regulations read or unread. That goes for one that you threw out too. The one exception is a map that doesn't fit the office's desks, which is replaced by a blank one (`casefile.stet`). That a good save can be read, and that you're told about a damaged one, are only tested.
-- **The pending list has every pending game among the saves that were found, and nothing else,** once each and in order. Each count is the number of forms that its office would open with (`pending.stet`). Finding the saves, and that an office also prefers today's save to the first version's, are only tested.
-- **Throwing out an office changes no other** (`archive.stet`, `office.stet`), and nothing is thrown out until you've said yes to a question (`app.stet`). That it's the office you chose, and only that one, and that it then stays off the list, are only tested.
-- **Throwing out loses nothing.** All that it stores is that office's own game, marked, with the same forms, corrections, fees and map. It removes nothing, and touches no unsent form (`archive.stet`). So coming back never changes a score or a fee (`casefile.stet`).
-- **No two departments have the same ink** (`art/stamps.stet`). That they're easy to tell apart was only judged by eye.
+A *move* is sending a new form, changing the map, buying a correction or reading the regulations. Each one writes the whole game to that office's *current* save. The browser may also hold a *legacy* save, from the game's first version.
 
-This is checked each time an office is generated.
+These are proved.
 
-- **Every office has three clients, and each has an acceptable form** with all of their particulars. The generator tries again if the check fails. What's proved is that no office gets out without passing (`office.stet`).
+- **No move loses a sent form,** or a desk's card. A form that's waiting to be saved displaces none that another tab has saved, and stays in your game unless the regulations were read first.
+- A game opens from its current save, or, as the owner decided, from the legacy one if only that can be read. It opens as it was saved, except that a map that doesn't fit is replaced by a blank one. That's a map with the wrong desks, a desk of the wrong kind, or a wave that isn't of one to three desks.
 
-These are only tested. For the first two, the tests try 18 offices, and the slow script tries them all.
+These are only tested.
 
-- The generator's search ends, and its offices are as the notes describe them. No two desks share a name, a desk reads one or two fields, an objecting desk reads its own, a wave passes one to three desks, and just the last two clients need one.
-- An address always gives the same office, down to its regulations and its clients' names and particulars. Links and saved games rely on that, so each is compared with a fingerprint of what was first published. That's done in native code, and the page tests read back parish-2 and town-12 from the page's JavaScript.
-- A game that an earlier version saved still loads, with no corrections, and two tabs share one game.
-- Your sent forms, your corrections and your map outlast a crash, and unsent forms outlast a reload or a closed tab. One tab never changes another's.
-- You're warned of every move that isn't saved, one notice at a time. Once there's room, the next move saves them all.
-- The regulations are only opened when you ask, after winning or giving up.
-- While an office opens, the page shows its title and a notice, and goes on responding. That goes for a link, a reload, a new office, Back and Forward. An office that you leave meanwhile never takes over the page, and hasn't been played. The notice is an ARIA alert, and hasn't been tried with a screen reader.
-- You're never shown one office's clients, stamps or saved game under another's name. The compiler checks that a game shows no plain toast, which would follow you to the next office.
-- You're told when damage to a save has cost you sent forms or your map, and never for a good save.
-- The large stamp is the form's own, and is clear of its title. A permit's picture shows the form that earned it.
-- At the ending, the corridor scrolls to the goose and her door, at any width from 320, and the page stays put. Only putting a client's form on the counter moves the page, to bring the corridor into sight.
-- A correction can be bought and made by keyboard, and read from 320 pixels wide. The clerk's words are in an ARIA status, which hasn't been tried with a screen reader.
-- At the usual font size, a window of at least 1280 by 720 opens with all eight rows clear of Submit. A smaller one keeps Submit out of sight until a whole row is showing above it.
+- Tabs share one game, and it outlasts a crash. Saves from every earlier version still open.
+- **You're told of every move that isn't saved,** and can play on. Each warning replaces the last, and stays until you dismiss it, leave, or make a move that's saved. That move saves them all, after any that another tab has saved meanwhile.
+- If neither save can be read, the game starts afresh. You're told whether damage cost you the game, its latest save or its map, until you dismiss the message or leave. You're told again at each visit until a move saves over it, and never for a good save.
+- If a save becomes unreadable while its game is open, the tab saves its own copy over it, and says nothing.
+- **One tab never changes another's unsent forms.** A tab that's new to an office starts with the forms and applicant that were changed last, even in a closed tab. From then on they're its own, through a reload or Back. A crash can undo their last minute of changes.
+
+### Pending applications
+
+This list, in the office menu, has the other offices that you've played and whose regulations you haven't read. Press a line to go there.
+
+These are proved.
+
+- **The list never leaves out a pending game that can be read and that you haven't thrown out, and each count is that office's own.** It has nothing else, and goes from Parish Offices to Ministries, each by number. Finding the saves is only tested.
+- **Throwing out one office leaves every other as it was.** Nothing is thrown out until you've said yes to a question.
+- **Throwing out loses nothing from a game, and never changes its score.** Its unsent forms are kept too.
+
+These are only tested.
+
+- Just the office that you chose leaves the list, in every tab, until your next move there. That outlasts a reload or a crash. Its link still opens it, and a tab that has it open carries on. If the browser won't save, it stays, and the list says so.
+- If you throw out a game whose current save is damaged, you're still told of the damage when you go back. A crash within a minute can put that game back on the list.
+- The list keeps up with other tabs, and never waits for an office to open. It shows 300 games of 40 forms within two seconds.
+
+### The page
+
+These are only tested, as is everything else that the page shows.
+
+- From 320 pixels wide, with the browser's font at 16 to 24 pixels, everything can be read and used, and the text follows that font. Only the ending's corridor scrolls sideways.
+- At the usual font, a window of at least 1280 by 720 opens with all eight rows clear of Submit. A smaller one keeps Submit out of sight until a whole row shows.
 - The clerk is in sight whenever Submit is, in windows from 280 pixels high, and hides no answer from the keyboard or the pointer.
-- With the browser's font at 16 to 24 pixels, and from 320 pixels wide, all of the page can be read and used, and its text follows that font. The page never scrolls sideways, though the ending's corridor does. A script tries twelve screens in 38 windows each.
-- The pending list keeps up with other tabs, and works by keyboard and from 320 pixels wide. With 300 games of 40 forms, it opens within two seconds.
-- A game that's thrown out stays so through a reload or a crash, and a tab that has it open doesn't list it again without a move. If the browser won't save, the game stays and the list says so.
-- A muted game makes no sound. The script counts the sounds that start, and doesn't check what they sound like.
-- Everything else that the page shows.
+- Corrections and the pending list work by keyboard. The arrows, Home and End move among the list's lines.
+- The large stamp is the form's own, and is clear of its title. A permit's picture shows the form that earned it.
+- At the ending, the corridor scrolls to the goose and her door. The page only moves when you put a client's form on the counter, to bring the corridor into sight.
+- A muted game makes no sound. No test checks what the sounds are like.
 
 ## What the owner has decided
 
-- The office doesn't read names, so a form that you send as yourself earns a client's permit if it has their particulars.
-- Forms that are sent after the third permit are free.
-- The score is your own affair. So there's no server, and no guard against a debugger or a private window.
-- If today's save can't be read but the first version's can, that earlier copy is opened, and the message says so.
-- With no office in its address, the page goes to the last one that opened. One that you left while it was at lunch doesn't count.
-- Opening an office may fetch the worker's script, so it can fail without a connection. The page then says so, and offers to try again.
+- The office doesn't read names, so a form that you send as yourself can earn a client's permit. Forms sent after the third permit are free.
+- The score is your own affair, so there's no server, and no guard against a debugger or a private window.
+- With no office in its address, the page goes to the last one that finished opening.
+- Opening an office may fetch a script, so it can fail without a connection. The page then offers to try again.
+- If another tab changes the fee while you're being asked, you pay the lower one. If it leaves nothing to buy, a toast says that nothing was charged.
+- A correction stays on its form after that client's permit, and at the ending. If "Make the change" gives a form that you've sent, it shows its old number and stamp.
+- Resending a saved form isn't a move. Nor are ticking, muting and remembering the last office, which bring no warning when storage is full.
+- Unsaved moves count for nothing if another tab reads the regulations first.
 - Unsent forms that can't be read are replaced without a word.
-- If another tab changes the fee while you're being asked, you pay the lower of the two. If it leaves nothing to buy, a toast says that nothing was charged.
-- If "Make the change" gives a form that you've already sent, it shows its old number and stamp, like any other.
-- A correction that you've bought stays on its form after that client's permit, and at the ending.
-- An office that you threw out still counts as played, so a "new" one is never that one while there's another.
 - Throwing out needn't make room in storage, and there needn't be a menu while an office is at lunch.
 
-## Where the brief was silent
+## Limits
 
-- If you throw out a game that opens from an earlier copy, you're still told of the damage when you go back. A crash within a minute can put such a game back on the list.
-- A desk either objects or waves. A wave leaves no mark, and a desk that's skipped can't wave.
-- You're told which desks there are, and one field that each objecting desk reads.
-- The generator also removes a desk that forms do reach, if it never changes a stamp.
-- When another tab reads the regulations, this one goes to the ending too, which has no clients, and shows your own form.
-- A toast that names a client goes when you leave their office.
-- You've played an office once you've sent it a form, changed its map or given up. If you've played all 999 of a size, a "new" one is any of the others.
-- A saved game that can't be read is started afresh. If it can, but its map has the wrong desks, a desk of the wrong kind, or a wave that isn't of one to three desks, only the map is. You're told which, until you dismiss the message or leave, and again at each visit until a move has saved over the damage.
-- If a save becomes unreadable while its game is open, the tab saves its own copy over it, and says nothing.
+The owner has accepted the first two.
 
-## The code
+- An older version that's loaded *after* this one, as in a rollback, can silently harm a save at its next move. Depending on its age, it drops corrections and their fees, lists a thrown-out game again, or saves over one. A tab that was already open loses its own move instead, with a notice, so reload it.
+- If two tabs send a form in the same millisecond, one may be lost without a word.
+- Stet's pages are experimental, and this one has only been tried in Chromium. The lunch notice is an ARIA alert and the clerk's words are a status, but neither has been tried with a screen reader.
 
-In site/src, the rules are in `form`, `procedure`, `pruning`, `drafting`, `clients`, `office`, `correction`, `casefile`, `moves`, `mapping`, `disclosure` and `pending`, which have no vars or views. `visit` opens an office and has its game's state, which `archive` and `drafts` keep in the browser. views/ has the page's parts, and art/ has the drawings.
+## Working on the code
 
-The page uses Stet's look, data table, sortable list, icons, tabs, menus, dialogs, toasts and tooltips. It leaves two parts that might have fitted. The combobox's MultiSelect could pick a desk's answers, but a small copy of the form shows which of them share a field, and that's what a guess means. The shortcuts widget would have had one command, and Enter already submits a form. The pending list isn't a data table, since each line is one sentence and their order is fixed. Its keys are those of the list_keys widget.
+    stet prove            # proves the claims
+    stet test             # runs the tests, many of them in Chromium
+    stet test --scripts   # also runs the Python scripts in test/ on the built site
+    slow/every_office.sh  # checks all 2,997 offices, in about nine minutes
+    stet release          # writes the site to site/dist
+
+A script occasionally fails with "Chromium has stopped", for no known reason. That has happened both with and without a change of font. Run it again.
+
+| To find | Look in site/src at |
+|-|-|
+| Stamps | `form`, `procedure` |
+| The generator | `staffing`, `pruning`, `clients`, `office` |
+| A game's rules | `casefile`, `moves`, `mapping`, `correction`, `queue` |
+| What the views may know | `disclosure` |
+| The rules for saves | `saves`, `pending` |
+| The browser's storage | `archive`, `drafts` |
+| An open game's state | `visit`, `counter`, `notices` |
+| The page and its drawings | `app`, views/, art/ |
+| The tests' shared steps | playing.tests, stored.tests, samples.tests |
+
+Each claim is beside the code that it's about. The shared styles are in site/paper.css, and every breakpoint is in site/sizes.css.
+
+The page uses Stet's look, data table, sortable list, icons, tabs, menus, dialogs, toasts, tooltips and list keys. It leaves out MultiSelect, since a small copy of the form shows which circled answers share a field. It leaves out shortcuts, since Enter already submits a form. The pending list isn't a data table, since its lines are sentences in a fixed order.

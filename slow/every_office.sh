@@ -1,6 +1,6 @@
 #!/bin/sh
 # Generates all 2,997 offices, checks each by brute force, and compares them with the offices that
-# were first published. It takes about five minutes. Nothing proves that the generator's search ends,
+# were first published. It takes about nine minutes. Nothing proves that the generator's search ends,
 # so run this from the project's top after changing the generator, or the version of Stet.
 #
 # Each line of fingerprints.txt has a level, a first and a last number, and those offices'

@@ -3,13 +3,25 @@ import test_tabs { becomes_true, css, wait }
 import ./casefile { Casefile }
 import ./form { every_form }
 import ./playing {
-  ask_for_new, give_up, go_to, open_game, pencil_in, reload_game, verdict, wait_for_office,
-  win_in_four,
+  ask_for_new, call, give_up, go_to, notices, open_game, pencil_in, reload_game, verdict,
+  wait_for_office, win_in_four,
 }
 import ./samples { sample_office }
 import ./stored { store_save }
 
 with test_tabs
+
+test "README.md's first permit is won as it says" {
+  tab = open_game("/?office=parish-2")
+  tab.click("Submit form")
+  expect verdict(tab) == "No. 1: returned by Trades."
+  call(tab, "Canon Bell")
+  tab.click("Submit form")
+  expect verdict(tab) == "No. 2: returned by Waterworks."
+  for label in ["Bucket", "Submit form"] { tab.click(label) }
+  expect verdict(tab) == "No. 3: approved!"
+  expect notices(tab) == ["Canon Bell may keep a goose. Who's next?"]
+}
 
 test "each office keeps its own game, and the page reopens at the last one" {
   tab = open_game("/")
